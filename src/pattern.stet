@@ -1,0 +1,72 @@
+// Patterns, such as "every 2 months on the last Thursday", and the days that they give.
+import time
+import ./days { Day, Span, Unit }
+import ./grid { Grid, Nth, Weekday }
+
+pub type Rule =
+  | weekly(Weekday)
+  | nth_weekday(Nth, Weekday)
+  | last_weekday(Weekday)
+  | day_of_month(time.Day)
+  | last_day
+
+pub fn Rule.unit(self) -> Unit {
+  if self is :weekly(_) { :week } else { :month }
+}
+
+spec fn Rule.names(self, grid: Grid, day: Int) -> Bool {
+  match self {
+    :weekly(weekday) => grid.falls_on(day, weekday)
+    :nth_weekday(n, weekday) => grid.falls_on(day, weekday) and 7 * (n - 1) < day <= 7 * n
+    :last_weekday(weekday) => grid.falls_on(day, weekday) and day + 7 > grid.size
+    :day_of_month(wanted) => day == wanted and day <= grid.size
+    :last_day => day == grid.size
+  }
+}
+
+// Returns the days of this month that the rule names, in order.
+fn Rule.days_in(self, grid: Grid) -> List<Int> {
+  claim every day: Int { result.has(day) == @names(grid, day) }
+
+  var found = List<Int>()
+  match self {
+    :weekly(weekday) => for n in 1..=5 {
+      if grid.nth(n, weekday) is some(day) { found.push(day) }
+    }
+    :nth_weekday(n, weekday) => if grid.nth(n, weekday) is some(day) { found.push(day) }
+    :last_weekday(weekday) => found.push(grid.last(weekday))
+    :day_of_month(day) => if day <= grid.size { found.push(day) }
+    :last_day => found.push(grid.size)
+  }
+
+  found
+}
+
+pub type Interval = Int where it >= 1
+pub data Pattern { rule: Rule, interval: Interval = 1 }
+
+// A stretch of a series that follows one pattern, from `start` up to, but not including, `end`.
+// The pattern's interval is counted from the week or month that `start` is in.
+pub data Part { pattern: Pattern, start: Day, end: Int }
+
+pub fn Part.span(self) -> Span { Span { start: @start, end: @end } }
+
+// Whether the day is inside this part, in a week or month that its interval doesn't skip.
+pub fn Part.covers(self, day: Day) -> Bool {
+  unit = @pattern.rule.unit()
+  @span().has(day) and (unit.number_of(day) - unit.number_of(@start)) % @pattern.interval == 0
+}
+
+// Returns the days of this part's meetings in these months, in order.
+pub fn Part.days(self, grids: [Grid]) -> List<Day> {
+  var found = List<Day>()
+  for grid in grids {
+    first = grid.month.first_day().day_number()
+    for day_of_month in @pattern.rule.days_in(grid) {
+      day: Day = first + day_of_month - 1
+      if @covers(day) { found.push(day) }
+    }
+  }
+
+  found
+}
