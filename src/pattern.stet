@@ -1,6 +1,6 @@
 // Patterns, such as "every 2 months on the last Thursday", and the days that they give.
 import time
-import ./days { Day, Span, Unit }
+import ./days { Day, Unit }
 import ./grid { Grid, Nth, Weekday }
 
 pub type Rule =
@@ -45,25 +45,23 @@ fn Rule.days_in(self, grid: Grid) -> List<Int> {
 pub type Interval = Int where it >= 1
 pub data Pattern { rule: Rule, interval: Interval = 1 }
 
-// A stretch of a series that follows one pattern, from `start` up to, but not including, `end`.
-// The pattern's interval is counted from the week or month that `start` is in.
-pub data Part { pattern: Pattern, start: Day, end: Int }
-
-pub fn Part.span(self) -> Span { Span { start: @start, end: @end } }
+// A stretch of a series that follows one pattern, from its `first` day to its `last`. The
+// pattern's interval is counted from the week or month that the first day is in.
+pub data Part { pattern: Pattern, first: Day, last: Day }
 
 // Whether the day is inside this part, in a week or month that its interval doesn't skip.
 pub fn Part.covers(self, day: Day) -> Bool {
   unit = @pattern.rule.unit()
-  @span().has(day) and (unit.number_of(day) - unit.number_of(@start)) % @pattern.interval == 0
+  @first <= day <= @last and (unit.number_of(day) - unit.number_of(@first)) % @pattern.interval == 0
 }
 
 // Returns the days of this part's meetings in these months, in order.
 pub fn Part.days(self, grids: [Grid]) -> List<Day> {
   var found = List<Day>()
   for grid in grids {
-    first = grid.month.first_day().day_number()
+    start = grid.month.first_day().day_number()
     for day_of_month in @pattern.rule.days_in(grid) {
-      day: Day = first + day_of_month - 1
+      day: Day = start + day_of_month - 1
       if @covers(day) { found.push(day) }
     }
   }

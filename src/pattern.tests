@@ -4,7 +4,7 @@ fn dates(rule: Rule, from: Str, until: Str, interval: Interval = 1) -> Text {
   first = Date.parse(from) else panic("not a date")
   last = Date.parse(until) else panic("not a date")
   pattern = Pattern { rule, interval }
-  part = Part { pattern, start: first.day_number(), end: last.day_number() + 1 }
+  part = Part { pattern, first: first.day_number(), last: last.day_number() }
   part.days(grid.load(first.year_month(), last.year_month()))
     .map(day => "{days.date(day)}")
     .join(" ")

@@ -1,0 +1,97 @@
+// Reads the lines of a plan, and writes parts in the same words.
+import time { Date }
+import ./days { Day }
+import ./grid { Weekday }
+import ./pattern { Interval, Part, Pattern, Rule }
+
+pub table SyntaxError | message: Str {
+  not_utf8            | "the line isn't UTF-8"
+  bad_series          | "expected the series, as in: from DATE until DATE PATTERN"
+  backwards           | "the series ends before it starts"
+  bad_date            | "expected a date that exists, written as 2027-03-09"
+  bad_pattern         | "expected a pattern, as in: every month on the second Tuesday"
+  bad_interval        | "expected every week, every month, every N weeks or every N months, for N from 1"
+  bad_weekday         | "expected a weekday, such as Tuesday"
+  bad_nth             | "expected first, second, third, fourth, fifth or last"
+  bad_day             | "expected a day of the month from 1 to 31"
+}
+
+const ordinals: [Str; 5] = ["first", "second", "third", "fourth", "fifth"]
+
+// Returns a line's words in lower case, without any comment.
+pub fn words_of(line: [u8]) -> List<Text> {
+  text = line.utf8() else fail SyntaxError.not_utf8
+  text.cut('#').0.words().map(word => word.lower_ascii())
+}
+
+pub fn read_series(words: [Text]) -> Part {
+  ["from", from, "until", until, ..] = words else fail SyntaxError.bad_series
+  first = read_day(from)
+  last = read_day(until)
+  if last < first { fail SyntaxError.backwards }
+  Part { pattern: read_pattern(words[4..]), first, last }
+}
+
+fn read_day(word: Str) -> Day {
+  date = Date.parse(word) else fail SyntaxError.bad_date
+  date.day_number()
+}
+
+fn read_pattern(words: [Text]) -> Pattern {
+  on = words.find_where(word => word == "on") else fail SyntaxError.bad_pattern
+  day = words[on + 1..]
+  match words[..on] {
+    ["every", "week"] => Pattern { rule: read_weekly(day) }
+    ["every", "month"] => Pattern { rule: read_monthly(day) }
+    ["every", n, "week" | "weeks"] => Pattern { rule: read_weekly(day), interval: read_interval(n) }
+    ["every", n, "month" | "months"] => Pattern {
+      rule: read_monthly(day),
+      interval: read_interval(n),
+    }
+    else => fail SyntaxError.bad_interval
+  }
+}
+
+fn read_interval(word: Str) -> Interval {
+  number = word.parse_digits(10) else fail SyntaxError.bad_interval
+  Interval.of(number) else fail SyntaxError.bad_interval
+}
+
+fn read_weekly(words: [Text]) -> Rule {
+  [weekday] = words else fail SyntaxError.bad_weekday
+  :weekly(read_weekday(weekday))
+}
+
+fn read_monthly(words: [Text]) -> Rule {
+  match words {
+    ["the", "last", "day"] => :last_day
+    ["the", "last", weekday] => :last_weekday(read_weekday(weekday))
+    ["the", ordinal, weekday] => {
+      at = ordinals.find_where(each => each == ordinal) else fail SyntaxError.bad_nth
+      :nth_weekday(at + 1, read_weekday(weekday))
+    }
+    ["day", digits] => {
+      number = digits.parse_digits(10) else fail SyntaxError.bad_day
+      :day_of_month(time.Day.of(number) else fail SyntaxError.bad_day)
+    }
+    else => fail SyntaxError.bad_pattern
+  }
+}
+
+fn read_weekday(word: Str) -> Weekday { Weekday.from_name(word) else fail SyntaxError.bad_weekday }
+
+// Writes the line that `read_series` reads as this part.
+pub fn write_part(part: Part) -> Text {
+  Pattern { rule, interval } = part.pattern
+  unit = rule.unit().name
+  how_often = if interval == 1 { "{unit}" } else { "{interval} {unit}s" }
+  day = match rule {
+    :weekly(weekday) => "{weekday.title}"
+    :nth_weekday(n, weekday) => "the {ordinals[n - 1]} {weekday.title}"
+    :last_weekday(weekday) => "the last {weekday.title}"
+    :day_of_month(number) => "day {number}"
+    :last_day => "the last day"
+  }
+
+  "from {days.date(part.first)} until {days.date(part.last)} every {how_often} on {day}"
+}
