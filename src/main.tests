@@ -22,6 +22,8 @@ test "a plan is read from a file or standard input" with scenarios {
       2027-04-13 Tue
       2027-05-11 Tue
 
+    Canceled: none
+
     """
 
   with_tool(() => {

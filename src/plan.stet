@@ -1,7 +1,7 @@
-// Runs a plan, which is a line that describes a series.
-import ./days
+// Runs a plan, which is a line that describes a series, and then a line for each edit.
+import ./days { date }
 import ./grid
-import ./series { Series }
+import ./series { Refusal, Series }
 import ./syntax { SyntaxError }
 
 const byte_order_mark = "\u{feff}"
@@ -12,8 +12,13 @@ pub data NoSeries {}
 pub fn run(plan: [u8]) -> Series {
   var so_far: Series? = none
   for index, line in (plan.strip_prefix(byte_order_mark) else plan).split('\n').list() {
-    run_line(edit so_far, line) catch SyntaxError(error) {
-      fail Mistake { line_number: index + 1, message: error.message }
+    line_number = index + 1
+    run_line(edit so_far, line) catch e {
+      match e {
+        SyntaxError(error) => fail Mistake { line_number, message: error.message }
+        Refusal(refusal) => fail Mistake { line_number, message: explain(refusal) }
+        grid.WrongGrids(wrong) => fail wrong
+      }
     }
   }
 
@@ -23,8 +28,17 @@ pub fn run(plan: [u8]) -> Series {
 fn run_line(edit so_far: Series?, line: [u8]) {
   words = syntax.words_of(line)
   if words.is_empty() { return }
+  if edit so_far is some(started) { return started.apply(syntax.read_edit(words)) }
 
   part = syntax.read_series(words)
-  grids = grid.load(days.date(part.first).year_month(), days.date(part.last).year_month())
-  so_far = Series.new(part, grids)
+  so_far = Series.new(part, grid.load(date(part.first).year_month(), date(part.last).year_month()))
+}
+
+fn explain(refusal: Refusal) -> Text {
+  match refusal {
+    :no_meeting(day) =>
+      "the pattern has no meeting on {date(day)} (a moved meeting goes by its usual date)"
+    :is_canceled(day) => "the meeting of {date(day)} is canceled, so restore it before you move it"
+    :no_exception(day) => "the meeting of {date(day)} is neither moved nor canceled"
+  }
 }

@@ -3,10 +3,12 @@ import time { Date }
 import ./days { Day }
 import ./grid { Weekday }
 import ./pattern { Interval, Part, Pattern, Rule }
+import ./series { Edit }
 
 pub table SyntaxError | message: Str {
   not_utf8            | "the line isn't UTF-8"
   bad_series          | "expected the series, as in: from DATE until DATE PATTERN"
+  bad_edit            | "expected an edit, such as: cancel DATE, move DATE to DATE or restore DATE"
   backwards           | "the series ends before it starts"
   bad_date            | "expected a date that exists, written as 2027-03-09"
   bad_pattern         | "expected a pattern, as in: every month on the second Tuesday"
@@ -30,6 +32,15 @@ pub fn read_series(words: [Text]) -> Part {
   last = read_day(until)
   if last < first { fail SyntaxError.backwards }
   Part { pattern: read_pattern(words[4..]), first, last }
+}
+
+pub fn read_edit(words: [Text]) -> Edit {
+  match words {
+    ["cancel", day] => :cancel(read_day(day))
+    ["move", day, "to", to] => :move(read_day(day), read_day(to))
+    ["restore", day] => :restore(read_day(day))
+    else => fail SyntaxError.bad_edit
+  }
 }
 
 fn read_day(word: Str) -> Day {
