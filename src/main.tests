@@ -24,6 +24,8 @@ test "a plan is read from a file or standard input" with scenarios {
 
     Canceled: none
 
+    Stranded: none
+
     """
 
   with_tool(() => {

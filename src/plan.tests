@@ -55,3 +55,56 @@ test "an edit that makes no sense is refused" {
     == "the meeting of 2027-03-09 is neither moved nor canceled"
   expect refusal([spring, spring]).starts_with("expected an edit")
 }
+
+const to_last_thursday = "change all to every month on the last Thursday"
+const to_fifth_tuesday = "change all to every month on the fifth Tuesday"
+
+test "exceptions follow their months from the second Tuesday to the last Thursday" {
+  lines = [spring, "cancel 2027-03-09", "move 2027-04-13 to 2027-04-15", to_last_thursday]
+  expect section("Meetings", lines)
+    == ["2027-04-15 Thu  moved from 2027-04-29; carried over from 2027-04-13", "2027-05-27 Thu"]
+  expect section("Canceled", lines) == ["2027-03-25 Thu  carried over from 2027-03-09"]
+  expect section("Stranded", lines) == []
+}
+
+test "a missing fifth weekday strands its month's exception" {
+  lines = [spring, "cancel 2027-05-11", "move 2027-04-13 to 2027-04-15", to_fifth_tuesday]
+  expect section("Meetings", lines) == ["2027-03-30 Tue"]
+  expect section("Stranded", lines) == [
+    "move 2027-04-13 to 2027-04-15: the new pattern had no meeting that month",
+    "cancel 2027-05-11: the new pattern had no meeting that month",
+  ]
+}
+
+test "a stranded cancellation takes effect again, and a stranded move doesn't" {
+  lines = [
+    spring,
+    "cancel 2027-05-11",
+    "move 2027-04-13 to 2027-04-15",
+    to_fifth_tuesday,
+    to_last_thursday,
+  ]
+  expect section("Meetings", lines) == ["2027-03-25 Thu", "2027-04-29 Thu"]
+  expect section("Canceled", lines) == ["2027-05-27 Thu  carried over from 2027-05-11"]
+  expect section("Stranded", lines).size == 1
+}
+
+test "a weekly meeting's counterpart is in the same week, even in another month" {
+  lines = [
+    "from 2027-03-01 until 2027-04-30 every week on Tuesday",
+    "cancel 2027-03-09",
+    "cancel 2027-03-30",
+    "change all to every month on the first Friday",
+  ]
+
+  expect section("Meetings", lines) == ["2027-03-05 Fri"]
+  expect section("Canceled", lines) == ["2027-04-02 Fri  carried over from 2027-03-30"]
+  expect section("Stranded", lines)
+    == ["cancel 2027-03-09: the new pattern had no meeting that week"]
+}
+
+test "a canceled date that returns through other patterns is announced" {
+  lines = [spring, "cancel 2027-03-09", to_last_thursday, "change all to every week on Tuesday"]
+  expect section("Meetings", lines)[1] == "2027-03-09 Tue  BACK ON after being canceled"
+  expect section("Canceled", lines) == ["2027-03-23 Tue  carried over from 2027-03-09"]
+}

@@ -1,7 +1,8 @@
 // Writes out a series for people to read.
+import ./carry { Stranded }
 import ./days { Day, date }
 import ./grid { Weekday }
-import ./meeting { Meeting }
+import ./meeting { Exception, Meeting }
 import ./series { Series }
 import ./syntax
 
@@ -14,6 +15,10 @@ pub fn write(series: Series) -> Text {
     section("Series", series.parts.map(part => syntax.write_part(part))),
     section("Meetings", held.map(meeting => meeting_line(series, meeting))),
     section("Canceled", canceled.map(meeting => meeting_line(series, meeting))),
+    section(
+      "Stranded",
+      series.stranded.sorted_by(each => each.day).map(each => stranded_line(each)),
+    ),
   ]
 
   sections.join("\n")
@@ -26,9 +31,28 @@ fn meeting_line(series: Series, meeting: Meeting) -> Text {
   }
 
   if meeting.actual_day() != meeting.day { notes.push("moved from {date(meeting.day)}") }
+  if meeting.exception is some(exception) and exception.made_for != meeting.day {
+    notes.push("carried over from {date(exception.made_for)}")
+  }
 
   day = with_weekday(meeting.actual_day())
   if notes.is_empty() { day } else { "{day}  {notes.join("; ")}" }
+}
+
+fn stranded_line(stranded: Stranded) -> Text {
+  Exception { made_for, change } = stranded.exception
+  what = match change {
+    :canceled => "cancel {date(made_for)}"
+    :moved_to(day) => "move {date(made_for)} to {date(day)}"
+  }
+
+  carried = if stranded.day == made_for { "" } else { " (carried over to {date(stranded.day)})" }
+  why = match stranded.reason {
+    :no_counterpart(unit) => "the new pattern had no meeting that {unit.name}"
+    :taken => "its counterpart belonged to another meeting"
+  }
+
+  "{what}{carried}: {why}"
 }
 
 fn section(title: Str, lines: [Text]) -> Text {

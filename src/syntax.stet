@@ -8,7 +8,7 @@ import ./series { Edit }
 pub table SyntaxError | message: Str {
   not_utf8            | "the line isn't UTF-8"
   bad_series          | "expected the series, as in: from DATE until DATE PATTERN"
-  bad_edit            | "expected an edit, such as: cancel DATE, move DATE to DATE or restore DATE"
+  bad_edit            | "expected an edit, such as: cancel DATE, move DATE to DATE or change all to PATTERN"
   backwards           | "the series ends before it starts"
   bad_date            | "expected a date that exists, written as 2027-03-09"
   bad_pattern         | "expected a pattern, as in: every month on the second Tuesday"
@@ -39,6 +39,7 @@ pub fn read_edit(words: [Text]) -> Edit {
     ["cancel", day] => :cancel(read_day(day))
     ["move", day, "to", to] => :move(read_day(day), read_day(to))
     ["restore", day] => :restore(read_day(day))
+    ["change", "all", "to", ..] => :change_all(read_pattern(words[3..]))
     else => fail SyntaxError.bad_edit
   }
 }

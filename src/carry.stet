@@ -1,0 +1,98 @@
+// Decides what becomes of exceptions when a pattern changes.
+import ./days { Day, Unit }
+import ./meeting { Exception, Meeting }
+
+pub type Meetings = Map<Day, Meeting>
+
+pub type Reason =
+  | no_counterpart(Unit)  // The new pattern has no meeting in the same week or month.
+  | taken                 // It has one, but that's the counterpart of another meeting.
+
+// An exception that's no longer in effect, with the day and unit of the last meeting that had it.
+pub data Stranded { exception: Exception, day: Day, unit: Unit, reason: Reason }
+
+// Moves the exceptions of the meetings from `start` on to their counterparts in `after`, whose new
+// pattern repeats by `unit`. Returns those that couldn't be moved.
+pub fn carry_over(
+  before: Meetings,
+  edit after: Meetings,
+  start: Day,
+  unit: Unit,
+) -> List<Stranded> {
+  var stranded = List<Stranded>()
+  for day, meeting in before {
+    if day < start { continue }
+    exception = meeting.exception else continue
+
+    // A meeting whose day survives the change is its own counterpart.
+    if attach(edit after, day, exception) { continue }
+    if attach_nearby(before, edit after, day, shared_unit(meeting.unit, unit), exception)
+        is some(reason) {
+      stranded.push(Stranded { exception, day, unit: meeting.unit, reason })
+    }
+  }
+
+  stranded
+}
+
+// Gives the cancellations that earlier edits stranded another try, so that a month or a week that
+// was canceled stays so when it has a meeting again. Returns all that's still stranded.
+pub fn retry_cancellations(
+  stranded: [Stranded],
+  before: Meetings,
+  edit after: Meetings,
+  unit: Unit,
+) -> List<Stranded> {
+  var left = List<Stranded>()
+  for each in stranded {
+    if each.exception.change is :canceled
+        and attach_nearby(
+          before,
+          edit after,
+          each.day,
+          shared_unit(each.unit, unit),
+          each.exception,
+        ) is none {
+      continue
+    }
+
+    left.push(each)
+  }
+
+  left
+}
+
+// Two monthly meetings correspond if they're in the same month. If either is weekly, it takes the
+// same week, since one canceled Tuesday says nothing about the rest of its month.
+fn shared_unit(one: Unit, other: Unit) -> Unit {
+  if one is :month and other is :month { :month } else { :week }
+}
+
+// Attaches the exception to the meeting that the change added in the same week or month as `day`.
+// Returns none if it did, and otherwise why it couldn't.
+fn attach_nearby(
+  before: Meetings,
+  edit after: Meetings,
+  day: Day,
+  unit: Unit,
+  exception: Exception,
+) -> Reason? {
+  var reason = Reason.no_counterpart(unit)
+  period = unit.around(day)
+  for number in period.start..period.end {
+    nearby = Day.of(number) else continue  // The calendar's first and last weeks aren't whole.
+    if not after.has(nearby) { continue }
+    if not before.has(nearby) and attach(edit after, nearby, exception) { return none }
+    reason = :taken
+  }
+
+  reason
+}
+
+// Returns false if there's no meeting on that day, or it already has an exception.
+fn attach(edit meetings: Meetings, day: Day, exception: Exception) -> Bool {
+  meeting = meetings.get(day) else return false
+  if meeting.exception is not none { return false }
+  meetings[day] = Meeting { ..meeting, exception }
+  true
+}
