@@ -40,5 +40,7 @@ fn explain(refusal: Refusal) -> Text {
       "the pattern has no meeting on {date(day)} (a moved meeting goes by its usual date)"
     :is_canceled(day) => "the meeting of {date(day)} is canceled, so restore it before you move it"
     :no_exception(day) => "the meeting of {date(day)} is neither moved nor canceled"
+    :strands_earlier(day, to) =>
+      "this would strand the meeting of {date(day)}, which was moved ahead to {date(to)}"
   }
 }

@@ -108,3 +108,63 @@ test "a canceled date that returns through other patterns is announced" {
   expect section("Meetings", lines)[1] == "2027-03-09 Tue  BACK ON after being canceled"
   expect section("Canceled", lines) == ["2027-03-23 Tue  carried over from 2027-03-09"]
 }
+
+test "a change to later meetings splits the series, and leaves earlier exceptions alone" {
+  lines = [
+    spring,
+    "move 2027-03-09 to 2027-04-20",
+    "cancel 2027-05-11",
+    "change 2027-04-13 and later to every month on the last Thursday",
+  ]
+
+  expect section("Series", lines) == [
+    "from 2027-03-01 until 2027-03-31 every month on the second Tuesday",
+    "from 2027-04-01 until 2027-05-31 every month on the last Thursday",
+  ]
+  expect section("Meetings", lines) == ["2027-04-20 Tue  moved from 2027-03-09", "2027-04-29 Thu"]
+  expect section("Canceled", lines) == ["2027-05-27 Thu  carried over from 2027-05-11"]
+}
+
+test "the named meeting may move back in its month, but not as far as the one before" {
+  to_first_monday = "and later to every month on the first Monday"
+  expect section("Meetings", [spring, "change 2027-04-13 {to_first_monday}"])
+    == ["2027-03-09 Tue", "2027-04-05 Mon", "2027-05-03 Mon"]
+
+  weekly = "from 2027-04-01 until 2027-05-31 every week on Tuesday"
+  expect section("Meetings", [weekly, "change 2027-04-13 {to_first_monday}"])
+    == ["2027-04-06 Tue", "2027-05-03 Mon"]
+}
+
+test "a weekly pattern begins in the named meeting's week" {
+  expect section("Meetings", [spring, "change 2027-05-11 and later to every 2 weeks on Monday"])
+    == ["2027-03-09 Tue", "2027-04-13 Tue", "2027-05-10 Mon", "2027-05-24 Mon"]
+}
+
+test "an edit to later meetings can't strand one that was moved ahead of it" {
+  moved = "move 2027-05-11 to 2027-03-20"
+  expect refusal([spring, moved, "change 2027-04-13 and later to every month on the fifth Tuesday"])
+    == "this would strand the meeting of 2027-05-11, which was moved ahead to 2027-03-20"
+
+  // The named meeting itself is never an earlier one.
+  lines = [spring, moved, "change 2027-05-11 and later to every month on the fifth Tuesday"]
+  expect section("Stranded", lines).size == 1
+}
+
+test "when two meetings have one counterpart, the earlier one's exception gets it" {
+  // The week of 1 March has a weekly meeting, and the rest of the month has a monthly one.
+  mixed: List<Str> = [
+    "from 2027-03-01 until 2027-03-31 every week on Monday",
+    "change 2027-03-08 and later to every month on the last Thursday",
+    "cancel 2027-03-25",
+  ]
+
+  lines = mixed + ["move 2027-03-01 to 2027-03-02", "change all to every month on the first Friday"]
+  expect section("Meetings", lines)
+    == ["2027-03-02 Tue  moved from 2027-03-05; carried over from 2027-03-01"]
+  expect section("Stranded", lines)
+    == ["cancel 2027-03-25: its counterpart belonged to another meeting"]
+
+  // A meeting that keeps its date doesn't pick up another's cancellation.
+  expect section("Meetings", mixed + ["change all to every month on the first Monday"])
+    == ["2027-03-01 Mon"]
+}

@@ -1,6 +1,6 @@
 // A series of meetings, and the edits that can be made to it.
 import ./carry { Meetings, Stranded }
-import ./days { Day, Span }
+import ./days { Day, Span, Unit }
 import ./grid { Grid }
 import ./meeting { Change, Exception, Meeting }
 import ./pattern { Part, Pattern }
@@ -18,10 +18,17 @@ pub type Series {
 }
 
 // An edit names a meeting by its usual day.
-pub type Edit = cancel(Day) | move(Day, to: Day) | restore(Day) | change_all(Pattern)
+pub type Edit = cancel(Day) | move(Day, to: Day) | restore(Day) | change(Scope, Pattern)
 
-// Why an edit can't be made. Each case holds a meeting's usual day.
-pub type Refusal = no_meeting(Day) | is_canceled(Day) | no_exception(Day)
+// The whole series, or one meeting and those after it.
+pub type Scope = all | from(Day)
+
+// Why an edit can't be made. The first day in each case is a meeting's usual one.
+pub type Refusal =
+  | no_meeting(Day)
+  | is_canceled(Day)
+  | no_exception(Day)
+  | strands_earlier(Day, moved_to: Day)
 
 // The grids have to be those of the part's months. No edit reaches outside them.
 pub fn Series.new(part: Part, take grids: List<Grid>) -> Series {
@@ -41,7 +48,7 @@ pub fn Series.apply(edit self, request: Edit) {
     :cancel(day) => @cancel(day)
     :move(day, to) => @move(day, to)
     :restore(day) => @restore(day)
-    :change_all(pattern) => @change_all(pattern)
+    :change(scope, pattern) => @change(scope, pattern)
   }
 }
 
@@ -71,12 +78,13 @@ fn Series.restore(edit self, day: Day) {
   @meetings[day] = Meeting { ..meeting, exception: none }
 }
 
-fn Series.change_all(edit self, pattern: Pattern) {
-  part = Part { pattern, first: @span.start, last: @span.end - 1 }
+fn Series.change(edit self, scope: Scope, pattern: Pattern) {
   unit = pattern.rule.unit()
-  var after: Meetings = Map()
+  part = Part { pattern, first: @start_of(scope, unit), last: @span.end - 1 }
+  var after = @meetings_before(part.first)
   add_meetings(edit after, part, @grids)
   newly_stranded = carry.carry_over(@meetings, edit after, part.first, unit)
+  @protect_earlier(scope, newly_stranded)
   @stranded = carry.retry_cancellations(@stranded, @meetings, edit after, unit) + newly_stranded
 
   for day, meeting in after {
@@ -84,5 +92,39 @@ fn Series.change_all(edit self, pattern: Pattern) {
   }
 
   @meetings = after
-  @parts = [part]
+  @parts = parts_before(@parts, part.first) + [part]
+}
+
+// Returns the first day that an edit replaces. An edit from a meeting takes in the rest of that
+// meeting's week or month, since its counterpart may come sooner, but stops at the meeting before.
+fn Series.start_of(self, scope: Scope, unit: Unit) -> Day {
+  :from(day) = scope else return @span.start
+  earliest = max(unit.around(@meeting_on(day).day).start, @span.start)
+  var start = day
+  while start > earliest and not @meetings.has(start - 1) { start -= 1 }
+  start
+}
+
+// A meeting that was moved ahead of the one that an edit starts from counts as an earlier one, so
+// the edit mustn't take it off the calendar.
+fn Series.protect_earlier(self, scope: Scope, stranded: [Stranded]) {
+  :from(day) = scope else return
+  first_affected = min(day, @meeting_on(day).actual_day())
+  for each in stranded {
+    if each.exception.change is :moved_to(to) and to < first_affected {
+      fail Refusal.strands_earlier(each.day, to)
+    }
+  }
+}
+
+fn Series.meetings_before(self, start: Day) -> Meetings {
+  var kept = copy @meetings
+  kept.retain((day, _) => day < start)
+  kept
+}
+
+fn parts_before(parts: [Part], start: Day) -> List<Part> {
+  parts
+    .filter(part => part.first < start)
+    .map(part => Part { ..part, last: min(part.last, start - 1) })
 }

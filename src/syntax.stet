@@ -39,7 +39,9 @@ pub fn read_edit(words: [Text]) -> Edit {
     ["cancel", day] => :cancel(read_day(day))
     ["move", day, "to", to] => :move(read_day(day), read_day(to))
     ["restore", day] => :restore(read_day(day))
-    ["change", "all", "to", ..] => :change_all(read_pattern(words[3..]))
+    ["change", "all", "to", ..] => :change(:all, read_pattern(words[3..]))
+    ["change", day, "and", "later", "to", ..] =>
+      :change(:from(read_day(day)), read_pattern(words[5..]))
     else => fail SyntaxError.bad_edit
   }
 }
