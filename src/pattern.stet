@@ -68,3 +68,11 @@ pub fn Part.days(self, grids: [Grid]) -> List<Day> {
 
   found
 }
+
+// Splits the part in two, so that the second starts on `day`. That one counts its interval afresh,
+// which only keeps the rhythm because `day` isn't in a week or month that the interval skips.
+pub fn Part.split(self, day: Day) -> (Part, Part) {
+  require @covers(day) and @first < day
+
+  (Part { ..self, last: day - 1 }, Part { ..self, first: day })
+}

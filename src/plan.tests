@@ -168,3 +168,21 @@ test "when two meetings have one counterpart, the earlier one's exception gets i
   expect section("Meetings", mixed + ["change all to every month on the first Monday"])
     == ["2027-03-01 Mon"]
 }
+
+test "a split keeps the rhythm of an interval, and the exceptions on both sides" {
+  lines: List<Str> = [
+    "from 2027-01-01 until 2027-12-31 every 3 months on the second Tuesday",
+    "cancel 2027-01-12",
+    "move 2027-04-13 to 2027-04-01",
+  ]
+
+  split = lines + ["split at 2027-04-13", "split at 2027-04-13"]
+  expect section("Series", split) == [
+    "from 2027-01-01 until 2027-04-12 every 3 months on the second Tuesday",
+    "from 2027-04-13 until 2027-12-31 every 3 months on the second Tuesday",
+  ]
+
+  for title in ["Meetings", "Canceled", "Stranded"] {
+    expect section(title, split) == section(title, lines)
+  }
+}

@@ -18,7 +18,12 @@ pub type Series {
 }
 
 // An edit names a meeting by its usual day.
-pub type Edit = cancel(Day) | move(Day, to: Day) | restore(Day) | change(Scope, Pattern)
+pub type Edit =
+  | cancel(Day)
+  | move(Day, to: Day)
+  | restore(Day)
+  | change(Scope, Pattern)
+  | split(Day)
 
 // The whole series, or one meeting and those after it.
 pub type Scope = all | from(Day)
@@ -49,6 +54,7 @@ pub fn Series.apply(edit self, request: Edit) {
     :move(day, to) => @move(day, to)
     :restore(day) => @restore(day)
     :change(scope, pattern) => @change(scope, pattern)
+    :split(day) => @split(day)
   }
 }
 
@@ -93,6 +99,16 @@ fn Series.change(edit self, scope: Scope, pattern: Pattern) {
 
   @meetings = after
   @parts = parts_before(@parts, part.first) + [part]
+}
+
+// Makes the meeting the first of its part. It already is if a part starts on its day.
+fn Series.split(edit self, day: Day) {
+  _ = @meeting_on(day)
+  at = @parts.find_where(part => part.covers(day)) else panic("each meeting comes from a part")
+  if @parts[at].first == day { return }
+  (earlier, later) = @parts[at].split(day)
+  @parts[at] = earlier
+  @parts.insert(at + 1, later)
 }
 
 // Returns the first day that an edit replaces. An edit from a meeting takes in the rest of that

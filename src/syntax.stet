@@ -42,6 +42,7 @@ pub fn read_edit(words: [Text]) -> Edit {
     ["change", "all", "to", ..] => :change(:all, read_pattern(words[3..]))
     ["change", day, "and", "later", "to", ..] =>
       :change(:from(read_day(day)), read_pattern(words[5..]))
+    ["split", "at", day] => :split(read_day(day))
     else => fail SyntaxError.bad_edit
   }
 }
