@@ -7,6 +7,7 @@ pub type Meetings = Map<Day, Meeting>
 pub type Reason =
   | no_counterpart(Unit)  // The new pattern has no meeting in the same week or month.
   | taken                 // It has one, but that's the counterpart of another meeting.
+  | series_ended
 
 // An exception that's no longer in effect, with the day and unit of the last meeting that had it.
 pub data Stranded { exception: Exception, day: Day, unit: Unit, reason: Reason }
@@ -29,6 +30,18 @@ pub fn carry_over(
     if attach_nearby(before, edit after, day, shared_unit(meeting.unit, unit), exception)
         is some(reason) {
       stranded.push(Stranded { exception, day, unit: meeting.unit, reason })
+    }
+  }
+
+  stranded
+}
+
+// Returns the exceptions of the meetings from `start` on, for a series that now ends before them.
+pub fn strand_all(meetings: Meetings, start: Day) -> List<Stranded> {
+  var stranded = List<Stranded>()
+  for day, meeting in meetings {
+    if day >= start and meeting.exception is some(exception) {
+      stranded.push(Stranded { exception, day, unit: meeting.unit, reason: :series_ended })
     }
   }
 

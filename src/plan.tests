@@ -186,3 +186,25 @@ test "a split keeps the rhythm of an interval, and the exceptions on both sides"
     expect section(title, split) == section(title, lines)
   }
 }
+
+test "canceling later meetings ends the series, and strands their exceptions" {
+  lines = [spring, "move 2027-05-11 to 2027-05-12", "cancel 2027-04-13 and later"]
+  expect section("Meetings", lines) == ["2027-03-09 Tue"]
+  expect section("Canceled", lines) == ["everything from 2027-04-01 on"]
+  expect section("Stranded", lines)
+    == ["move 2027-05-11 to 2027-05-12: the series was ended before it"]
+
+  expect refusal([spring, "move 2027-05-11 to 2027-03-20", "cancel 2027-04-13 and later"])
+    .starts_with("this would strand the meeting of 2027-05-11")
+}
+
+test "a meeting that was canceled with the later ones doesn't return sooner in its month" {
+  lines = [spring, "cancel 2027-04-13 and later", "change all to every month on the first Monday"]
+  expect section("Meetings", lines) == ["2027-03-01 Mon"]
+}
+
+test "a series that's wholly canceled stays so" {
+  expect section("Meetings", [spring, "cancel all"]) == []
+  expect section("Canceled", [spring, "cancel all"]) == ["everything from 2027-03-01 on"]
+  expect refusal([spring, "cancel all", to_last_thursday]) == "the whole series has been canceled"
+}

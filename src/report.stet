@@ -10,11 +10,14 @@ pub fn write(series: Series) -> Text {
   meetings = series.meetings.values()
   held =
     meetings.filter(meeting => not meeting.is_canceled()).sorted_by(meeting => meeting.actual_day())
-  canceled = meetings.filter(meeting => meeting.is_canceled())
+  var canceled =
+    meetings.filter(meeting => meeting.is_canceled()).map(meeting => meeting_line(series, meeting))
+  if series.is_cut_short { canceled.push("everything from {date(series.span.end)} on") }
+
   sections = [
     section("Series", series.parts.map(part => syntax.write_part(part))),
     section("Meetings", held.map(meeting => meeting_line(series, meeting))),
-    section("Canceled", canceled.map(meeting => meeting_line(series, meeting))),
+    section("Canceled", canceled),
     section(
       "Stranded",
       series.stranded.sorted_by(each => each.day).map(each => stranded_line(each)),
@@ -50,6 +53,7 @@ fn stranded_line(stranded: Stranded) -> Text {
   why = match stranded.reason {
     :no_counterpart(unit) => "the new pattern had no meeting that {unit.name}"
     :taken => "its counterpart belonged to another meeting"
+    :series_ended => "the series was ended before it"
   }
 
   "{what}{carried}: {why}"

@@ -8,6 +8,8 @@ import ./pattern { Part, Pattern }
 pub type Series {
   grids: List<Grid>,
   pub readonly span: Span,
+  // Whether an edit canceled all that came after the span.
+  pub readonly is_cut_short: Bool = false,
   pub readonly parts: List<Part>,
   pub readonly meetings: Meetings,  // These are added in order of their usual days.
   pub readonly stranded: List<Stranded> = [],
@@ -24,12 +26,14 @@ pub type Edit =
   | restore(Day)
   | change(Scope, Pattern)
   | split(Day)
+  | end(Scope)
 
 // The whole series, or one meeting and those after it.
 pub type Scope = all | from(Day)
 
-// Why an edit can't be made. The first day in each case is a meeting's usual one.
+// Why an edit can't be made. A case's first day is a meeting's usual one.
 pub type Refusal =
+  | all_canceled
   | no_meeting(Day)
   | is_canceled(Day)
   | no_exception(Day)
@@ -55,6 +59,7 @@ pub fn Series.apply(edit self, request: Edit) {
     :restore(day) => @restore(day)
     :change(scope, pattern) => @change(scope, pattern)
     :split(day) => @split(day)
+    :end(scope) => @end(scope)
   }
 }
 
@@ -85,6 +90,7 @@ fn Series.restore(edit self, day: Day) {
 }
 
 fn Series.change(edit self, scope: Scope, pattern: Pattern) {
+  if @span.end <= @span.start { fail Refusal.all_canceled }
   unit = pattern.rule.unit()
   part = Part { pattern, first: @start_of(scope, unit), last: @span.end - 1 }
   var after = @meetings_before(part.first)
@@ -99,6 +105,23 @@ fn Series.change(edit self, scope: Scope, pattern: Pattern) {
 
   @meetings = after
   @parts = parts_before(@parts, part.first) + [part]
+}
+
+// Cancels meetings by ending the series before them, so that no later pattern can bring them back.
+// That takes the rest of the first one's week or month too, where it might have had a counterpart.
+fn Series.end(edit self, scope: Scope) {
+  start = match scope {
+    :all => @span.start
+    :from(day) => @start_of(scope, @meeting_on(day).unit)
+  }
+
+  newly_stranded = carry.strand_all(@meetings, start)
+  @protect_earlier(scope, newly_stranded)
+  @stranded.append(newly_stranded)
+  @meetings = @meetings_before(start)
+  @parts = parts_before(@parts, start)
+  @span.end = start
+  @is_cut_short = true
 }
 
 // Makes the meeting the first of its part. It already is if a part starts on its day.

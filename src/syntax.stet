@@ -36,6 +36,8 @@ pub fn read_series(words: [Text]) -> Part {
 
 pub fn read_edit(words: [Text]) -> Edit {
   match words {
+    ["cancel", "all"] => :end(:all)
+    ["cancel", day, "and", "later"] => :end(:from(read_day(day)))
     ["cancel", day] => :cancel(read_day(day))
     ["move", day, "to", to] => :move(read_day(day), read_day(to))
     ["restore", day] => :restore(read_day(day))
