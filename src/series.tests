@@ -1,0 +1,129 @@
+// Makes generated edits to a series, and after each one tries the rules and compares with the
+// model.
+import ./model { Entry, Model }
+import ./pattern { Rule }
+
+// A step picks its meeting by position, so that most steps name one that exists.
+type Step =
+  | cancel(u8)
+  | move(u8, by: i8)
+  | restore(u8)
+  | split(u8)
+  | change_later(u8, Rhythm)
+  | change_all(Rhythm)
+  | end_later(u8)
+  | anything(Edit)
+
+type Short = Int where 1 <= it <= 3
+data Rhythm { rule: Rule, interval: Short }
+
+fn Rhythm.pattern(self) -> Pattern { Pattern { rule: @rule, interval: @interval } }
+
+fn edit_for(step: Step, series: Series) -> Edit {
+  match step {
+    :cancel(n) => :cancel(pick(series, n))
+    :move(n, by) => :move(pick(series, n), pick(series, n) + by)
+    :restore(n) => :restore(pick(series, n))
+    :split(n) => :split(pick(series, n))
+    :change_later(n, rhythm) => :change(:from(pick(series, n)), rhythm.pattern())
+    :change_all(rhythm) => :change(:all, rhythm.pattern())
+    :end_later(n) => :end(:from(pick(series, n)))
+    :anything(request) => request
+  }
+}
+
+fn pick(series: Series, n: u8) -> Day {
+  usual_days = series.meetings.keys()
+  if usual_days.is_empty() { 0 } else { usual_days[Int(n) % usual_days.size] }
+}
+
+// Returns five months that start around the end of 2027, so they take in a new year and a leap day.
+fn new_series(rhythm: Rhythm, offset: u8) -> Series {
+  first = 21_100 + Int(offset) % 64
+  part = Part { pattern: rhythm.pattern(), first, last: first + 150 }
+  Series.new(part, grid.load(days.date(part.first).year_month(), days.date(part.last).year_month()))
+}
+
+fn as_model(series: Series) -> Model {
+  Model {
+    first: series.span.start,
+    last: series.span.end - 1,
+    entries: series.meetings.values().map(each => Entry {
+      day: each.day,
+      is_monthly: each.unit is :month,
+      exception: each.exception,
+    }),
+    stranded: series.stranded.map(each => Entry {
+      day: each.day,
+      is_monthly: each.unit is :month,
+      exception: each.exception,
+    }),
+    ever_canceled: series.ever_canceled,
+  }
+}
+
+test "edits agree with the plain model" (rhythm: Rhythm, offset: u8, steps: List<Step>) {
+  var series = new_series(rhythm, offset)
+  Part { pattern, first, last } = series.parts[0]
+  var expected = Model { first, last, entries: model.entries_of(pattern, first, last) }
+  expect as_model(series) == expected
+
+  for step in steps {
+    request = edit_for(step, series)
+    var should_refuse = false, was_refused = false
+    { expected = expected.after(request) } catch _ { should_refuse = true }
+    series.apply(request) catch _ { was_refused = true }
+    expect was_refused == should_refuse
+    expect as_model(series) == expected
+
+    // The parts that are printed describe just the meetings that are printed.
+    described = series.parts.flat_map(part => model.entries_of(part.pattern, part.first, part.last))
+    expect described.map(entry => entry.day) == series.meetings.keys()
+  }
+}
+
+fn after_steps(rhythm: Rhythm, offset: u8, steps: [Step]) -> Series {
+  var series = new_series(rhythm, offset)
+  for step in steps {
+    series.apply(edit_for(step, series)) catch _ {}
+  }
+
+  series
+}
+
+test "changing later meetings to the pattern that they have changes no date" (
+  rhythm: Rhythm,
+  offset: u8,
+  steps: List<Step>,
+) {
+  before = after_steps(rhythm, offset, steps)
+  part = before.parts.last() else return
+  for day in part.days(before.grids) {
+    var series = copy before
+    series.apply(:change(:from(day), part.pattern))
+    expect as_model(series) == as_model(before)
+  }
+}
+
+test "an edit to later meetings takes nothing earlier off the calendar" (
+  rhythm: Rhythm,
+  offset: u8,
+  steps: List<Step>,
+  new: Rhythm?,
+) {
+  before = after_steps(rhythm, offset, steps)
+  for day, named in before.meetings {
+    var series = copy before
+    series.apply(
+      if new is some(each) { :change(:from(day), each.pattern()) } else { :end(:from(day)) }
+    ) catch _ {}
+    var calendar = held_days(series)
+    for earlier in held_days(before).filter(each => each < min(day, named.actual_day())) {
+      _ = calendar.remove(calendar.find(earlier) else panic("a meeting was lost"))
+    }
+  }
+}
+
+fn held_days(series: Series) -> List<Day> {
+  series.meetings.values().filter(each => not each.is_canceled()).map(each => each.actual_day())
+}
