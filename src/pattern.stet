@@ -57,6 +57,8 @@ pub fn Part.covers(self, day: Day) -> Bool {
 
 // Returns the days of this part's meetings in these months, in order.
 pub fn Part.days(self, grids: [Grid]) -> List<Day> {
+  claim every day in result { @covers(day) }
+
   var found = List<Day>()
   for grid in grids {
     start = grid.month.first_day().day_number()
@@ -73,6 +75,11 @@ pub fn Part.days(self, grids: [Grid]) -> List<Day> {
 // which only keeps the rhythm because `day` isn't in a week or month that the interval skips.
 pub fn Part.split(self, day: Day) -> (Part, Part) {
   require @covers(day) and @first < day
+  claim result.0.pattern == @pattern and result.1.pattern == @pattern
+  claim every other: Day {
+    result.0.covers(other) == (@covers(other) and other < day)
+      and result.1.covers(other) == (@covers(other) and other >= day)
+  }
 
   (Part { ..self, last: day - 1 }, Part { ..self, first: day })
 }

@@ -3,7 +3,7 @@ import ./carry { Meetings, Stranded }
 import ./days { Day, Span, Unit }
 import ./grid { Grid }
 import ./meeting { Change, Exception, Meeting }
-import ./pattern { Part, Pattern }
+import ./pattern { Part, Pattern, Rule }
 
 pub type Series {
   grids: List<Grid>,
@@ -126,12 +126,24 @@ fn Series.end(edit self, scope: Scope) {
 
 // Makes the meeting the first of its part. It already is if a part starts on its day.
 fn Series.split(edit self, day: Day) {
+  // **A split changes no date.** Only the parts change, and each day is under the same rule as it
+  // was.
+  claim succeeds == (old @meetings).has(day)
+  claim identical(self, Series { ..old self, parts: @parts })
+  claim every other: Day, rule: Rule {
+    follows(@parts, other, rule) == follows(old @parts, other, rule)
+  }
+
   _ = @meeting_on(day)
   at = @parts.find_where(part => part.covers(day)) else panic("each meeting comes from a part")
   if @parts[at].first == day { return }
   (earlier, later) = @parts[at].split(day)
   @parts[at] = earlier
   @parts.insert(at + 1, later)
+}
+
+spec fn follows(parts: [Part], day: Day, rule: Rule) -> Bool {
+  any part in parts { part.pattern.rule == rule and part.covers(day) }
 }
 
 // Returns the first day that an edit replaces. An edit from a meeting takes in the rest of that
