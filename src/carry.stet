@@ -12,6 +12,17 @@ pub type Reason =
 // An exception that's no longer in effect, with the day and unit of the last meeting that had it.
 pub data Stranded { exception: Exception, day: Day, unit: Unit, reason: Reason }
 
+// Whether the meetings are the same, except that some which had no exception may now have one.
+pub spec fn only_gains_exceptions(before: Meetings, after: Meetings) -> Bool {
+  every day: Day {
+    match (before.get(day), after.get(day)) {
+      (none, none) => true
+      (some(was), some(now)) => now == was or was == Meeting { ..now, exception: none }
+      else => false
+    }
+  }
+}
+
 // Moves the exceptions of the meetings from `start` on to their counterparts in `after`, whose new
 // pattern repeats by `unit`. Returns those that couldn't be moved.
 pub fn carry_over(
@@ -20,6 +31,11 @@ pub fn carry_over(
   start: Day,
   unit: Unit,
 ) -> List<Stranded> {
+  claim only_gains_exceptions(old after, after)
+  claim every day: Day {
+    if day < start and before.has(day) { after.get(day) == (old after).get(day) }
+  }
+
   var stranded = List<Stranded>()
   for day, meeting in before {
     if day < start { continue }
@@ -56,6 +72,9 @@ pub fn retry_cancellations(
   edit after: Meetings,
   unit: Unit,
 ) -> List<Stranded> {
+  claim only_gains_exceptions(old after, after)
+  claim every day, _ in before { after.get(day) == (old after).get(day) }
+
   var left = List<Stranded>()
   for each in stranded {
     if each.exception.change is :canceled
@@ -90,6 +109,9 @@ fn attach_nearby(
   unit: Unit,
   exception: Exception,
 ) -> Reason? {
+  claim only_gains_exceptions(old after, after)
+  claim every other, _ in before { after.get(other) == (old after).get(other) }
+
   var reason = Reason.no_counterpart(unit)
   period = unit.around(day)
   for number in period.start..period.end {

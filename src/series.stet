@@ -18,6 +18,7 @@ pub type Series {
   // again, by whatever chain of edits, the report announces it.
   pub readonly ever_canceled: Set<Day> = Set(),
 }
+  claim every day, meeting in @meetings { meeting.day == day and @span.has(day) }
 
 // An edit names a meeting by its usual day.
 pub type Edit =
@@ -47,12 +48,31 @@ pub fn Series.new(part: Part, take grids: List<Grid>) -> Series {
 }
 
 fn add_meetings(edit meetings: Meetings, part: Part, grids: [Grid]) {
+  claim every day: Day {
+    meetings.get(day) == (old meetings).get(day)
+      or (part.covers(day) and meetings.get(day) == Meeting { day, unit: part.pattern.rule.unit() })
+  }
+
   for day in part.days(grids) {
     meetings[day] = Meeting { day, unit: part.pattern.rule.unit() }
   }
 }
 
 pub fn Series.apply(edit self, request: Edit) {
+  claim if fails { identical(self, old self) }
+
+  // **An edit to later meetings never changes an earlier one.**
+  claim if request is :change(scope, _) | :end(scope) {
+    keeps_earlier(old @meetings, @meetings, scope)
+  }
+
+  // An edit to one meeting changes no other.
+  claim if request is :cancel(named) | :move(named, _) | :restore(named) {
+    identical(@stranded, old @stranded) and every day: Day {
+      day == named or @meetings.get(day) == (old @meetings).get(day)
+    }
+  }
+
   match request {
     :cancel(day) => @cancel(day)
     :move(day, to) => @move(day, to)
@@ -60,6 +80,16 @@ pub fn Series.apply(edit self, request: Edit) {
     :change(scope, pattern) => @change(scope, pattern)
     :split(day) => @split(day)
     :end(scope) => @end(scope)
+  }
+}
+
+// Whether nothing was changed, removed or added, up to the last meeting before the scope.
+spec fn keeps_earlier(before: Meetings, after: Meetings, scope: Scope) -> Bool {
+  :from(named) = scope else return true
+  every earlier, _ in before {
+    every day: Day {
+      if day <= earlier < named { after.get(day) == before.get(day) }
+    }
   }
 }
 
@@ -90,6 +120,9 @@ fn Series.restore(edit self, day: Day) {
 }
 
 fn Series.change(edit self, scope: Scope, pattern: Pattern) {
+  claim if fails { identical(self, old self) }
+  claim keeps_earlier(old @meetings, @meetings, scope)
+
   if @span.end <= @span.start { fail Refusal.all_canceled }
   unit = pattern.rule.unit()
   part = Part { pattern, first: @start_of(scope, unit), last: @span.end - 1 }
@@ -110,6 +143,9 @@ fn Series.change(edit self, scope: Scope, pattern: Pattern) {
 // Cancels meetings by ending the series before them, so that no later pattern can bring them back.
 // That takes the rest of the first one's week or month too, where it might have had a counterpart.
 fn Series.end(edit self, scope: Scope) {
+  claim if fails { identical(self, old self) }
+  claim keeps_earlier(old @meetings, @meetings, scope)
+
   start = match scope {
     :all => @span.start
     :from(day) => @start_of(scope, @meeting_on(day).unit)
@@ -149,6 +185,11 @@ spec fn follows(parts: [Part], day: Day, rule: Rule) -> Bool {
 // Returns the first day that an edit replaces. An edit from a meeting takes in the rest of that
 // meeting's week or month, since its counterpart may come sooner, but stops at the meeting before.
 fn Series.start_of(self, scope: Scope, unit: Unit) -> Day {
+  claim if succeeds { result == @span.start or @span.has(result) }
+  claim if succeeds and scope is :from(named) {
+    result <= named and every day, _ in @meetings { day < result or day >= named }
+  }
+
   :from(day) = scope else return @span.start
   earliest = max(unit.around(@meeting_on(day).day).start, @span.start)
   var start = day
@@ -169,6 +210,10 @@ fn Series.protect_earlier(self, scope: Scope, stranded: [Stranded]) {
 }
 
 fn Series.meetings_before(self, start: Day) -> Meetings {
+  claim every day: Day {
+    result.get(day) == if day < start { @meetings.get(day) } else { none }
+  }
+
   var kept = copy @meetings
   kept.retain((day, _) => day < start)
   kept
