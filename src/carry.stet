@@ -12,6 +12,18 @@ pub type Reason =
 // An exception that's no longer in effect, with the day and unit of the last meeting that had it.
 pub data Stranded { exception: Exception, day: Day, unit: Unit, reason: Reason }
 
+pub spec fn times_in(meetings: [Meeting], exception: Exception) -> Int {
+  meetings.count(meeting => meeting.exception == exception)
+}
+
+pub spec fn times_attached(meetings: Meetings, exception: Exception) -> Int {
+  meetings.values().count(meeting => meeting.exception == exception)
+}
+
+pub spec fn times_listed(stranded: [Stranded], exception: Exception) -> Int {
+  stranded.count(each => each.exception == exception)
+}
+
 // Whether the meetings are the same, except that some which had no exception may now have one.
 pub spec fn only_gains_exceptions(before: Meetings, after: Meetings) -> Bool {
   every day: Day {
@@ -23,42 +35,59 @@ pub spec fn only_gains_exceptions(before: Meetings, after: Meetings) -> Bool {
   }
 }
 
-// Moves the exceptions of the meetings from `start` on to their counterparts in `after`, whose new
-// pattern repeats by `unit`. Returns those that couldn't be moved.
+// Moves the exceptions of the replaced meetings to their counterparts in `after`, whose new pattern
+// repeats by `unit`. Returns those that couldn't be moved.
 pub fn carry_over(
+  replaced: [Meeting],
   before: Meetings,
   edit after: Meetings,
-  start: Day,
   unit: Unit,
 ) -> List<Stranded> {
   claim only_gains_exceptions(old after, after)
   claim every day: Day {
-    if day < start and before.has(day) { after.get(day) == (old after).get(day) }
+    if before.has(day) and replaced.all(meeting => meeting.day != day) {
+      after.get(day) == (old after).get(day)
+    }
+  }
+
+  claim every each: Exception {
+    times_attached(after, each) + times_listed(result, each)
+      == times_attached(old after, each) + times_in(replaced, each)
   }
 
   var stranded = List<Stranded>()
-  for day, meeting in before {
-    if day < start { continue }
+  for at, meeting in replaced {
+    invariant every each: Exception {
+      times_attached(after, each) + times_listed(stranded, each)
+        == times_attached(old after, each) + times_in(replaced[..at], each)
+    }
+
+    Meeting { day, unit: old_unit, .. } = meeting
     exception = meeting.exception else continue
 
     // A meeting whose day survives the change is its own counterpart.
     if attach(edit after, day, exception) { continue }
-    if attach_nearby(before, edit after, day, shared_unit(meeting.unit, unit), exception)
-        is some(reason) {
-      stranded.push(Stranded { exception, day, unit: meeting.unit, reason })
-    }
+    reason =
+      attach_nearby(before, edit after, day, shared_unit(old_unit, unit), exception) else continue
+    stranded.push(Stranded { exception, day, unit: old_unit, reason })
   }
 
   stranded
 }
 
-// Returns the exceptions of the meetings from `start` on, for a series that now ends before them.
-pub fn strand_all(meetings: Meetings, start: Day) -> List<Stranded> {
+// Returns the exceptions of meetings that a series now ends before.
+pub fn strand_all(replaced: [Meeting]) -> List<Stranded> {
+  claim every each: Exception { times_listed(result, each) == times_in(replaced, each) }
+
   var stranded = List<Stranded>()
-  for day, meeting in meetings {
-    if day >= start and meeting.exception is some(exception) {
-      stranded.push(Stranded { exception, day, unit: meeting.unit, reason: :series_ended })
-    }
+  for meeting in replaced {
+    exception = meeting.exception else continue
+    stranded.push(Stranded {
+      exception,
+      day: meeting.day,
+      unit: meeting.unit,
+      reason: :series_ended,
+    })
   }
 
   stranded
@@ -74,21 +103,17 @@ pub fn retry_cancellations(
 ) -> List<Stranded> {
   claim only_gains_exceptions(old after, after)
   claim every day, _ in before { after.get(day) == (old after).get(day) }
+  claim every each: Exception {
+    times_attached(after, each) + times_listed(result, each)
+      == times_attached(old after, each) + times_listed(stranded, each)
+  }
 
   var left = List<Stranded>()
   for each in stranded {
-    if each.exception.change is :canceled
-        and attach_nearby(
-          before,
-          edit after,
-          each.day,
-          shared_unit(each.unit, unit),
-          each.exception,
-        ) is none {
-      continue
-    }
-
-    left.push(each)
+    Stranded { exception, day, .. } = each
+    is_attached = exception.change is :canceled
+      and attach_nearby(before, edit after, day, shared_unit(each.unit, unit), exception) is none
+    if not is_attached { left.push(each) }
   }
 
   left
@@ -111,6 +136,10 @@ fn attach_nearby(
 ) -> Reason? {
   claim only_gains_exceptions(old after, after)
   claim every other, _ in before { after.get(other) == (old after).get(other) }
+  claim every each: Exception {
+    times_attached(after, each)
+      == times_attached(old after, each) + Int(result is none and each == exception)
+  }
 
   var reason = Reason.no_counterpart(unit)
   period = unit.around(day)

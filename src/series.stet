@@ -1,8 +1,8 @@
 // A series of meetings, and the edits that can be made to it.
-import ./carry { Meetings, Stranded }
+import ./carry { Meetings, Stranded, times_attached, times_in, times_listed }
 import ./days { Day, Span, Unit }
 import ./grid { Grid }
-import ./meeting { Change, Exception, Meeting }
+import ./meeting { Exception, Meeting }
 import ./pattern { Part, Pattern, Rule }
 
 pub type Series {
@@ -48,12 +48,22 @@ pub fn Series.new(part: Part, take grids: List<Grid>) -> Series {
 }
 
 fn add_meetings(edit meetings: Meetings, part: Part, grids: [Grid]) {
+  proved require every day, _ in meetings { day < part.first }
+  claim every each: Exception {
+    times_attached(meetings, each) == times_attached(old meetings, each)
+  }
+
   claim every day: Day {
     meetings.get(day) == (old meetings).get(day)
       or (part.covers(day) and meetings.get(day) == Meeting { day, unit: part.pattern.rule.unit() })
   }
 
   for day in part.days(grids) {
+    invariant every other, meeting in meetings { other < part.first or meeting.exception is none }
+    invariant every each: Exception {
+      times_attached(meetings, each) == times_attached(old meetings, each)
+    }
+
     meetings[day] = Meeting { day, unit: part.pattern.rule.unit() }
   }
 }
@@ -64,6 +74,11 @@ pub fn Series.apply(edit self, request: Edit) {
   // **An edit to later meetings never changes an earlier one.**
   claim if request is :change(scope, _) | :end(scope) {
     keeps_earlier(old @meetings, @meetings, scope)
+  }
+
+  // **Every exception is carried over or listed as stranded,** and none is copied or made up.
+  claim if request is :change(_, _) | :split(_) | :end(_) {
+    every each: Exception { @times_kept(each) == (old self).times_kept(each) }
   }
 
   // An edit to one meeting changes no other.
@@ -91,6 +106,10 @@ spec fn keeps_earlier(before: Meetings, after: Meetings, scope: Scope) -> Bool {
       if day <= earlier < named { after.get(day) == before.get(day) }
     }
   }
+}
+
+spec fn Series.times_kept(self, exception: Exception) -> Int {
+  times_attached(@meetings, exception) + times_listed(@stranded, exception)
 }
 
 fn Series.meeting_on(self, day: Day) -> Meeting {
@@ -122,13 +141,14 @@ fn Series.restore(edit self, day: Day) {
 fn Series.change(edit self, scope: Scope, pattern: Pattern) {
   claim if fails { identical(self, old self) }
   claim keeps_earlier(old @meetings, @meetings, scope)
+  claim every each: Exception { @times_kept(each) == (old self).times_kept(each) }
 
   if @span.end <= @span.start { fail Refusal.all_canceled }
   unit = pattern.rule.unit()
   part = Part { pattern, first: @start_of(scope, unit), last: @span.end - 1 }
   var after = @meetings_before(part.first)
   add_meetings(edit after, part, @grids)
-  newly_stranded = carry.carry_over(@meetings, edit after, part.first, unit)
+  newly_stranded = carry.carry_over(@meetings_from(part.first), @meetings, edit after, unit)
   @protect_earlier(scope, newly_stranded)
   @stranded = carry.retry_cancellations(@stranded, @meetings, edit after, unit) + newly_stranded
 
@@ -145,13 +165,14 @@ fn Series.change(edit self, scope: Scope, pattern: Pattern) {
 fn Series.end(edit self, scope: Scope) {
   claim if fails { identical(self, old self) }
   claim keeps_earlier(old @meetings, @meetings, scope)
+  claim every each: Exception { @times_kept(each) == (old self).times_kept(each) }
 
   start = match scope {
     :all => @span.start
     :from(day) => @start_of(scope, @meeting_on(day).unit)
   }
 
-  newly_stranded = carry.strand_all(@meetings, start)
+  newly_stranded = carry.strand_all(@meetings_from(start))
   @protect_earlier(scope, newly_stranded)
   @stranded.append(newly_stranded)
   @meetings = @meetings_before(start)
@@ -217,6 +238,16 @@ fn Series.meetings_before(self, start: Day) -> Meetings {
   var kept = copy @meetings
   kept.retain((day, _) => day < start)
   kept
+}
+
+fn Series.meetings_from(self, start: Day) -> List<Meeting> {
+  claim every meeting in result { meeting.day >= start }
+  claim every each: Exception {
+    times_attached(@meetings_before(start), each) + times_in(result, each)
+      == times_attached(@meetings, each)
+  }
+
+  @meetings.values().filter(meeting => meeting.day >= start)
 }
 
 fn parts_before(parts: [Part], start: Day) -> List<Part> {
