@@ -43,6 +43,15 @@ pub fn carry_over(
   edit after: Meetings,
   unit: Unit,
 ) -> List<Stranded> {
+  proved require every meeting in replaced {
+    before.get(meeting.day) == meeting and after.get(meeting.day)?.exception is none
+  }
+
+  // A meeting whose day survives the change keeps its own exception.
+  claim every meeting in replaced {
+    if after.get(meeting.day) is some(now) { now.exception == meeting.exception }
+  }
+
   claim only_gains_exceptions(old after, after)
   claim every day: Day {
     if before.has(day) and replaced.all(meeting => meeting.day != day) {
@@ -65,7 +74,7 @@ pub fn carry_over(
     Meeting { day, unit: old_unit, .. } = meeting
     exception = meeting.exception else continue
 
-    // A meeting whose day survives the change is its own counterpart.
+    // A meeting whose day survives is its own counterpart.
     if attach(edit after, day, exception) { continue }
     reason =
       attach_nearby(before, edit after, day, shared_unit(old_unit, unit), exception) else continue

@@ -18,7 +18,11 @@ pub type Series {
   // again, by whatever chain of edits, the report announces it.
   pub readonly ever_canceled: Set<Day> = Set(),
 }
+  claim @span.start <= @span.end
   claim every day, meeting in @meetings { meeting.day == day and @span.has(day) }
+  claim every day, meeting in @meetings {
+    if meeting.is_canceled() { @ever_canceled.has(day) }
+  }
 
 // An edit names a meeting by its usual day.
 pub type Edit =
@@ -42,6 +46,8 @@ pub type Refusal =
 
 // The grids have to be those of the part's months. No edit reaches outside them.
 pub fn Series.new(part: Part, take grids: List<Grid>) -> Series {
+  require part.first <= part.last
+
   var meetings: Meetings = Map()
   add_meetings(edit meetings, part, grids)
   Series { grids, span: Span { start: part.first, end: part.last + 1 }, parts: [part], meetings }
@@ -81,6 +87,18 @@ pub fn Series.apply(edit self, request: Edit) {
     every each: Exception { @times_kept(each) == (old self).times_kept(each) }
   }
 
+  // **A canceled meeting never comes back unannounced.** No canceled day is forgotten, one that
+  // still has a meeting stays canceled until it's restored, and an ended series never grows again.
+  claim every day in old @ever_canceled { @ever_canceled.has(day) }
+  claim request is :restore(_) or stays_canceled(old @meetings, @meetings)
+  claim @span.end <= old @span.end
+  claim if succeeds and request is :cancel(named) {
+    @meetings.has(named) and @meetings[named].is_canceled()
+  }
+
+  claim if succeeds and request is :end(:from(named)) { @span.end <= named }
+  claim if succeeds and request is :end(:all) { @span.end == @span.start }
+
   // An edit to one meeting changes no other.
   claim if request is :cancel(named) | :move(named, _) | :restore(named) {
     identical(@stranded, old @stranded) and every day: Day {
@@ -105,6 +123,12 @@ spec fn keeps_earlier(before: Meetings, after: Meetings, scope: Scope) -> Bool {
     every day: Day {
       if day <= earlier < named { after.get(day) == before.get(day) }
     }
+  }
+}
+
+spec fn stays_canceled(before: Meetings, after: Meetings) -> Bool {
+  every day, meeting in before {
+    if meeting.is_canceled() and after.get(day) is some(now) { now.is_canceled() }
   }
 }
 
@@ -142,8 +166,10 @@ fn Series.change(edit self, scope: Scope, pattern: Pattern) {
   claim if fails { identical(self, old self) }
   claim keeps_earlier(old @meetings, @meetings, scope)
   claim every each: Exception { @times_kept(each) == (old self).times_kept(each) }
+  claim every day in old @ever_canceled { @ever_canceled.has(day) }
+  claim stays_canceled(old @meetings, @meetings)
 
-  if @span.end <= @span.start { fail Refusal.all_canceled }
+  if @span.end == @span.start { fail Refusal.all_canceled }
   unit = pattern.rule.unit()
   part = Part { pattern, first: @start_of(scope, unit), last: @span.end - 1 }
   var after = @meetings_before(part.first)
@@ -166,6 +192,7 @@ fn Series.end(edit self, scope: Scope) {
   claim if fails { identical(self, old self) }
   claim keeps_earlier(old @meetings, @meetings, scope)
   claim every each: Exception { @times_kept(each) == (old self).times_kept(each) }
+  claim stays_canceled(old @meetings, @meetings)
 
   start = match scope {
     :all => @span.start
@@ -241,7 +268,11 @@ fn Series.meetings_before(self, start: Day) -> Meetings {
 }
 
 fn Series.meetings_from(self, start: Day) -> List<Meeting> {
-  claim every meeting in result { meeting.day >= start }
+  claim every meeting in result {
+    meeting.day >= start and @meetings.get(meeting.day) == meeting
+  }
+
+  claim every day, meeting in @meetings { day < start or result.has(meeting) }
   claim every each: Exception {
     times_attached(@meetings_before(start), each) + times_in(result, each)
       == times_attached(@meetings, each)
