@@ -117,6 +117,10 @@ pub fn retry_cancellations(
       == times_attached(old after, each) + times_listed(stranded, each)
   }
 
+  claim every each: Exception {
+    each.change is :canceled or times_attached(after, each) == times_attached(old after, each)
+  }
+
   var left = List<Stranded>()
   for each in stranded {
     Stranded { exception, day, .. } = each

@@ -80,6 +80,7 @@ pub fn Series.apply(edit self, request: Edit) {
   // **An edit to later meetings never changes an earlier one.**
   claim if request is :change(scope, _) | :end(scope) {
     keeps_earlier(old @meetings, @meetings, scope)
+      and keeps_moved_ahead(old @meetings, @meetings, scope)
   }
 
   // **Every exception is carried over or listed as stranded,** and none is copied or made up.
@@ -126,6 +127,17 @@ spec fn keeps_earlier(before: Meetings, after: Meetings, scope: Scope) -> Bool {
   }
 }
 
+// Whether just the same moves are in effect, of those to a day ahead of the scope's first meeting.
+spec fn keeps_moved_ahead(before: Meetings, after: Meetings, scope: Scope) -> Bool {
+  :from(named) = scope else return true
+  first = before.get(named) else return true
+  every each: Exception {
+    if each.change is :moved_to(to) and to < named and to < first.actual_day() {
+      times_attached(after, each) == times_attached(before, each)
+    }
+  }
+}
+
 spec fn stays_canceled(before: Meetings, after: Meetings) -> Bool {
   every day, meeting in before {
     if meeting.is_canceled() and after.get(day) is some(now) { now.is_canceled() }
@@ -165,6 +177,7 @@ fn Series.restore(edit self, day: Day) {
 fn Series.change(edit self, scope: Scope, pattern: Pattern) {
   claim if fails { identical(self, old self) }
   claim keeps_earlier(old @meetings, @meetings, scope)
+  claim keeps_moved_ahead(old @meetings, @meetings, scope)
   claim every each: Exception { @times_kept(each) == (old self).times_kept(each) }
   claim every day in old @ever_canceled { @ever_canceled.has(day) }
   claim stays_canceled(old @meetings, @meetings)
@@ -191,6 +204,7 @@ fn Series.change(edit self, scope: Scope, pattern: Pattern) {
 fn Series.end(edit self, scope: Scope) {
   claim if fails { identical(self, old self) }
   claim keeps_earlier(old @meetings, @meetings, scope)
+  claim keeps_moved_ahead(old @meetings, @meetings, scope)
   claim every each: Exception { @times_kept(each) == (old self).times_kept(each) }
   claim stays_canceled(old @meetings, @meetings)
 
@@ -248,6 +262,14 @@ fn Series.start_of(self, scope: Scope, unit: Unit) -> Day {
 // A meeting that was moved ahead of the one that an edit starts from counts as an earlier one, so
 // the edit mustn't take it off the calendar.
 fn Series.protect_earlier(self, scope: Scope, stranded: [Stranded]) {
+  claim if succeeds and scope is :from(named) and @meetings.get(named) is some(first) {
+    every each: Exception {
+      if each.change is :moved_to(to) and to < named and to < first.actual_day() {
+        times_listed(stranded, each) == 0
+      }
+    }
+  }
+
   :from(day) = scope else return
   first_affected = min(day, @meeting_on(day).actual_day())
   for each in stranded {
