@@ -190,7 +190,7 @@ test "a split keeps the rhythm of an interval, and the exceptions on both sides"
 test "canceling later meetings ends the series, and strands their exceptions" {
   lines = [spring, "move 2027-05-11 to 2027-05-12", "cancel 2027-04-13 and later"]
   expect section("Meetings", lines) == ["2027-03-09 Tue"]
-  expect section("Canceled", lines) == ["everything from 2027-04-01 on"]
+  expect section("Canceled", lines) == ["all meetings with usual dates from 2027-04-01 on"]
   expect section("Stranded", lines)
     == ["move 2027-05-11 to 2027-05-12: the series was ended before it"]
 
@@ -205,6 +205,41 @@ test "a meeting that was canceled with the later ones doesn't return sooner in i
 
 test "a series that's wholly canceled stays so" {
   expect section("Meetings", [spring, "cancel all"]) == []
-  expect section("Canceled", [spring, "cancel all"]) == ["everything from 2027-03-01 on"]
+  expect section("Canceled", [spring, "cancel all"])
+    == ["all meetings with usual dates from 2027-03-01 on"]
   expect refusal([spring, "cancel all", to_last_thursday]) == "the whole series has been canceled"
+}
+
+test "edits work in the calendar's first and last weeks, which aren't whole" {
+  first = [
+    "from 0000-01-01 until 0000-01-07 every week on Saturday",
+    "cancel 0000-01-01",
+    "change 0000-01-01 and later to every 9223372036854775807 weeks on Sunday",
+  ]
+
+  expect section("Canceled", first) == ["0000-01-02 Sun  carried over from 0000-01-01"]
+
+  last = [
+    "from 9999-12-27 until 9999-12-31 every week on Friday",
+    "cancel 9999-12-31",
+    "change all to every week on Sunday",
+  ]
+
+  expect section("Stranded", last)
+    == ["cancel 9999-12-31: the new pattern had no meeting that week"]
+}
+
+test "a damaged edit is either made or refused" (position: u8, new_byte: u8?) {
+  var edits = copy """
+    move 2027-03-09 to 2027-03-10
+    split at 2027-04-13
+    change 2027-04-13 and later to every 2 weeks on Friday
+    cancel 2027-05-14 and later
+    change all to every month on day 31
+    """.bytes
+
+  at = Int(position) % edits.size
+  if new_byte is some(byte) { edits[at] = byte } else { edits.truncate(at) }
+  series = run(concat([spring, "\n", edits])) catch Mistake(_) { return }
+  expect report.write(series).starts_with("Series")
 }

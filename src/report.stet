@@ -12,7 +12,9 @@ pub fn write(series: Series) -> Text {
     meetings.filter(meeting => not meeting.is_canceled()).sorted_by(meeting => meeting.actual_day())
   var canceled =
     meetings.filter(meeting => meeting.is_canceled()).map(meeting => meeting_line(series, meeting))
-  if series.is_cut_short { canceled.push("everything from {date(series.span.end)} on") }
+  if series.is_cut_short {
+    canceled.push("all meetings with usual dates from {date(series.span.end)} on")
+  }
 
   sections = [
     section("Series", series.parts.map(part => syntax.write_part(part))),

@@ -1,7 +1,7 @@
 // Makes generated edits to a series, and after each one tries the rules and compares with the
 // model.
 import ./model { Entry, Model }
-import ./pattern { Rule }
+import ./report
 
 // A step picks its meeting by position, so that most steps name one that exists.
 type Step =
@@ -126,4 +126,33 @@ test "an edit to later meetings takes nothing earlier off the calendar" (
 
 fn held_days(series: Series) -> List<Day> {
   series.meetings.values().filter(each => not each.is_canceled()).map(each => each.actual_day())
+}
+
+test "the report has a line for each meeting and exception, and announces each return" (
+  rhythm: Rhythm,
+  offset: u8,
+  steps: List<Step>,
+) {
+  series = after_steps(rhythm, offset, steps)
+  sections = report.write(series)
+    .split_text("\n\n")
+    .map(each => each.lines()[1..].map(line => copy line.trim()))
+  [_, held, canceled, stranded] = sections else panic("a report has four sections")
+  expect held.size + canceled.size == series.meetings.size + Int(series.is_cut_short)
+  expect held.map(line => copy line[..10])
+    == held_days(series).sorted().map(day => "{days.date(day)}")
+  expect stranded.size == series.stranded.size
+
+  for each in series.stranded {
+    expect stranded.any(line => line.contains("{days.date(each.exception.made_for)}"))
+  }
+
+  for day, meeting in series.meetings {
+    on = "{days.date(meeting.actual_day())}"
+    if meeting.is_canceled() {
+      expect canceled.any(line => line.starts_with(on))
+    } else if series.ever_canceled.has(day) {
+      expect held.any(line => line.starts_with(on) and line.contains("BACK ON"))
+    }
+  }
 }
