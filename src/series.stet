@@ -10,7 +10,7 @@ pub type Series {
   pub readonly span: Span,
   // Whether an edit canceled all that came after the span.
   pub readonly is_cut_short: Bool = false,
-  pub readonly parts: List<Part>,
+  pub readonly parts: List<Part>,   // These are in order, and don't overlap.
   pub readonly meetings: Meetings,  // These are added in order of their usual days.
   pub readonly stranded: List<Stranded> = [],
 
@@ -233,7 +233,7 @@ fn Series.split(edit self, day: Day) {
   }
 
   _ = @meeting_on(day)
-  at = @parts.find_where(part => part.covers(day)) else panic("each meeting comes from a part")
+  at = @parts.partition_point(part => part.first <= day) - 1
   if @parts[at].first == day { return }
   (earlier, later) = @parts[at].split(day)
   @parts[at] = earlier
