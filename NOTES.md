@@ -13,3 +13,14 @@ SPEC.md is a brief, so these were decided here.
 3. Every exception is either carried over or listed as stranded.
 4. Splitting a series without changing it yields exactly the same dates.
 5. A meeting falls on the day that its pattern names: never on a grid's padding, and never in a month that has no such day.
+
+## Other rules
+- An interval such as "every 2 weeks" is counted from the week or month that its part starts in, even if that one's meeting would fall before the start. A change to later meetings counts from the named meeting's week or month, and a change to all from the series' first date.
+- A change to later meetings replaces every later part, and a change to all leaves one part. No edit gives a meeting a usual date outside the series' dates, so a counterpart that would fall there is missing.
+- A meeting whose date survives a change never takes another meeting's exception. If two exceptions have the same new counterpart, the earlier meeting's gets it, and the other is stranded.
+- A stranded cancellation takes effect again if a later change adds a meeting in its month or week, and no exception that was in effect goes there. A stranded move stays stranded.
+- Canceling later meetings ends the series before the named meeting's week or month, but not before the previous meeting. Their exceptions are listed as stranded. It can't be undone, and once none of the series' days is left, a change is refused.
+- A meeting can be moved to any date, even outside the series or onto another meeting's date, where both are listed.
+- Moving or canceling a moved meeting replaces its move. Canceling twice does nothing. Moving a canceled meeting is refused, and so is restoring one that has no exception.
+- A restored meeting is marked `BACK ON` too, if it had been canceled.
+- The first mistake stops the run, and no dates are printed.
