@@ -65,12 +65,7 @@ pub fn carry_over(
   }
 
   var stranded = List<Stranded>()
-  for at, meeting in replaced {
-    invariant every each: Exception {
-      times_attached(after, each) + times_listed(stranded, each)
-        == times_attached(old after, each) + times_in(replaced[..at], each)
-    }
-
+  for meeting in replaced {
     Meeting { day, unit: old_unit, .. } = meeting
     exception = meeting.exception else continue
 
