@@ -27,6 +27,7 @@ pub type Grid {
   weeks: Weeks,
 }
   claim @size == time.days_in_month(@month.year, @month.month)
+  claim @first_column == @month.first_day().weekday() - 1
   claim is_laid_out(@weeks, @first_column, @size)
 
 // Whether the weeks hold the days from 1 to `size` in order, with only padding around them.
