@@ -1,6 +1,7 @@
 // Decides what becomes of exceptions when a pattern changes.
 import ./days { Day, Unit }
 import ./meeting { Exception, Meeting }
+import ./pattern { Part }
 
 pub type Meetings = Map<Day, Meeting>
 
@@ -35,13 +36,13 @@ pub spec fn only_gains_exceptions(before: Meetings, after: Meetings) -> Bool {
   }
 }
 
-// Moves the exceptions of the replaced meetings to their counterparts in `after`, whose new pattern
-// repeats by `unit`. Returns those that couldn't be moved.
+// Moves the exceptions of the replaced meetings to their counterparts in `after`, which ends with
+// the meetings of the new `part`. Returns those that couldn't be moved.
 pub fn carry_over(
   replaced: [Meeting],
   before: Meetings,
   edit after: Meetings,
-  unit: Unit,
+  part: Part,
 ) -> List<Stranded> {
   proved require every meeting in replaced {
     before.get(meeting.day) == meeting and after.get(meeting.day)?.exception is none
@@ -66,14 +67,13 @@ pub fn carry_over(
 
   var stranded = List<Stranded>()
   for meeting in replaced {
-    Meeting { day, unit: old_unit, .. } = meeting
+    Meeting { day, unit, .. } = meeting
     exception = meeting.exception else continue
 
     // A meeting whose day survives is its own counterpart.
     if attach(edit after, day, exception) { continue }
-    reason =
-      attach_nearby(before, edit after, day, shared_unit(old_unit, unit), exception) else continue
-    stranded.push(Stranded { exception, day, unit: old_unit, reason })
+    reason = attach_nearby(before, edit after, part, day, unit, exception) else continue
+    stranded.push(Stranded { exception, day, unit, reason })
   }
 
   stranded
@@ -103,7 +103,7 @@ pub fn retry_cancellations(
   stranded: [Stranded],
   before: Meetings,
   edit after: Meetings,
-  unit: Unit,
+  part: Part,
 ) -> List<Stranded> {
   claim only_gains_exceptions(old after, after)
   claim every day, _ in before { after.get(day) == (old after).get(day) }
@@ -118,9 +118,9 @@ pub fn retry_cancellations(
 
   var left = List<Stranded>()
   for each in stranded {
-    Stranded { exception, day, .. } = each
+    Stranded { exception, day, unit, .. } = each
     is_attached = exception.change is :canceled
-      and attach_nearby(before, edit after, day, shared_unit(each.unit, unit), exception) is none
+      and attach_nearby(before, edit after, part, day, unit, exception) is none
     if not is_attached { left.push(each) }
   }
 
@@ -138,8 +138,9 @@ fn shared_unit(one: Unit, other: Unit) -> Unit {
 fn attach_nearby(
   before: Meetings,
   edit after: Meetings,
+  part: Part,
   day: Day,
-  unit: Unit,
+  old_unit: Unit,
   exception: Exception,
 ) -> Reason? {
   claim only_gains_exceptions(old after, after)
@@ -149,11 +150,12 @@ fn attach_nearby(
       == times_attached(old after, each) + Int(result is none and each == exception)
   }
 
+  unit = shared_unit(old_unit, part.pattern.rule.unit())
   var reason = Reason.no_counterpart(unit)
   period = unit.around(day)
   for number in period.start..period.end {
     nearby = Day.of(number) else continue  // The calendar's first and last weeks aren't whole.
-    if not after.has(nearby) { continue }
+    if nearby < part.first or not after.has(nearby) { continue }
     if not before.has(nearby) and attach(edit after, nearby, exception) { return none }
     reason = :taken
   }

@@ -169,6 +169,19 @@ test "when two meetings have one counterpart, the earlier one's exception gets i
     == ["2027-03-01 Mon"]
 }
 
+test "an earlier part's meeting isn't mistaken for a counterpart" {
+  // March keeps its weekly meeting of the 1st, but has no fifth Friday.
+  lines = [
+    "from 2027-03-01 until 2027-04-30 every week on Monday",
+    "change 2027-03-08 and later to every month on the last Thursday",
+    "cancel 2027-03-25",
+    "change 2027-03-25 and later to every month on the fifth Friday",
+  ]
+
+  expect section("Stranded", lines)
+    == ["cancel 2027-03-25: the new pattern had no meeting that month"]
+}
+
 test "a split keeps the rhythm of an interval, and the exceptions on both sides" {
   lines: List<Str> = [
     "from 2027-01-01 until 2027-12-31 every 3 months on the second Tuesday",

@@ -183,13 +183,12 @@ fn Series.change(edit self, scope: Scope, pattern: Pattern) {
   claim stays_canceled(old @meetings, @meetings)
 
   if @span.end == @span.start { fail Refusal.all_canceled }
-  unit = pattern.rule.unit()
-  part = Part { pattern, first: @start_of(scope, unit), last: @span.end - 1 }
+  part = Part { pattern, first: @start_of(scope, pattern.rule.unit()), last: @span.end - 1 }
   var after = @meetings_before(part.first)
   add_meetings(edit after, part, @grids)
-  newly_stranded = carry.carry_over(@meetings_from(part.first), @meetings, edit after, unit)
+  newly_stranded = carry.carry_over(@meetings_from(part.first), @meetings, edit after, part)
   @protect_earlier(scope, newly_stranded)
-  @stranded = carry.retry_cancellations(@stranded, @meetings, edit after, unit) + newly_stranded
+  @stranded = carry.retry_cancellations(@stranded, @meetings, edit after, part) + newly_stranded
 
   for day, meeting in after {
     if meeting.is_canceled() { @ever_canceled.add(day) }
