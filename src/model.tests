@@ -1,18 +1,21 @@
 // A slow, plain version of the editor, written from README.md and NOTES.md. It walks the calendar a
 // day at a time, with no grids and no Python, and shares only types with the real one.
 import time { Date }
+import ./carry { Reason }
 import ./days { Day }
 import ./meeting { Exception }
 import ./pattern { Pattern, Rule }
 import ./series { Edit, Scope }
 
 pub data Entry { day: Day, is_monthly: Bool, exception: Exception? }
+pub data Loose { entry: Entry, reason: Reason }
 
 pub data Model {
   first: Day,
   last: Day,
   entries: List<Entry>,
-  stranded: List<Entry> = [],
+  stranded: List<Loose> = [],
+  is_cut_short: Bool = false,
   ever_canceled: Set<Day> = Set(),
 }
 
@@ -106,6 +109,7 @@ fn Model.replaced(self, scope: Scope, pattern: Pattern?) -> Model {
     next.entries.append(entries_of(new, start, @last))
   } else {
     next.last = start - 1
+    next.is_cut_short = true
   }
 
   for entry in @entries.filter(each => each.day >= start and each.exception is not none) {
@@ -113,11 +117,12 @@ fn Model.replaced(self, scope: Scope, pattern: Pattern?) -> Model {
       next.entries[at].exception = entry.exception
     } else if not next.place(entry, @entries) {
       if entry.moved_to() is some(to) and to < protected_before { fail Refused {} }
-      next.stranded.push(entry)
+      next.stranded.push(Loose { entry, reason: next.why_stranded(entry, start, pattern) })
     }
   }
 
-  still = @stranded.filter(entry => not (entry.is_canceled() and next.place(entry, @entries)))
+  still =
+    @stranded.filter(each => not (each.entry.is_canceled() and next.place(each.entry, @entries)))
   Model { ..next, stranded: still + next.stranded }
 }
 
@@ -133,4 +138,64 @@ fn Model.place(edit self, loose: Entry, before: [Entry]) -> Bool {
   }
 
   false
+}
+
+fn Model.why_stranded(self, loose: Entry, start: Day, pattern: Pattern?) -> Reason {
+  by_month = is_monthly(pattern else return :series_ended) and loose.is_monthly
+  if @entries.any(entry => entry.day >= start and together(entry.day, loose.day, by_month)) {
+    return :taken
+  }
+
+  :no_counterpart(if by_month { :month } else { :week })
+}
+
+// Returns all that the report should say after the series' parts.
+pub fn Model.report(self) -> Text {
+  var held = List<(Day, Text)>(), canceled = List<(Day, Text)>()
+  for entry in @entries {
+    day = entry.moved_to() else entry.day
+    line = @line_for(entry, day)
+    if entry.is_canceled() { canceled.push((day, line)) } else { held.push((day, line)) }
+  }
+
+  if @is_cut_short {
+    canceled.push((@last + 1, "all meetings with usual dates from {date_of(@last + 1)} on"))
+  }
+
+  stranded = @stranded.map(each => (each.entry.day, each.line()))
+  [listing("Meetings", held), listing("Canceled", canceled), listing("Stranded", stranded)].join(
+    "\n"
+  )
+}
+
+const weekday_names: [Str; 7] = ["Mon", "Tue", "Wed", "Thu", "Fri", "Sat", "Sun"]
+
+fn Model.line_for(self, entry: Entry, day: Day) -> Text {
+  made_for = entry.exception?.made_for else entry.day
+  notes: List<(Bool, Text)> = [
+    (@ever_canceled.has(entry.day) and not entry.is_canceled(), "BACK ON after being canceled"),
+    (day != entry.day, "moved from {date_of(entry.day)}"),
+    (made_for != entry.day, "carried over from {date_of(made_for)}"),
+  ]
+
+  shown = notes.filter(((applies, _)) => applies).map(((_, note)) => copy note).join("; ")
+  copy "{date_of(day)} {weekday_names[date_of(day).weekday() - 1]}  {shown}".trim_end()
+}
+
+fn Loose.line(self) -> Text {
+  made_for = @entry.exception?.made_for else panic("only an exception is stranded")
+  var line = "cancel {date_of(made_for)}"
+  if @entry.moved_to() is some(to) { line = "move {date_of(made_for)} to {date_of(to)}" }
+  if @entry.day != made_for { line.add(" (carried over to {date_of(@entry.day)})") }
+  line + match @reason {
+    :no_counterpart(:week) => ": the new pattern had no meeting that week"
+    :no_counterpart(:month) => ": the new pattern had no meeting that month"
+    :taken => ": its counterpart belonged to another meeting"
+    :series_ended => ": the series was ended before it"
+  }
+}
+
+fn listing(title: Str, lines: List<(Day, Text)>) -> Text {
+  if lines.is_empty() { return "{title}: none\n" }
+  "{title}:\n" + lines.sorted_by(((day, _)) => day).map(((_, line)) => "  {line}\n").join("")
 }

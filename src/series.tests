@@ -1,7 +1,8 @@
 // Makes generated edits to a series, and after each one tries the rules and compares with the
 // model.
-import ./model { Entry, Model }
+import ./model { Entry, Loose, Model }
 import ./report
+import ./syntax
 
 // A step picks its meeting by position, so that most steps name one that exists.
 type Step =
@@ -53,17 +54,18 @@ fn as_model(series: Series) -> Model {
       is_monthly: each.unit is :month,
       exception: each.exception,
     }),
-    stranded: series.stranded.map(each => Entry {
-      day: each.day,
-      is_monthly: each.unit is :month,
-      exception: each.exception,
+    stranded: series.stranded.map(each => Loose {
+      entry: Entry { day: each.day, is_monthly: each.unit is :month, exception: each.exception },
+      reason: each.reason,
     }),
+    is_cut_short: series.is_cut_short,
     ever_canceled: series.ever_canceled,
   }
 }
 
-test "edits agree with the plain model" (rhythm: Rhythm, offset: u8, steps: List<Step>) {
-  var series = new_series(rhythm, offset)
+// Makes the edits to the series and to the model, and compares both them and their reports.
+fn expect_model_agrees(take start: Series, steps: [Step]) {
+  var series = start
   Part { pattern, first, last } = series.parts[0]
   var expected = Model { first, last, entries: model.entries_of(pattern, first, last) }
   expect as_model(series) == expected
@@ -79,6 +81,60 @@ test "edits agree with the plain model" (rhythm: Rhythm, offset: u8, steps: List
     // The parts that are printed describe just the meetings that are printed.
     described = series.parts.flat_map(part => model.entries_of(part.pattern, part.first, part.last))
     expect described.map(entry => entry.day) == series.meetings.keys()
+
+    parts = series.parts.map(part => "\n  {syntax.write_part(part)}").join("")
+    heading = if parts.is_empty() { "Series: none" } else { "Series:{parts}" }
+    expect report.write(series) == "{heading}\n\n{expected.report()}"
+  }
+}
+
+test "edits and their reports agree with the plain model" (
+  rhythm: Rhythm,
+  offset: u8,
+  steps: List<Step>,
+) {
+  expect_model_agrees(new_series(rhythm, offset), steps)
+}
+
+// Generated edits seldom leave two patterns in one month with an exception under each, which is
+// what it takes for two meetings to want one counterpart. So this tries all of a small world.
+test "exceptions in a month with two patterns agree with the plain model" {
+  rules: List<Rule> = [
+    :weekly(:monday),
+    :nth_weekday(1, :friday),
+    :nth_weekday(5, :friday),
+    :last_weekday(:thursday),
+  ]
+
+  rhythms = rules.map(rule => Rhythm { rule, interval: 1 })
+  march = 20_878  // This is Monday 1 March 2027. That month has no fifth Friday, and April has one.
+  part = Part { pattern: Pattern { rule: :weekly(:monday) }, first: march, last: march + 60 }
+  months = grid.load(days.date(part.first).year_month(), days.date(part.last).year_month())
+  series = Series.new(part, months)
+  exceptions: List<[Step; 2]> = [
+    [:cancel(0), :cancel(1)],
+    [:cancel(0), :move(1, 2)],
+    [:move(0, 2), :cancel(1)],
+    [:move(0, 2), :move(1, -30)],
+  ]
+
+  second = each(rhythms)
+  for [one, other] in exceptions {
+    for third in rhythms {
+      for fourth in rhythms {
+        edits: List<Step> = [:change_all(third), :change_later(1, third), :end_later(1)]
+        for replace in edits {
+          expect_model_agrees(series, [
+            :change_later(1, second),
+            one,
+            other,
+            replace,
+            :change_all(fourth),
+            :restore(0),
+          ])
+        }
+      }
+    }
   }
 }
 
