@@ -14,9 +14,16 @@ pub data Meeting {
   exception: Exception? = none,
 }
 
-pub fn Meeting.is_canceled(self) -> Bool { @exception is some(made) and made.change is :canceled }
+pub fn Meeting.is_canceled(self) -> Bool {
+  claim result == (@exception?.change == :canceled)
+
+  @exception is some(made) and made.change is :canceled
+}
 
 // Returns the day that the meeting was moved to, or else its usual day.
 pub fn Meeting.actual_day(self) -> Day {
+  claim @exception?.change == :moved_to(result)
+    or (result == @day and (@exception is none or @is_canceled()))
+
   if @exception is some(made) and made.change is :moved_to(day) { day } else { @day }
 }

@@ -93,16 +93,39 @@ pub fn Series.apply(edit self, request: Edit) {
   claim every day in old @ever_canceled { @ever_canceled.has(day) }
   claim request is :restore(_) or stays_canceled(old @meetings, @meetings)
   claim @span.end <= old @span.end
-  claim if succeeds and request is :cancel(named) {
-    @meetings.has(named) and @meetings[named].is_canceled()
-  }
-
   claim if succeeds and request is :end(:from(named)) { @span.end <= named }
   claim if succeeds and request is :end(:all) { @span.end == @span.start }
 
-  // An edit to one meeting changes no other.
+  // No day goes on record as canceled unless its meeting is.
+  claim every day in @ever_canceled {
+    (old @ever_canceled).has(day) or (@meetings.get(day) is some(now) and now.is_canceled())
+  }
+
+  // **A split changes no date.** Only the parts change, and each day is under the same rule as it
+  // was.
+  claim if request is :split(named) {
+    succeeds == (old @meetings).has(named)
+      and identical(self, Series { ..old self, parts: @parts })
+      and every day: Day, rule: Rule {
+        follows(@parts, day, rule) == follows(old @parts, day, rule)
+      }
+  }
+
+  claim if succeeds and request is :split(named) {
+    any part in @parts { part.first == named }
+  }
+
+  // An edit to one meeting is refused just when it makes no sense, and otherwise does as it says.
   claim if request is :cancel(named) | :move(named, _) | :restore(named) {
-    identical(@stranded, old @stranded) and every day: Day {
+    succeeds == ((old @meetings).get(named) is some(was) and allows(was, request))
+      and if succeeds {
+        is_edited((old @meetings)[named], request, @meetings.get(named))
+      }
+  }
+
+  // It changes no other meeting.
+  claim if request is :cancel(named) | :move(named, _) | :restore(named) {
+    identical(@stranded, old @stranded) and @parts == old @parts and every day: Day {
       day == named or @meetings.get(day) == (old @meetings).get(day)
     }
   }
@@ -115,6 +138,26 @@ pub fn Series.apply(edit self, request: Edit) {
     :split(day) => @split(day)
     :end(scope) => @end(scope)
   }
+}
+
+spec fn allows(meeting: Meeting, request: Edit) -> Bool {
+  match request {
+    :move(_, _) => meeting.exception?.change != :canceled
+    :restore(_) => meeting.exception is not none
+    else => true
+  }
+}
+
+// Whether the meeting is now as an edit to it alone should leave it.
+spec fn is_edited(was: Meeting, request: Edit, now: Meeting?) -> Bool {
+  exception: Exception? = match request {
+    :cancel(_) if was.exception?.change == :canceled => was.exception
+    :cancel(day) => Exception { made_for: day, change: :canceled }
+    :move(day, to) => Exception { made_for: day, change: :moved_to(to) }
+    else => none
+  }
+
+  now == Meeting { ..was, exception }
 }
 
 // Whether nothing was changed, removed or added, up to the last meeting before the scope.
@@ -180,6 +223,10 @@ fn Series.change(edit self, scope: Scope, pattern: Pattern) {
   claim keeps_moved_ahead(old @meetings, @meetings, scope)
   claim every each: Exception { @times_kept(each) == (old self).times_kept(each) }
   claim every day in old @ever_canceled { @ever_canceled.has(day) }
+  claim every day in @ever_canceled {
+    (old @ever_canceled).has(day) or (@meetings.get(day) is some(now) and now.is_canceled())
+  }
+
   claim stays_canceled(old @meetings, @meetings)
 
   if @span.end == @span.start { fail Refusal.all_canceled }
@@ -223,9 +270,11 @@ fn Series.end(edit self, scope: Scope) {
 
 // Makes the meeting the first of its part. It already is if a part starts on its day.
 fn Series.split(edit self, day: Day) {
-  // **A split changes no date.** Only the parts change, and each day is under the same rule as it
-  // was.
   claim succeeds == (old @meetings).has(day)
+  claim if succeeds {
+    any part in @parts { part.first == day }
+  }
+
   claim identical(self, Series { ..old self, parts: @parts })
   claim every other: Day, rule: Rule {
     follows(@parts, other, rule) == follows(old @parts, other, rule)
