@@ -13,6 +13,30 @@ pub fn Span.has(self, day: Int) -> Bool { @start <= day < @end }
 // What a pattern repeats by. A week runs from Monday to Sunday.
 pub type Unit = week | month
 
+// How many weeks or months there are from the one that `first` is in to the one that `day` is in.
+pub spec fn Unit.between(self, first: Day, day: Day) -> Int {
+  match self {
+    :week => (monday_of(day) - monday_of(first)) / 7
+    :month => date(first).year_month().months_until(date(day).year_month())
+  }
+}
+
+// Whether the days are in the same week or month.
+pub spec fn Unit.holds_both(self, one: Day, other: Day) -> Bool {
+  match self {
+    :week => monday_of(one) == monday_of(other)
+    :month => date(one).year_month() == date(other).year_month()
+  }
+}
+
+spec fn monday_of(day: Day) -> Int { day + 1 - date(day).weekday() }
+
+pub spec fn is_ascending(days: [Int]) -> Bool {
+  every j in 0..days.size {
+    every i in 0..j { days[i] < days[j] }
+  }
+}
+
 // Day 0 was a Thursday, which is this many days after a Monday.
 const epoch_weekday = 3
 
@@ -27,6 +51,7 @@ pub fn Unit.number_of(self, day: Day) -> Int {
 // Returns the week or month that a day is in.
 pub fn Unit.around(self, day: Day) -> Span {
   claim result.has(day)
+  claim every other: Day { result.has(other) == @holds_both(day, other) }
 
   (offset, size) = match self {
     :week => ((day + epoch_weekday).floor_mod(7), 7)
@@ -34,4 +59,20 @@ pub fn Unit.around(self, day: Day) -> Span {
   }
 
   Span { start: day - offset, end: day - offset + size }
+}
+
+pub proof fn numbers_count_periods(unit: Unit, first: Day, day: Day) {
+  claim unit.number_of(day) - unit.number_of(first) == unit.between(first, day)
+}
+
+// A month's days have consecutive numbers.
+pub proof fn place_in_month(month: time.YearMonth, day: Day) {
+  spec start = month.first_day().day_number()
+  claim (date(day).year_month() == month)
+    == (start <= day < start + time.days_in_month(month.year, month.month))
+  claim if date(day).year_month() == month { date(day).day == day - start + 1 }
+
+  time.date_round_trip_from_day(day)
+  time.epoch_day_is_monotonic(date(day), month.first_day())
+  time.epoch_day_is_monotonic(month.last_day(), date(day))
 }

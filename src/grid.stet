@@ -1,6 +1,7 @@
 // A month as Python's calendar lays it out. Nothing can be proved about the Python, so each grid is
 // checked as it arrives, and no Grid can skip that check.
 import time { YearMonth }
+import ./days { Day, date }
 import ./month_grids { Month, MonthGrids, Weeks }
 
 // The cases are in the order of a grid's columns.
@@ -47,19 +48,49 @@ fn cell_for(day: Int, size: MonthSize) -> Int {
 
 pub data WrongGrids {}
 
+pub spec fn has_month_of(grids: [Grid], day: Day) -> Bool {
+  any grid in grids { grid.month == date(day).year_month() }
+}
+
+pub spec fn are_in_order(grids: [Grid]) -> Bool {
+  every j in 0..grids.size {
+    every i in 0..j { grids[i].month.months_until(grids[j].month) > 0 }
+  }
+}
+
 // Returns a grid for each month from `first` to `last`.
 pub fn load(first: YearMonth, last: YearMonth) -> List<Grid> {
+  claim if succeeds { are_in_order(result) }
+  claim if succeeds {
+    every day: Day {
+      if first.months_until(date(day).year_month()) >= 0
+          and date(day).year_month().months_until(last) >= 0 {
+        has_month_of(result, day)
+      }
+    }
+  }
+
   months = first.through(last)
+  prove months.size == max(0, first.months_until(last) + 1)
+  prove every at, month in months { first.months_until(month) == at }
   answers = MonthGrids.weeks_of(months.map(each => Month { year: each.year, month: each.month }))
   if answers.size != months.size { fail WrongGrids {} }
 
   var grids = List<Grid>()
   for at, weeks in take answers {
+    invariant grids.size == at and every i in 0..at { grids[i].month == months[i] }
+
     month = months[at]
     size = time.days_in_month(month.year, month.month)
     first_column = month.first_day().weekday() - 1
     if not is_laid_out(weeks, first_column, size) { fail WrongGrids {} }
     grids.push(Grid { month, size, first_column, weeks })
+  }
+
+  prove every day: Day {
+    if 0 <= first.months_until(date(day).year_month()) < grids.size {
+      grids[first.months_until(date(day).year_month())].month == date(day).year_month()
+    }
   }
 
   grids

@@ -1,7 +1,7 @@
 // Patterns, such as "every 2 months on the last Thursday", and the days that they give.
 import time
-import ./days { Day, Unit }
-import ./grid { Grid, Nth, Weekday }
+import ./days { Day, Unit, date, is_ascending }
+import ./grid { Grid, Nth, Weekday, are_in_order, has_month_of }
 
 pub type Rule =
   | weekly(Weekday)
@@ -14,7 +14,19 @@ pub fn Rule.unit(self) -> Unit {
   if self is :weekly(_) { :week } else { :month }
 }
 
-spec fn Rule.names(self, grid: Grid, day: Int) -> Bool {
+// What a rule means, by the calendar alone.
+pub spec fn Rule.names(self, on: time.Date) -> Bool {
+  size = time.days_in_month(on.year, on.month)
+  match self {
+    :weekly(weekday) => on.weekday() == Int(weekday) + 1
+    :nth_weekday(n, weekday) => on.weekday() == Int(weekday) + 1 and 7 * (n - 1) < on.day <= 7 * n
+    :last_weekday(weekday) => on.weekday() == Int(weekday) + 1 and on.day + 7 > size
+    :day_of_month(wanted) => on.day == wanted
+    :last_day => on.day == size
+  }
+}
+
+spec fn Rule.names_in(self, grid: Grid, day: Int) -> Bool {
   match self {
     :weekly(weekday) => grid.falls_on(day, weekday)
     :nth_weekday(n, weekday) => grid.falls_on(day, weekday) and 7 * (n - 1) < day <= 7 * n
@@ -26,7 +38,8 @@ spec fn Rule.names(self, grid: Grid, day: Int) -> Bool {
 
 // Returns the days of this month that the rule names, in order.
 fn Rule.days_in(self, grid: Grid) -> List<Int> {
-  claim every day: Int { result.has(day) == @names(grid, day) }
+  claim every day: Int { result.has(day) == @names_in(grid, day) }
+  claim is_ascending(result)
 
   var found = List<Int>()
   match self {
@@ -49,6 +62,14 @@ pub data Pattern { rule: Rule, interval: Interval = 1 }
 // pattern's interval is counted from the week or month that the first day is in.
 pub data Part { pattern: Pattern, first: Day, last: Day }
 
+// Whether the part has a meeting on this day, by the calendar alone.
+pub spec fn Part.names(self, day: Day) -> Bool {
+  unit: Unit = if @pattern.rule is :weekly(_) { :week } else { :month }
+  @first <= day <= @last
+    and unit.between(@first, day) % @pattern.interval == 0
+    and @pattern.rule.names(date(day))
+}
+
 // Whether the day is inside this part, in a week or month that its interval doesn't skip.
 pub fn Part.covers(self, day: Day) -> Bool {
   unit = @pattern.rule.unit()
@@ -57,15 +78,53 @@ pub fn Part.covers(self, day: Day) -> Bool {
 
 // Returns the days of this part's meetings in these months, in order.
 pub fn Part.days(self, grids: [Grid]) -> List<Day> {
-  claim every day in result { @covers(day) }
+  claim every day: Day {
+    result.has(day) == (@names(day) and has_month_of(grids, day))
+  }
+
+  claim if are_in_order(grids) { is_ascending(result) }
 
   var found = List<Day>()
-  for grid in grids {
-    start = grid.month.first_day().day_number()
-    for day_of_month in @pattern.rule.days_in(grid) {
-      day: Day = start + day_of_month - 1
-      if @covers(day) { found.push(day) }
+  for at, grid in grids {
+    invariant every day: Day {
+      found.has(day) == (@names(day) and has_month_of(grids[..at], day))
     }
+
+    invariant if are_in_order(grids) { is_ascending(found) }
+
+    found.append(@days_in(grid))
+  }
+
+  found
+}
+
+fn Part.days_in(self, grid: Grid) -> List<Day> {
+  claim every day: Day {
+    result.has(day) == (@names(day) and date(day).year_month() == grid.month)
+  }
+
+  claim is_ascending(result)
+
+  start = grid.month.first_day().day_number()
+  prove every day: Day {
+    (@names(day) and date(day).year_month() == grid.month)
+      == (@covers(day) and @pattern.rule.names_in(grid, day - start + 1))
+  } by {
+    days.place_in_month(grid.month, day)
+    days.numbers_count_periods(@pattern.rule.unit(), @first, day)
+  }
+
+  var found = List<Day>()
+  named = @pattern.rule.days_in(grid)
+  for at, day_of_month in named {
+    invariant every day: Day {
+      found.has(day) == (@covers(day) and named[..at].has(day - start + 1))
+    }
+
+    invariant is_ascending(found)
+
+    day: Day = start + day_of_month - 1
+    if @covers(day) { found.push(day) }
   }
 
   found
@@ -79,6 +138,11 @@ pub fn Part.split(self, day: Day) -> (Part, Part) {
   claim every other: Day {
     result.0.covers(other) == (@covers(other) and other < day)
       and result.1.covers(other) == (@covers(other) and other >= day)
+  }
+
+  claim every other: Day {
+    result.0.names(other) == (@names(other) and other < day)
+      and result.1.names(other) == (@names(other) and other >= day)
   }
 
   (Part { ..self, last: day - 1 }, Part { ..self, first: day })
