@@ -53,7 +53,7 @@ pub fn carry_over(
     if after.get(meeting.day) is some(now) { now.exception == meeting.exception }
   }
 
-  claim only_gains_exceptions(old after, after)
+  claim only_gains_exceptions(old after, after) and after.keys() == (old after).keys()
   claim every day: Day {
     if before.has(day) and replaced.all(meeting => meeting.day != day) {
       after.get(day) == (old after).get(day)
@@ -105,7 +105,7 @@ pub fn retry_cancellations(
   edit after: Meetings,
   part: Part,
 ) -> List<Stranded> {
-  claim only_gains_exceptions(old after, after)
+  claim only_gains_exceptions(old after, after) and after.keys() == (old after).keys()
   claim every day, _ in before { after.get(day) == (old after).get(day) }
   claim every each: Exception {
     times_attached(after, each) + times_listed(result, each)
@@ -143,7 +143,7 @@ fn attach_nearby(
   old_unit: Unit,
   exception: Exception,
 ) -> Reason? {
-  claim only_gains_exceptions(old after, after)
+  claim only_gains_exceptions(old after, after) and after.keys() == (old after).keys()
   claim every other, _ in before { after.get(other) == (old after).get(other) }
   claim every each: Exception {
     times_attached(after, each)

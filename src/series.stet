@@ -1,7 +1,7 @@
 // A series of meetings, and the edits that can be made to it.
 import ./carry { Meetings, Stranded, times_attached, times_in, times_listed }
-import ./days { Day, Span, Unit }
-import ./grid { Grid }
+import ./days { Day, Span, Unit, is_ascending }
+import ./grid { Grid, are_in_order, has_month_of }
 import ./meeting { Exception, Meeting }
 import ./pattern { Part, Pattern, Rule }
 
@@ -10,8 +10,8 @@ pub type Series {
   pub readonly span: Span,
   // Whether an edit canceled all that came after the span.
   pub readonly is_cut_short: Bool = false,
-  pub readonly parts: List<Part>,   // These are in order, and don't overlap.
-  pub readonly meetings: Meetings,  // These are added in order of their usual days.
+  pub readonly parts: List<Part>,
+  pub readonly meetings: Meetings,
   pub readonly stranded: List<Stranded> = [],
 
   // Each usual day whose meeting has been canceled at some point. If such a day has a meeting
@@ -23,6 +23,34 @@ pub type Series {
   claim every day, meeting in @meetings {
     if meeting.is_canceled() { @ever_canceled.has(day) }
   }
+
+  // **The meetings are on all the days that the parts name, and on no others.**
+  claim are_named_by(@meetings, @parts)
+  claim is_ascending(@meetings.keys())
+  claim lie_within(@parts, @span)
+  claim are_in_order(@grids)
+  claim every day: Day {
+    if @span.has(day) { has_month_of(@grids, day) }
+  }
+
+pub spec fn are_named_by(meetings: Meetings, parts: [Part]) -> Bool {
+  (every day, _ in meetings {
+    any part in parts { part.names(day) }
+  })
+    and every part in parts {
+      every day: Day {
+        if part.names(day) { meetings.get(day)?.unit == part.pattern.rule.unit() }
+      }
+    }
+}
+
+// Whether the parts are inside the span and in order, and don't overlap.
+spec fn lie_within(parts: [Part], span: Span) -> Bool {
+  (every part in parts { span.start <= part.first <= part.last < span.end })
+    and every j in 0..parts.size {
+      every i in 0..j { parts[i].last < parts[j].first }
+    }
+}
 
 // An edit names a meeting by its usual day.
 pub type Edit =
@@ -47,24 +75,51 @@ pub type Refusal =
 // The grids have to be those of the part's months. No edit reaches outside them.
 pub fn Series.new(part: Part, take grids: List<Grid>) -> Series {
   require part.first <= part.last
+  proved require are_in_order(grids) and has_months_of(grids, part)
+  claim result.parts == [part] and result.span == Span { start: part.first, end: part.last + 1 }
+  claim every _, meeting in result.meetings { meeting.exception is none }
+  claim result.stranded.is_empty() and result.ever_canceled.is_empty() and not result.is_cut_short
 
   var meetings: Meetings = Map()
   add_meetings(edit meetings, part, grids)
   Series { grids, span: Span { start: part.first, end: part.last + 1 }, parts: [part], meetings }
 }
 
+spec fn has_months_of(grids: [Grid], part: Part) -> Bool {
+  every day: Day {
+    if part.first <= day <= part.last { has_month_of(grids, day) }
+  }
+}
+
 fn add_meetings(edit meetings: Meetings, part: Part, grids: [Grid]) {
   proved require every day, _ in meetings { day < part.first }
+  proved require are_in_order(grids) and has_months_of(grids, part)
+  claim if is_ascending((old meetings).keys()) { is_ascending(meetings.keys()) }
   claim every each: Exception {
     times_attached(meetings, each) == times_attached(old meetings, each)
   }
 
   claim every day: Day {
-    meetings.get(day) == (old meetings).get(day)
-      or (part.covers(day) and meetings.get(day) == Meeting { day, unit: part.pattern.rule.unit() })
+    meetings.get(day)
+      == if part.names(day) {
+        Meeting { day, unit: part.pattern.rule.unit() }
+      } else {
+        (old meetings).get(day)
+      }
   }
 
-  for day in part.days(grids) {
+  named = part.days(grids)
+  for at, day in named {
+    invariant meetings.keys() == (old meetings).keys() + named[..at]
+    invariant every other: Day {
+      meetings.get(other)
+        == if named[..at].has(other) {
+          Meeting { day: other, unit: part.pattern.rule.unit() }
+        } else {
+          (old meetings).get(other)
+        }
+    }
+
     invariant every other, meeting in meetings { other < part.first or meeting.exception is none }
     invariant every each: Exception {
       times_attached(meetings, each) == times_attached(old meetings, each)
@@ -241,8 +296,20 @@ fn Series.change(edit self, scope: Scope, pattern: Pattern) {
     if meeting.is_canceled() { @ever_canceled.add(day) }
   }
 
+  kept = parts_before(@parts, part.first)
+  prove are_named_by(@meetings_before(part.first), kept)
+  prove every day: Day {
+    after.get(day)?.unit
+      == if part.names(day) {
+        pattern.rule.unit()
+      } else {
+        @meetings_before(part.first).get(day)?.unit
+      }
+  }
+
+  prove are_named_by(after, kept + [part])
   @meetings = after
-  @parts = parts_before(@parts, part.first) + [part]
+  @parts = kept + [part]
 }
 
 // Cancels meetings by ending the series before them, so that no later pattern can bring them back.
@@ -332,6 +399,8 @@ fn Series.meetings_before(self, start: Day) -> Meetings {
     result.get(day) == if day < start { @meetings.get(day) } else { none }
   }
 
+  claim is_ascending(result.keys())
+
   var kept = copy @meetings
   kept.retain((day, _) => day < start)
   kept
@@ -352,6 +421,11 @@ fn Series.meetings_from(self, start: Day) -> List<Meeting> {
 }
 
 fn parts_before(parts: [Part], start: Day) -> List<Part> {
+  claim every day: Day {
+    (any part in result { part.names(day) })
+      == (day < start and any part in parts { part.names(day) })
+  }
+
   parts
     .filter(part => part.first < start)
     .map(part => Part { ..part, last: min(part.last, start - 1) })
