@@ -13,6 +13,11 @@ pub type Reason =
 // An exception that's no longer in effect, with the day and unit of the last meeting that had it.
 pub data Stranded { exception: Exception, day: Day, unit: Unit, reason: Reason }
 
+// Whether the meeting that it names had this exception.
+pub spec fn Stranded.came_from(self, meetings: Meetings) -> Bool {
+  meetings.get(@day) == Meeting { day: @day, unit: @unit, exception: @exception }
+}
+
 pub spec fn times_in(meetings: [Meeting], exception: Exception) -> Int {
   meetings.count(meeting => meeting.exception == exception)
 }
@@ -48,6 +53,8 @@ pub fn carry_over(
     before.get(meeting.day) == meeting and after.get(meeting.day)?.exception is none
   }
 
+  claim every each in result { each.came_from(before) and replaced.has(before[each.day]) }
+
   // A meeting whose day survives the change keeps its own exception.
   claim every meeting in replaced {
     if after.get(meeting.day) is some(now) { now.exception == meeting.exception }
@@ -82,6 +89,10 @@ pub fn carry_over(
 // Returns the exceptions of meetings that a series now ends before.
 pub fn strand_all(replaced: [Meeting]) -> List<Stranded> {
   claim every each: Exception { times_listed(result, each) == times_in(replaced, each) }
+  claim every each in result {
+    each.reason is :series_ended
+      and replaced.has(Meeting { day: each.day, unit: each.unit, exception: each.exception })
+  }
 
   var stranded = List<Stranded>()
   for meeting in replaced {

@@ -138,6 +138,26 @@ pub fn Series.apply(edit self, request: Edit) {
       and keeps_moved_ahead(old @meetings, @meetings, scope)
   }
 
+  // The new pattern runs from where the scope begins to the end of the series.
+  claim if succeeds and request is :change(scope, pattern) {
+    @parts.last() is some(part)
+      and part.pattern == pattern
+      and part.last == @span.end - 1
+      and (old self).begins(scope, pattern.rule.unit(), part.first)
+  }
+
+  // Canceling later meetings ends the series where the scope begins, and nothing else moves its
+  // ends.
+  claim request is :end(_) or (@span == old @span and @is_cut_short == old @is_cut_short)
+  claim if succeeds and request is :end(scope) {
+    @is_cut_short and @span.start == old @span.start and (old self).ends(scope, @span.end)
+  }
+
+  // Neither edit is refused without cause.
+  claim if fails and request is :change(scope, _) | :end(scope) {
+    (request is :change(_, _) and @span.start == @span.end) or may_refuse(@meetings, scope)
+  }
+
   // **Every exception is carried over or listed as stranded,** and none is copied or made up.
   claim if request is :change(_, _) | :split(_) | :end(_) {
     every each: Exception { @times_kept(each) == (old self).times_kept(each) }
@@ -192,6 +212,33 @@ pub fn Series.apply(edit self, request: Edit) {
     :change(scope, pattern) => @change(scope, pattern)
     :split(day) => @split(day)
     :end(scope) => @end(scope)
+  }
+}
+
+// Whether `start` is the first day that an edit with this scope replaces. That's as far back in the
+// named meeting's week or month as it can be without reaching another meeting.
+spec fn Series.begins(self, scope: Scope, unit: Unit, start: Int) -> Bool {
+  :from(named) = scope else return start == @span.start
+  @span.start <= start <= named and every day: Day {
+    if @span.start <= day <= named {
+      (start <= day)
+        == (unit.holds_both(named, day)
+          and every other, _ in @meetings { not (day <= other < named) })
+    }
+  }
+}
+
+spec fn Series.ends(self, scope: Scope, end: Int) -> Bool {
+  :from(named) = scope else return end == @span.start
+  @meetings.get(named) is some(first) and @begins(scope, first.unit, end)
+}
+
+// Whether the scope names no meeting, or has one in it that was moved ahead of its first.
+spec fn may_refuse(meetings: Meetings, scope: Scope) -> Bool {
+  :from(named) = scope else return false
+  first = meetings.get(named) else return true
+  any day, meeting in meetings {
+    day > named and meeting.actual_day() < named and meeting.actual_day() < first.actual_day()
   }
 }
 
@@ -274,6 +321,14 @@ fn Series.restore(edit self, day: Day) {
 
 fn Series.change(edit self, scope: Scope, pattern: Pattern) {
   claim if fails { identical(self, old self) }
+  claim if fails { @span.start == @span.end or may_refuse(@meetings, scope) }
+  claim if succeeds {
+    @parts.last() is some(part)
+      and part.pattern == pattern
+      and part.last == @span.end - 1
+      and (old self).begins(scope, pattern.rule.unit(), part.first)
+  }
+
   claim keeps_earlier(old @meetings, @meetings, scope)
   claim keeps_moved_ahead(old @meetings, @meetings, scope)
   claim every each: Exception { @times_kept(each) == (old self).times_kept(each) }
@@ -315,7 +370,8 @@ fn Series.change(edit self, scope: Scope, pattern: Pattern) {
 // Cancels meetings by ending the series before them, so that no later pattern can bring them back.
 // That takes the rest of the first one's week or month too, where it might have had a counterpart.
 fn Series.end(edit self, scope: Scope) {
-  claim if fails { identical(self, old self) }
+  claim if fails { identical(self, old self) and may_refuse(@meetings, scope) }
+  claim if succeeds { @is_cut_short and (old self).ends(scope, @span.end) }
   claim keeps_earlier(old @meetings, @meetings, scope)
   claim keeps_moved_ahead(old @meetings, @meetings, scope)
   claim every each: Exception { @times_kept(each) == (old self).times_kept(each) }
@@ -362,6 +418,8 @@ spec fn follows(parts: [Part], day: Day, rule: Rule) -> Bool {
 // Returns the first day that an edit replaces. An edit from a meeting takes in the rest of that
 // meeting's week or month, since its counterpart may come sooner, but stops at the meeting before.
 fn Series.start_of(self, scope: Scope, unit: Unit) -> Day {
+  claim succeeds == (scope is not :from(_) or (scope is :from(named) and @meetings.has(named)))
+  claim if succeeds { @begins(scope, unit, result) }
   claim if succeeds { result == @span.start or @span.has(result) }
   claim if succeeds and scope is :from(named) {
     result <= named and every day, _ in @meetings { day < result or day >= named }
@@ -377,6 +435,15 @@ fn Series.start_of(self, scope: Scope, unit: Unit) -> Day {
 // A meeting that was moved ahead of the one that an edit starts from counts as an earlier one, so
 // the edit mustn't take it off the calendar.
 fn Series.protect_earlier(self, scope: Scope, stranded: [Stranded]) {
+  claim if fails {
+    scope is :from(named)
+      and if @meetings.get(named) is some(first) {
+        any each in stranded {
+          each.exception.change is :moved_to(to) and to < named and to < first.actual_day()
+        }
+      }
+  }
+
   claim if succeeds and scope is :from(named) and @meetings.get(named) is some(first) {
     every each: Exception {
       if each.change is :moved_to(to) and to < named and to < first.actual_day() {
