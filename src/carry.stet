@@ -1,4 +1,6 @@
 // Decides what becomes of exceptions when a pattern changes.
+part counterpart
+
 import ./days { Day, Unit }
 import ./meeting { Exception, Meeting }
 import ./pattern { Part }
@@ -16,6 +18,12 @@ pub data Stranded { exception: Exception, day: Day, unit: Unit, reason: Reason }
 // Whether the meeting that it names had this exception.
 pub spec fn Stranded.came_from(self, meetings: Meetings) -> Bool {
   meetings.get(@day) == Meeting { day: @day, unit: @unit, exception: @exception }
+}
+
+pub spec fn are_ascending(meetings: [Meeting]) -> Bool {
+  every j in 0..meetings.size {
+    every i in 0..j { meetings[i].day < meetings[j].day }
+  }
 }
 
 pub spec fn times_in(meetings: [Meeting], exception: Exception) -> Int {
@@ -53,7 +61,20 @@ pub fn carry_over(
     before.get(meeting.day) == meeting and after.get(meeting.day)?.exception is none
   }
 
-  claim every each in result { each.came_from(before) and replaced.has(before[each.day]) }
+  proved require are_ascending(replaced)
+  proved require every meeting in replaced { meeting.day >= part.first }
+  proved require every day, meeting in before {
+    if day < part.first {
+      after.get(day) == meeting
+    } else {
+      meeting.day == day and replaced.has(meeting)
+    }
+  }
+
+  proved require every day, meeting in after { before.has(day) or meeting.exception is none }
+
+  claim is_carried_over(before, after, part, [], result)
+  claim every each in result { each.came_from(before) and each.day >= part.first }
 
   // A meeting whose day survives the change keeps its own exception.
   claim every meeting in replaced {
@@ -73,14 +94,61 @@ pub fn carry_over(
   }
 
   var stranded = List<Stranded>()
-  for meeting in replaced {
+  for at, meeting in replaced {
+    invariant only_gains_exceptions(old after, after) and after.keys() == (old after).keys()
+    invariant every kept, was in before { kept >= part.first or after.get(kept) == was }
+    invariant every i, each in replaced {
+      if after.get(each.day) is some(now) {
+        now.exception == if i < at { each.exception } else { none }
+      }
+    }
+
+    invariant every to, now in after {
+      if not before.has(to) and now.exception is not none {
+        any i in 0..at { is_handed(before, after, part, replaced[i].day, to) }
+      }
+    }
+
+    invariant every each in stranded { each.is_justified(before, after, part) }
+    invariant every i in 0..at {
+      if replaced[i].exception is not none and not after.has(replaced[i].day) {
+        (any to: Day { is_handed(before, after, part, replaced[i].day, to) })
+          or any each in stranded { each.day == replaced[i].day }
+      }
+    }
+
+    invariant every each: Exception {
+      times_attached(after, each) + times_listed(stranded, each)
+        == times_attached(old after, each) + times_in(replaced[..at], each)
+    }
+
     Meeting { day, unit, .. } = meeting
     exception = meeting.exception else continue
 
     // A meeting whose day survives is its own counterpart.
-    if attach(edit after, day, exception) { continue }
-    reason = attach_nearby(before, edit after, part, day, unit, exception) else continue
+    spec so_far = after
+    if attach(edit after, day, exception) {
+      proof gains_undo_nothing(before, so_far, after, part)
+      continue
+    }
+
+    prove not after.has(day)
+    found = attach_nearby(before, edit after, part, day, unit, exception)
+    proof gains_undo_nothing(before, so_far, after, part)
+    reason = found else continue
+    prove Stranded { exception, day, unit, reason }.is_justified(before, after, part)
     stranded.push(Stranded { exception, day, unit, reason })
+  }
+
+  prove every day, was in before {
+    if after.get(day) is some(now) { now.exception == was.exception }
+  }
+
+  prove every day, was in before {
+    after.has(day)
+      or was.exception is none
+      or (any to: Day { is_handed(before, after, part, day, to) })
+      or any each in stranded { each.day == day }
   }
 
   stranded
@@ -89,6 +157,10 @@ pub fn carry_over(
 // Returns the exceptions of meetings that a series now ends before.
 pub fn strand_all(replaced: [Meeting]) -> List<Stranded> {
   claim every each: Exception { times_listed(result, each) == times_in(replaced, each) }
+  claim every meeting in replaced {
+    meeting.exception is none or any each in result { each.day == meeting.day }
+  }
+
   claim every each in result {
     each.reason is :series_ended
       and replaced.has(Meeting { day: each.day, unit: each.unit, exception: each.exception })
@@ -127,11 +199,26 @@ pub fn retry_cancellations(
     each.change is :canceled or times_attached(after, each) == times_attached(old after, each)
   }
 
+  claim is_retried(before, old after, after, part, stranded, result)
+
   var left = List<Stranded>()
-  for each in stranded {
+  for at, each in stranded {
+    invariant only_gains_exceptions(old after, after) and after.keys() == (old after).keys()
+    invariant every other in left { stranded.has(other) and other.must_wait(before, after, part) }
+    invariant every i in 0..at {
+      left.has(stranded[i]) or any to: Day { stranded[i].is_revived(before, after, part, to) }
+    }
+
+    invariant every to: Day {
+      after.get(to) == (old after).get(to)
+        or any i in 0..at { stranded[i].is_revived(before, after, part, to) }
+    }
+
+    spec so_far = after
     Stranded { exception, day, unit, .. } = each
     is_attached = exception.change is :canceled
       and attach_nearby(before, edit after, part, day, unit, exception) is none
+    proof gains_undo_nothing(before, so_far, after, part)
     if not is_attached { left.push(each) }
   }
 
@@ -161,10 +248,33 @@ fn attach_nearby(
       == times_attached(old after, each) + Int(result is none and each == exception)
   }
 
+  claim if result is some(reason) {
+    identical(after, old after)
+      and has_no_room(before, after, part, day, old_unit)
+      and is_right_reason(reason, after, part, day, old_unit)
+  } else {
+    any to: Day {
+      is_near(day, old_unit, part, to)
+        and not before.has(to)
+        and after.get(to)?.exception == exception
+        and every other: Day { other == to or after.get(other) == (old after).get(other) }
+    }
+  }
+
   unit = shared_unit(old_unit, part.pattern.rule.unit())
   var reason = Reason.no_counterpart(unit)
   period = unit.around(day)
   for number in period.start..period.end {
+    invariant identical(after, old after)
+    invariant every to, now in after {
+      if period.start <= to < number and to >= part.first {
+        reason is :taken and (before.has(to) or now.exception is not none)
+      }
+    }
+
+    invariant reason == :no_counterpart(unit)
+      or (reason is :taken and any to, _ in after { is_near(day, old_unit, part, to) })
+
     nearby = Day.of(number) else continue  // The calendar's first and last weeks aren't whole.
     if nearby < part.first or not after.has(nearby) { continue }
     if not before.has(nearby) and attach(edit after, nearby, exception) { return none }

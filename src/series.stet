@@ -1,5 +1,5 @@
 // A series of meetings, and the edits that can be made to it.
-import ./carry { Meetings, Stranded, times_attached, times_in, times_listed }
+import ./carry { Meetings, Stranded, is_carried_over, times_attached, times_in, times_listed }
 import ./days { Day, Span, Unit, is_ascending }
 import ./grid { Grid, are_in_order, has_month_of }
 import ./meeting { Exception, Meeting }
@@ -163,6 +163,16 @@ pub fn Series.apply(edit self, request: Edit) {
     every each: Exception { @times_kept(each) == (old self).times_kept(each) }
   }
 
+  // It goes to its meeting's counterpart and nowhere else, and is only stranded if that's missing
+  // or taken.
+  claim if succeeds and request is :change(_, _) and @parts.last() is some(part) {
+    is_carried_over(old @meetings, @meetings, part, old @stranded, @stranded)
+  }
+
+  claim if succeeds and request is :end(_) {
+    lists_the_rest(old @meetings, @span.end, old @stranded, @stranded)
+  }
+
   // **A canceled meeting never comes back unannounced.** No canceled day is forgotten, one that
   // still has a meeting stays canceled until it's restored, and an ended series never grows again.
   claim every day in old @ever_canceled { @ever_canceled.has(day) }
@@ -283,6 +293,23 @@ spec fn keeps_moved_ahead(before: Meetings, after: Meetings, scope: Scope) -> Bo
   }
 }
 
+// Whether the stranded list has gained the exceptions of the meetings from `end` on, and no others.
+spec fn lists_the_rest(
+  before: Meetings,
+  end: Int,
+  listed: [Stranded],
+  stranded: [Stranded],
+) -> Bool {
+  if not listed.is_prefix_of(stranded) { return false }
+  added = stranded[listed.size..]
+  (every each in added {
+    each.came_from(before) and each.day >= end and each.reason is :series_ended
+  })
+    and every day, was in before {
+      day < end or was.exception is none or any each in added { each.day == day }
+    }
+}
+
 spec fn stays_canceled(before: Meetings, after: Meetings) -> Bool {
   every day, meeting in before {
     if meeting.is_canceled() and after.get(day) is some(now) { now.is_canceled() }
@@ -327,6 +354,7 @@ fn Series.change(edit self, scope: Scope, pattern: Pattern) {
       and part.pattern == pattern
       and part.last == @span.end - 1
       and (old self).begins(scope, pattern.rule.unit(), part.first)
+      and is_carried_over(old @meetings, @meetings, part, old @stranded, @stranded)
   }
 
   claim keeps_earlier(old @meetings, @meetings, scope)
@@ -345,26 +373,25 @@ fn Series.change(edit self, scope: Scope, pattern: Pattern) {
   add_meetings(edit after, part, @grids)
   newly_stranded = carry.carry_over(@meetings_from(part.first), @meetings, edit after, part)
   @protect_earlier(scope, newly_stranded)
-  @stranded = carry.retry_cancellations(@stranded, @meetings, edit after, part) + newly_stranded
+  spec carried = after
+  left = carry.retry_cancellations(@stranded, @meetings, edit after, part)
+  proof carry.retry_completes_carry(
+    @meetings, carried, after, part, @stranded, left, newly_stranded,
+  )
+  @stranded = left + newly_stranded
 
   for day, meeting in after {
+    invariant every other in @ever_canceled {
+      (old @ever_canceled).has(other) or (after.get(other) is some(now) and now.is_canceled())
+    }
+
     if meeting.is_canceled() { @ever_canceled.add(day) }
   }
 
-  kept = parts_before(@parts, part.first)
-  prove are_named_by(@meetings_before(part.first), kept)
-  prove every day: Day {
-    after.get(day)?.unit
-      == if part.names(day) {
-        pattern.rule.unit()
-      } else {
-        @meetings_before(part.first).get(day)?.unit
-      }
-  }
-
-  prove are_named_by(after, kept + [part])
+  proof names_survive_change(@meetings, @parts, after, part)
+  proof order_survives_change(@parts, @span, part)
   @meetings = after
-  @parts = kept + [part]
+  @parts = parts_before(@parts, part.first) + [part]
 }
 
 // Cancels meetings by ending the series before them, so that no later pattern can bring them back.
@@ -372,6 +399,10 @@ fn Series.change(edit self, scope: Scope, pattern: Pattern) {
 fn Series.end(edit self, scope: Scope) {
   claim if fails { identical(self, old self) and may_refuse(@meetings, scope) }
   claim if succeeds { @is_cut_short and (old self).ends(scope, @span.end) }
+  claim if succeeds {
+    lists_the_rest(old @meetings, @span.end, old @stranded, @stranded)
+  }
+
   claim keeps_earlier(old @meetings, @meetings, scope)
   claim keeps_moved_ahead(old @meetings, @meetings, scope)
   claim every each: Exception { @times_kept(each) == (old self).times_kept(each) }
@@ -478,6 +509,7 @@ fn Series.meetings_from(self, start: Day) -> List<Meeting> {
     meeting.day >= start and @meetings.get(meeting.day) == meeting
   }
 
+  claim carry.are_ascending(result)
   claim every day, meeting in @meetings { day < start or result.has(meeting) }
   claim every each: Exception {
     times_attached(@meetings_before(start), each) + times_in(result, each)
@@ -496,4 +528,25 @@ fn parts_before(parts: [Part], start: Day) -> List<Part> {
   parts
     .filter(part => part.first < start)
     .map(part => Part { ..part, last: min(part.last, start - 1) })
+}
+
+proof fn names_survive_change(before: Meetings, parts: [Part], after: Meetings, part: Part) {
+  require are_named_by(before, parts)
+  require every day: Day {
+    after.get(day)?.unit
+      == if part.names(day) {
+        part.pattern.rule.unit()
+      } else if day < part.first {
+        before.get(day)?.unit
+      } else {
+        none
+      }
+  }
+
+  claim if parts_before(parts, part.first) returns kept { are_named_by(after, kept + [part]) }
+}
+
+proof fn order_survives_change(parts: [Part], span: Span, part: Part) {
+  require lie_within(parts, span) and span.start <= part.first <= part.last < span.end
+  claim if parts_before(parts, part.first) returns kept { lie_within(kept + [part], span) }
 }

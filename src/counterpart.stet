@@ -1,0 +1,163 @@
+// Says, for the claims, where a change of pattern has to put each exception. None of this runs.
+// `before` and `after` are the series' meetings, and `part` is the new part, which runs to its end.
+part of carry
+
+// The whole rule. `listed` is what had been stranded before the change, and `stranded` is after it.
+pub spec fn is_carried_over(
+  before: Meetings,
+  after: Meetings,
+  part: Part,
+  listed: [Stranded],
+  stranded: [Stranded],
+) -> Bool {
+  opaque
+
+  // A meeting that keeps its date keeps its exception. Any other's is handed on, or else listed.
+  each_is_placed = every day, was in before {
+    if after.get(day) is some(now) {
+      now.exception == was.exception
+    } else {
+      was.exception is none
+        or (any to: Day { is_handed(before, after, part, day, to) })
+        or any each in stranded { each.day == day and each.is_justified(before, after, part) }
+    }
+  }
+
+  // A new meeting only gets an exception from its own week or month.
+  none_is_misplaced = every to, now in after {
+    before.has(to)
+      or now.exception is none
+      or (any from: Day { is_handed(before, after, part, from, to) })
+      or any each in listed { each.is_revived(before, after, part, to) }
+  }
+
+  // Nothing is stranded that could have been carried over.
+  none_is_left_out = every each in stranded {
+    each.is_justified(before, after, part)
+      or (listed.has(each) and each.must_wait(before, after, part))
+  }
+
+  // Nothing leaves the list, unless it's a cancellation that takes effect again.
+  none_is_dropped = every each in listed {
+    stranded.has(each) or any to: Day { each.is_revived(before, after, part, to) }
+  }
+
+  each_is_placed and none_is_misplaced and none_is_left_out and none_is_dropped
+}
+
+// The period in which a meeting that repeated by `unit` looks for its counterpart in the new part.
+spec fn period_for(unit: Unit, part: Part) -> Unit {
+  if unit is :week or part.pattern.rule is :weekly(_) { :week } else { :month }
+}
+
+// Whether `to` is a day of the new part, in the same period as a meeting that was on `day`.
+spec fn is_near(day: Day, unit: Unit, part: Part, to: Day) -> Bool {
+  to >= part.first and period_for(unit, part).holds_both(day, to)
+}
+
+// Whether the meeting on `from` lost its date, and its exception is now on the new meeting near it.
+spec fn is_handed(before: Meetings, after: Meetings, part: Part, from: Day, to: Day) -> Bool {
+  was = before.get(from) else return false
+  from >= part.first
+    and not after.has(from)
+    and not before.has(to)
+    and is_near(from, was.unit, part, to)
+    and was.exception is not none
+    and after.get(to)?.exception == was.exception
+}
+
+// Whether this is a cancellation that's in effect again, on the new meeting near it.
+spec fn Stranded.is_revived(self, before: Meetings, after: Meetings, part: Part, to: Day) -> Bool {
+  @exception.change is :canceled
+    and not before.has(to)
+    and is_near(@day, @unit, part, to)
+    and after.get(to)?.exception == @exception
+}
+
+// Whether a meeting's exception had to be stranded, and for the reason that's given. If it has a
+// counterpart, that was there before, or has the exception of an earlier meeting.
+spec fn Stranded.is_justified(self, before: Meetings, after: Meetings, part: Part) -> Bool {
+  opaque
+
+  @came_from(before)
+    and @day >= part.first
+    and not after.has(@day)
+    and is_right_reason(@reason, after, part, @day, @unit)
+    and every to, _ in after {
+      if is_near(@day, @unit, part, to) and not before.has(to) {
+        any from: Day { from < @day and is_handed(before, after, part, from, to) }
+      }
+    }
+}
+
+spec fn is_right_reason(reason: Reason, after: Meetings, part: Part, day: Day, unit: Unit) -> Bool {
+  if any to, _ in after { is_near(day, unit, part, to) } {
+    reason is :taken
+  } else {
+    reason == :no_counterpart(period_for(unit, part))
+  }
+}
+
+// Whether every new meeting near `day` has an exception.
+spec fn has_no_room(before: Meetings, after: Meetings, part: Part, day: Day, unit: Unit) -> Bool {
+  every to, now in after {
+    if is_near(day, unit, part, to) and not before.has(to) { now.exception is not none }
+  }
+}
+
+// Whether an exception that was already stranded has to stay so.
+spec fn Stranded.must_wait(self, before: Meetings, after: Meetings, part: Part) -> Bool {
+  @exception.change is not :canceled or has_no_room(before, after, part, @day, @unit)
+}
+
+// What the second try for stranded cancellations does to `carried`, the meetings of the first.
+pub spec fn is_retried(
+  before: Meetings,
+  carried: Meetings,
+  after: Meetings,
+  part: Part,
+  listed: [Stranded],
+  left: [Stranded],
+) -> Bool {
+  (every each in left { listed.has(each) and each.must_wait(before, after, part) })
+    and (every each in listed {
+      left.has(each) or any to: Day { each.is_revived(before, after, part, to) }
+    })
+    and every to: Day {
+      after.get(to) == carried.get(to)
+        or any each in listed { each.is_revived(before, after, part, to) }
+    }
+}
+
+pub proof fn retry_completes_carry(
+  before: Meetings,
+  carried: Meetings,
+  after: Meetings,
+  part: Part,
+  listed: [Stranded],
+  left: [Stranded],
+  newly: [Stranded],
+) {
+  require is_carried_over(before, carried, part, [], newly)
+  require is_retried(before, carried, after, part, listed, left)
+  require only_gains_exceptions(carried, after)
+  claim is_carried_over(before, after, part, listed, left + newly)
+
+  gains_undo_nothing(before, carried, after, part)
+}
+
+// Attaching more exceptions leaves the reasons for the earlier decisions as they were.
+proof fn gains_undo_nothing(before: Meetings, so_far: Meetings, after: Meetings, part: Part) {
+  require only_gains_exceptions(so_far, after)
+  claim every from: Day, to: Day {
+    if is_handed(before, so_far, part, from, to) { is_handed(before, after, part, from, to) }
+  }
+
+  claim every each: Stranded, to: Day {
+    if each.is_revived(before, so_far, part, to) { each.is_revived(before, after, part, to) }
+  }
+
+  claim every each: Stranded {
+    if each.is_justified(before, so_far, part) { each.is_justified(before, after, part) }
+  }
+}
