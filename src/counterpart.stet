@@ -45,6 +45,34 @@ pub spec fn is_carried_over(
   each_is_placed and none_is_misplaced and none_is_left_out and none_is_dropped
 }
 
+// The harm that the rule has to prevent. Wherever the new pattern meets in the week or month of a
+// cancellation that has lost its date, that meeting is canceled, or the cancellation is listed.
+pub spec fn none_returns_unannounced(
+  before: Meetings,
+  after: Meetings,
+  part: Part,
+  listed: [Stranded],
+  stranded: [Stranded],
+) -> Bool {
+  opaque
+
+  every to, now in after {
+    now.is_canceled()
+      or ((every day, was in before {
+        if was.is_canceled() and not after.has(day) and is_near(day, was.unit, part, to) {
+          any each in stranded {
+            each.day == day and each.exception == was.exception and each.reason is :taken
+          }
+        }
+      })
+        and every each in listed {
+          if each.exception.change is :canceled and is_near(each.day, each.unit, part, to) {
+            stranded.has(each)
+          }
+        })
+  }
+}
+
 // The period in which a meeting that repeated by `unit` looks for its counterpart in the new part.
 spec fn period_for(unit: Unit, part: Part) -> Unit {
   if unit is :week or part.pattern.rule is :weekly(_) { :week } else { :month }
@@ -160,4 +188,39 @@ proof fn gains_undo_nothing(before: Meetings, so_far: Meetings, after: Meetings,
   claim every each: Stranded {
     if each.is_justified(before, so_far, part) { each.is_justified(before, after, part) }
   }
+}
+
+pub proof fn carry_prevents_returns(
+  before: Meetings,
+  after: Meetings,
+  part: Part,
+  listed: [Stranded],
+  stranded: [Stranded],
+) {
+  require is_carried_over(before, after, part, listed, stranded)
+  require every day, _ in after { day < part.first or part.names(day) }
+  claim none_returns_unannounced(before, after, part, listed, stranded)
+
+  prove every day: Day, unit: Unit, one: Day, other: Day {
+    if after.has(one)
+        and after.has(other)
+        and is_near(day, unit, part, one)
+        and is_near(day, unit, part, other) {
+      one == other
+    }
+  } by {
+    has_one_counterpart(day, unit, part, one, other)
+  }
+}
+
+// No pattern meets twice in the period where a counterpart is looked for.
+proof fn has_one_counterpart(day: Day, unit: Unit, part: Part, one: Day, other: Day) {
+  require part.names(one) and is_near(day, unit, part, one)
+  require part.names(other) and is_near(day, unit, part, other)
+  claim one == other
+
+  days.place_in_month(days.date(one).year_month(), one)
+  days.place_in_month(days.date(one).year_month(), other)
+  days.place_in_month(days.date(other).year_month(), one)
+  days.place_in_month(days.date(other).year_month(), other)
 }

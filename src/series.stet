@@ -1,5 +1,8 @@
 // A series of meetings, and the edits that can be made to it.
-import ./carry { Meetings, Stranded, is_carried_over, times_attached, times_in, times_listed }
+import ./carry {
+  Meetings, Stranded, is_carried_over, none_returns_unannounced, times_attached, times_in,
+  times_listed,
+}
 import ./days { Day, Span, Unit, is_ascending }
 import ./grid { Grid, are_in_order, has_month_of }
 import ./meeting { Exception, Meeting }
@@ -178,6 +181,12 @@ pub fn Series.apply(edit self, request: Edit) {
   claim every day in old @ever_canceled { @ever_canceled.has(day) }
   claim request is :restore(_) or stays_canceled(old @meetings, @meetings)
   claim @span.end <= old @span.end
+
+  // Nor does it come back on its counterpart's date, unless its cancellation is listed as stranded.
+  claim if succeeds and request is :change(_, _) and @parts.last() is some(part) {
+    none_returns_unannounced(old @meetings, @meetings, part, old @stranded, @stranded)
+  }
+
   claim if succeeds and request is :end(:from(named)) { @span.end <= named }
   claim if succeeds and request is :end(:all) { @span.end == @span.start }
 
@@ -355,6 +364,7 @@ fn Series.change(edit self, scope: Scope, pattern: Pattern) {
       and part.last == @span.end - 1
       and (old self).begins(scope, pattern.rule.unit(), part.first)
       and is_carried_over(old @meetings, @meetings, part, old @stranded, @stranded)
+      and none_returns_unannounced(old @meetings, @meetings, part, old @stranded, @stranded)
   }
 
   claim keeps_earlier(old @meetings, @meetings, scope)
@@ -378,6 +388,7 @@ fn Series.change(edit self, scope: Scope, pattern: Pattern) {
   proof carry.retry_completes_carry(
     @meetings, carried, after, part, @stranded, left, newly_stranded,
   )
+  proof carry.carry_prevents_returns(@meetings, after, part, @stranded, left + newly_stranded)
   @stranded = left + newly_stranded
 
   for day, meeting in after {
