@@ -20,6 +20,13 @@ fn complain(exit_code: u8, message: Str) -> u8 {
 }
 
 fn main() -> u8 {
+  // What's printed is the report of the series that the whole plan left.
+  claim if result == 0 and plan.run called {
+    any plan.run(_) returned series { io.printed() == report.write(series).bytes }
+  }
+
+  claim before io.write_stdout(_) { plan.run returned _ }
+
   options = cli.read<Options>("meetings") catch e { return cli.report(e) }
   text = io.reader_or_stdin(options.plan?.path()).read_all() catch e { return complain(2, "{e}") }
   series = plan.run(text) catch e {

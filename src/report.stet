@@ -1,4 +1,6 @@
 // Writes out a series for people to read.
+part proofs/report
+
 import ./carry { Stranded }
 import ./days { Day, date }
 import ./grid { Weekday }
@@ -7,29 +9,97 @@ import ./series { Series }
 import ./syntax
 
 pub fn write(series: Series) -> Text {
-  meetings = series.meetings.values()
-  held =
-    meetings.filter(meeting => not meeting.is_canceled()).sorted_by(meeting => meeting.actual_day())
-  var canceled =
-    meetings.filter(meeting => meeting.is_canceled()).map(meeting => meeting_line(series, meeting))
-  if series.is_cut_short {
-    canceled.push("all meetings with usual dates from {date(series.span.end)} on")
-  }
+  claim result
+    == section("Series", part_lines(series))
+      + "\n"
+      + section("Meetings", held_lines(series))
+      + "\n"
+      + section("Canceled", canceled_lines(series))
+      + "\n"
+      + section("Stranded", stranded_lines(series))
+
+  // **No meeting and no stranded exception goes unannounced.**
+  claim every _, meeting in series.meetings { shows(result, meeting_line(series, meeting)) }
+  claim every each in series.stranded { shows(result, stranded_line(each)) }
 
   sections = [
-    section("Series", series.parts.map(part => syntax.write_part(part))),
-    section("Meetings", held.map(meeting => meeting_line(series, meeting))),
-    section("Canceled", canceled),
-    section(
-      "Stranded",
-      series.stranded.sorted_by(each => each.day).map(each => stranded_line(each)),
-    ),
+    section("Series", part_lines(series)),
+    section("Meetings", held_lines(series)),
+    section("Canceled", canceled_lines(series)),
+    section("Stranded", stranded_lines(series)),
   ]
 
+  spec up_to_held = sections[0].bytes + "\n"
+  spec up_to_canceled = up_to_held + sections[1].bytes + "\n"
+  spec up_to_stranded = up_to_canceled + sections[2].bytes + "\n"
+  proof still_shows(up_to_held, sections[1], "\n" + sections[2].bytes + "\n" + sections[3].bytes)
+  proof still_shows(up_to_canceled, sections[2], "\n" + sections[3].bytes)
+  proof still_shows(up_to_stranded, sections[3], "")
   sections.join("\n")
 }
 
+// Whether the text has this line, indented as in a section.
+spec fn shows(text: [u8], line: [u8]) -> Bool {
+  opaque
+
+  text.contains("  " + line + "\n")
+}
+
+fn part_lines(series: Series) -> List<Text> {
+  claim result.size == series.parts.size
+  claim every at, part in series.parts { result[at] == syntax.write_part(part) }
+
+  series.parts.map(part => syntax.write_part(part))
+}
+
+fn held_lines(series: Series) -> List<Text> {
+  claim result.size == series.meetings.values().count(meeting => not meeting.is_canceled())
+  claim every _, meeting in series.meetings {
+    meeting.is_canceled() or result.has(meeting_line(series, meeting))
+  }
+
+  claim every line in result {
+    any _, meeting in series.meetings {
+      not meeting.is_canceled() and line == meeting_line(series, meeting)
+    }
+  }
+
+  held = series.meetings.values().filter(meeting => not meeting.is_canceled())
+  held.sorted_by(meeting => meeting.actual_day()).map(meeting => meeting_line(series, meeting))
+}
+
+fn canceled_lines(series: Series) -> List<Text> {
+  claim result.size
+    == series.meetings.values().count(meeting => meeting.is_canceled()) + Int(series.is_cut_short)
+  claim every _, meeting in series.meetings {
+    not meeting.is_canceled() or result.has(meeting_line(series, meeting))
+  }
+
+  claim if series.is_cut_short {
+    result.last() == "all meetings with usual dates from {date(series.span.end)} on"
+  }
+
+  canceled = series.meetings.values().filter(meeting => meeting.is_canceled())
+  var lines = canceled.map(meeting => meeting_line(series, meeting))
+  if series.is_cut_short {
+    lines.push("all meetings with usual dates from {date(series.span.end)} on")
+  }
+
+  lines
+}
+
+fn stranded_lines(series: Series) -> List<Text> {
+  claim is_permutation(result, series.stranded.map(each => stranded_line(each)))
+
+  series.stranded.sorted_by(each => each.day).map(each => stranded_line(each))
+}
+
 fn meeting_line(series: Series, meeting: Meeting) -> Text {
+  // The mark follows the date and its weekday, just if the meeting's usual day was once canceled.
+  claim result.starts_with("{date(meeting.actual_day())} ") and result.size >= 14
+  claim result.bytes[14..].starts_with("  BACK ON")
+    == (series.ever_canceled.has(meeting.day) and not meeting.is_canceled())
+
   var notes = List<Text>()
   if series.ever_canceled.has(meeting.day) and not meeting.is_canceled() {
     notes.push("BACK ON after being canceled")
@@ -45,6 +115,11 @@ fn meeting_line(series: Series, meeting: Meeting) -> Text {
 }
 
 fn stranded_line(stranded: Stranded) -> Text {
+  claim match stranded.exception.change {
+    :canceled => result.starts_with("cancel {date(stranded.exception.made_for)}")
+    :moved_to(day) => result.starts_with("move {date(stranded.exception.made_for)} to {date(day)}")
+  }
+
   Exception { made_for, change } = stranded.exception
   what = match change {
     :canceled => "cancel {date(made_for)}"
@@ -62,13 +137,28 @@ fn stranded_line(stranded: Stranded) -> Text {
 }
 
 fn section(title: Str, lines: [Text]) -> Text {
+  claim if not lines.is_empty() {
+    result.bytes == "{title}:\n".bytes + lines.flat_map(line => "  {line}\n".bytes)
+  }
+
+  claim every line in lines { shows(result, line) }
+
   if lines.is_empty() { return "{title}: none\n" }
 
   var text = "{title}:\n"
-  for line in lines { text.add("  {line}\n") }
+  for at, line in lines {
+    invariant every earlier in lines[..at] { shows(text, earlier) }
+
+    proof still_shows("", text, "  " + line.bytes + "\n")
+    proof shows_its_line(text, line)
+    text.add("  {line}\n")
+  }
+
   text
 }
 
 fn with_weekday(day: Day) -> Text {
+  claim result.starts_with("{date(day)} ") and result.size == 14
+
   "{date(day)} {Weekday.all[date(day).weekday() - 1].title[..3]}"
 }
