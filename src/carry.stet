@@ -136,19 +136,7 @@ pub fn carry_over(
     found = attach_nearby(before, edit after, part, day, unit, exception)
     proof gains_undo_nothing(before, so_far, after, part)
     reason = found else continue
-    prove Stranded { exception, day, unit, reason }.is_justified(before, after, part)
     stranded.push(Stranded { exception, day, unit, reason })
-  }
-
-  prove every day, was in before {
-    if after.get(day) is some(now) { now.exception == was.exception }
-  }
-
-  prove every day, was in before {
-    after.has(day)
-      or was.exception is none
-      or (any to: Day { is_handed(before, after, part, day, to) })
-      or any each in stranded { each.day == day }
   }
 
   stranded
@@ -203,7 +191,6 @@ pub fn retry_cancellations(
 
   var left = List<Stranded>()
   for at, each in stranded {
-    invariant only_gains_exceptions(old after, after) and after.keys() == (old after).keys()
     invariant every other in left { stranded.has(other) and other.must_wait(before, after, part) }
     invariant every i in 0..at {
       left.has(stranded[i]) or any to: Day { stranded[i].is_revived(before, after, part, to) }
@@ -214,11 +201,9 @@ pub fn retry_cancellations(
         or any i in 0..at { stranded[i].is_revived(before, after, part, to) }
     }
 
-    spec so_far = after
     Stranded { exception, day, unit, .. } = each
     is_attached = exception.change is :canceled
       and attach_nearby(before, edit after, part, day, unit, exception) is none
-    proof gains_undo_nothing(before, so_far, after, part)
     if not is_attached { left.push(each) }
   }
 

@@ -219,8 +219,6 @@ proof fn has_one_counterpart(day: Day, unit: Unit, part: Part, one: Day, other: 
   require part.names(other) and is_near(day, unit, part, other)
   claim one == other
 
-  days.place_in_month(days.date(one).year_month(), one)
   days.place_in_month(days.date(one).year_month(), other)
   days.place_in_month(days.date(other).year_month(), one)
-  days.place_in_month(days.date(other).year_month(), other)
 }

@@ -61,6 +61,7 @@ pub fn Unit.around(self, day: Day) -> Span {
   Span { start: day - offset, end: day - offset + size }
 }
 
+// The numbers that the code gives to weeks and months agree with the calendar.
 pub proof fn numbers_count_periods(unit: Unit, first: Day, day: Day) {
   claim unit.number_of(day) - unit.number_of(first) == unit.between(first, day)
 }
@@ -72,7 +73,5 @@ pub proof fn place_in_month(month: time.YearMonth, day: Day) {
     == (start <= day < start + time.days_in_month(month.year, month.month))
   claim if date(day).year_month() == month { date(day).day == day - start + 1 }
 
-  time.date_round_trip_from_day(day)
-  time.epoch_day_is_monotonic(date(day), month.first_day())
   time.epoch_day_is_monotonic(month.last_day(), date(day))
 }

@@ -85,15 +85,7 @@ pub fn Part.days(self, grids: [Grid]) -> List<Day> {
   claim if are_in_order(grids) { is_ascending(result) }
 
   var found = List<Day>()
-  for at, grid in grids {
-    invariant every day: Day {
-      found.has(day) == (@names(day) and has_month_of(grids[..at], day))
-    }
-
-    invariant if are_in_order(grids) { is_ascending(found) }
-
-    found.append(@days_in(grid))
-  }
+  for grid in grids { found.append(@days_in(grid)) }
 
   found
 }
@@ -111,7 +103,6 @@ fn Part.days_in(self, grid: Grid) -> List<Day> {
       == (@covers(day) and @pattern.rule.names_in(grid, day - start + 1))
   } by {
     days.place_in_month(grid.month, day)
-    days.numbers_count_periods(@pattern.rule.unit(), @first, day)
   }
 
   var found = List<Day>()

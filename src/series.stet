@@ -427,6 +427,10 @@ fn Series.end(edit self, scope: Scope) {
   newly_stranded = carry.strand_all(@meetings_from(start))
   @protect_earlier(scope, newly_stranded)
   @stranded.append(newly_stranded)
+
+  // These keep the proof of the claims on Series quick.
+  proof names_survive_end(@meetings, @parts, @meetings_before(start), start)
+  proof order_survives_end(@parts, @span, start)
   @meetings = @meetings_before(start)
   @parts = parts_before(@parts, start)
   @span.end = start
@@ -541,6 +545,15 @@ fn parts_before(parts: [Part], start: Day) -> List<Part> {
     .map(part => Part { ..part, last: min(part.last, start - 1) })
 }
 
+proof fn names_survive_end(before: Meetings, parts: [Part], after: Meetings, end: Day) {
+  require are_named_by(before, parts)
+  require every day: Day {
+    after.get(day) == if day < end { before.get(day) } else { none }
+  }
+
+  claim if parts_before(parts, end) returns kept { are_named_by(after, kept) }
+}
+
 proof fn names_survive_change(before: Meetings, parts: [Part], after: Meetings, part: Part) {
   require are_named_by(before, parts)
   require every day: Day {
@@ -555,6 +568,11 @@ proof fn names_survive_change(before: Meetings, parts: [Part], after: Meetings, 
   }
 
   claim if parts_before(parts, part.first) returns kept { are_named_by(after, kept + [part]) }
+}
+
+proof fn order_survives_end(parts: [Part], span: Span, end: Day) {
+  require lie_within(parts, span)
+  claim if parts_before(parts, end) returns kept { lie_within(kept, Span { ..span, end }) }
 }
 
 proof fn order_survives_change(parts: [Part], span: Span, part: Part) {
