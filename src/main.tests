@@ -40,6 +40,9 @@ test "a mistake is reported with its line, and nothing is printed" with scenario
     expect run_command("", input: "# Board\nfrom 2027-01-02 until 2027-01-01 every week on Monday")
       == refused(1, "line 2: the series ends before it starts")
     expect run_command("", input: "") == refused(1, "the plan has no series")
+    expect run_command("", input: "{spring}cancel 2027-03-09\nrestore 2027-04-13")
+      == refused(1, "line 3: the meeting of 2027-04-13 is neither moved nor canceled")
+    expect run_command("--x") == refused(2, "unknown option --x (see --help)")
     expect run_command("x") == refused(2, "\"x\": no such file or folder")
   })
 }

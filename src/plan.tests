@@ -21,6 +21,14 @@ fn refusal(lines: [Str]) -> Text {
   "it wasn't refused"
 }
 
+test "a weekday's name gives dates on that weekday" {
+  names = ["Monday", "Tuesday", "Wednesday", "Thursday", "Friday", "Saturday", "Sunday"]
+  for at, name in names {
+    expect section("Meetings", ["from 2027-03-01 until 2027-03-07 every week on {name}"])
+      == ["2027-03-0{at + 1} {name[..3]}"]
+  }
+}
+
 test "one meeting is canceled, and another is moved past the next" {
   lines = [spring, "cancel 2027-05-11", "move 2027-03-09 to 2027-04-14"]
   expect section("Meetings", lines) == ["2027-04-13 Tue", "2027-04-14 Wed  moved from 2027-03-09"]

@@ -6,6 +6,13 @@ test "a part that's written reads back the same" (pattern: Pattern, one: Day, ot
   expect series(write_part(part)) == part
 }
 
+// The reader and the writer share their words, so a round trip wouldn't notice two being swapped.
+test "each ordinal means its own number" {
+  for at, word in ["first", "second", "third", "fourth", "fifth"] {
+    expect pattern_of("every month on the {word} Monday").rule == :nth_weekday(at + 1, :monday)
+  }
+}
+
 test "capitals, spacing and comments don't matter" {
   expect pattern_of("  Every 2\tMONTHS on the Fifth friday # payday")
     == Pattern { rule: :nth_weekday(5, :friday), interval: 2 }

@@ -28,3 +28,11 @@ code=0
 "$PROGRAM" missing 2> err || code=$?
 test "$code" = 2
 grep -q 'no such file or folder' err
+
+# A report that couldn't be written isn't a success. Only some systems have /dev/full.
+if [ -c /dev/full ]; then
+  code=0
+  "$PROGRAM" "$(dirname "$0")/../examples/board.txt" > /dev/full 2> err || code=$?
+  test "$code" = 3
+  grep -q 'the output is incomplete' err
+fi
