@@ -58,13 +58,34 @@ When a pattern changes, each exception goes to its meeting's *counterpart*. That
 It exits with 0 even if something is stranded, 1 for a mistake in the plan, 2 for a wrong option or an unreadable file, and 3 if Python's grids are wrong or output is lost.
 
 ## What's proved
-These are about the series that the program holds, after any edit.
-- An edit to later meetings leaves each meeting with an earlier usual date as it was, and adds none among them. Nor does it undo a move to a date ahead of the named meeting. An edit to one meeting changes no other.
-- A canceled date that still has a meeting after an edit is still canceled, unless the edit is a restore. Each date that has been canceled stays on record. Canceling later meetings ends the series before them, and no edit extends it.
+The proofs start from a series and its edits as they've been read, and hold after any number of edits.
+
+**Dates**
+- The meetings' usual dates are all the dates that the series' parts name, and no others. That's by the calendar, intervals included, so none comes from a grid's padding or a month that lacks the day. The parts are in order and don't overlap.
+- A change puts the new pattern in force from where NOTES.md says it begins to the end of the series. Canceling later meetings ends the series at that point, and no edit extends it.
+- An edit to later meetings leaves each meeting with an earlier usual date as it was, and adds none among them. Nor does it undo a move to a date ahead of the named meeting.
+- A split at any meeting is accepted, starts a part there, and changes no meeting or exception.
+- Canceling, moving or restoring a meeting does just that, and changes no other. It's refused only if there's no such meeting, or it's a move of a canceled one, or there's nothing to restore. A refused edit changes nothing.
+
+**Exceptions**
 - After a change of pattern, a split or an early end, each exception is either on a meeting or in the stranded list. None is lost, copied or made up.
-- A split changes no meeting or exception, and its two parts cover the same days, under the same rule, as the one did.
-- A pattern picks just the days of a month that it names, such as its second Tuesday, and never a grid's padding.
+- A meeting that keeps its date keeps its exception. Any other exception goes to its meeting's counterpart, of which there's at most one, and nowhere else.
+- A change strands an exception only if its counterpart is missing, was already a meeting, or went to an earlier meeting's exception, and it records the right reason. An early end strands just the exceptions that it cuts off.
+- A stranded cancellation takes effect again when a change adds a meeting in its month or week that's left free. Nothing else leaves the stranded list.
+- A canceled date that still has a meeting after an edit is still canceled, unless the edit is a restore. If it loses its date, then its counterpart is canceled or the cancellation is in the stranded list.
 
-Python's grids are checked on every run, and one wrong grid stops the program.
+**The report**
+- Each part, meeting and stranded exception has one line, in the right section. A meeting's line starts with the date that it was moved to, or else its usual one. A stranded line starts with the cancel or the move as it was made, with its dates.
+- A meeting's date is followed by `BACK ON` just if its usual date was once canceled and now isn't.
+- If the program runs a plan and exits with 0, it has printed that report and nothing else.
 
-The rest is only tested: which meeting is the counterpart, which edits are refused, turning grids and intervals into dates, reading the plan, and writing the report, with its `BACK ON` marks and its stranded list. Generated edits are compared with a plain model that walks the calendar day by day, and a script runs a weekly series of 10,000 years with 520,000 exceptions, which takes a few seconds.
+## What's checked as it runs
+Nothing is proved of the Python. Each of its grids is checked on every run, and a wrong one stops the program before it prints any dates.
+
+## What's only tested
+- Reading the plan, passing each edit on in order, the messages and the exit codes.
+- The rest of the report's text: the words that describe a part, the weekdays, the "moved from" and "carried over" notes, the words for each reason, and the order of the lines.
+- Just when a change or an early end is refused for a meeting that was moved ahead. It's proved that one which would strand that meeting is refused, and that any refusal needs such a move, a date with no meeting, or a series that's wholly canceled.
+- That the program always finishes, without a panic. The proofs are about runs that end normally.
+
+After each of many generated edits, the series and its report are compared with a plain model that walks the calendar day by day. So is each case of a small month with two patterns, where exceptions compete for one counterpart. A script runs a weekly series of 10,000 years with 520,000 exceptions, which takes a few seconds.
