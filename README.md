@@ -58,7 +58,7 @@ When a pattern changes, each exception goes to its meeting's *counterpart*. That
 It exits with 0 even if something is stranded, 1 for a mistake in the plan, 2 for a wrong option or an unreadable file, and 3 if Python's grids are wrong or output is lost.
 
 ## What's proved
-The proofs start from a series and its edits as they've been read, and hold after any number of edits.
+The proofs start from a series and its edits as they've been read, and hold after any number of edits. They take the calendar from Stet's `time` module.
 
 **Dates**
 - The meetings' usual dates are all the dates that the series' parts name, and no others. That's by the calendar, intervals included, so none comes from a grid's padding or a month that lacks the day. The parts are in order and don't overlap.
