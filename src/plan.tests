@@ -97,6 +97,21 @@ test "a stranded cancellation takes effect again, and a stranded move doesn't" {
   expect section("Stranded", lines).size == 1
 }
 
+test "a stranded cancellation doesn't say that there's no meeting when its month has one" {
+  // 27 May arrives as a weekly meeting, in another week, and then stays on as May's monthly one.
+  lines = [
+    spring,
+    "cancel 2027-05-11",
+    to_fifth_tuesday,
+    "change all to every 4 weeks on Thursday",
+    to_last_thursday,
+  ]
+
+  expect section("Meetings", lines) == ["2027-03-25 Thu", "2027-04-29 Thu", "2027-05-27 Thu"]
+  expect section("Stranded", lines)
+    == ["cancel 2027-05-11: its counterpart belonged to another meeting"]
+}
+
 test "a weekly meeting's counterpart is in the same week, even in another month" {
   lines = [
     "from 2027-03-01 until 2027-04-30 every week on Tuesday",
