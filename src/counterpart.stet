@@ -46,7 +46,8 @@ pub spec fn is_carried_over(
 }
 
 // The harm that the rule has to prevent. Wherever the new pattern meets in the week or month of a
-// cancellation that has lost its date, that meeting is canceled, or the cancellation is listed.
+// cancellation that has lost its date, that meeting is canceled, or the cancellation is listed with
+// the reason that says that there is such a meeting.
 pub spec fn none_returns_unannounced(
   before: Meetings,
   after: Meetings,
@@ -67,7 +68,7 @@ pub spec fn none_returns_unannounced(
       })
         and every each in listed {
           if each.exception.change is :canceled and is_near(each.day, each.unit, part, to) {
-            stranded.has(each)
+            stranded.has(Stranded { ..each, reason: :taken })
           }
         })
   }
