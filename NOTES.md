@@ -19,7 +19,7 @@ SPEC.md is a brief, so these were decided here.
 - An interval such as "every 2 weeks" is counted from the week or month that its part starts in, even if that one's meeting would fall before the start. A change to later meetings counts from the named meeting's week or month, and a change to all from the series' first date.
 - A change to later meetings replaces every later part, and a change to all leaves one part. No edit gives a meeting a usual date outside the series' dates, so a counterpart that would fall there is missing.
 - A meeting whose date survives a change never takes another meeting's exception. If two exceptions have the same new counterpart, the earlier meeting's gets it, and the other is stranded.
-- A stranded exception's reason is the one from the edit that stranded it. Only the new pattern's meetings count as counterparts, and not an earlier part's in the same month or week.
+- A stranded exception's reason is the one from the edit that stranded it. But if a later change gives a stranded cancellation a counterpart that it can't have, its reason becomes that. Only the new pattern's meetings count as counterparts, and not an earlier part's in the same month or week.
 - A stranded cancellation takes effect again if a later change adds a meeting in its month or week, and no exception that was in effect goes there. A stranded move stays stranded.
 - Canceling later meetings ends the series before the named meeting's week or month, but not before the previous meeting. Their exceptions are listed as stranded. It can't be undone, and once none of the series' days is left, a change is refused.
 - A meeting can be moved to any date, even outside the series or onto another meeting's date, where both are listed.

@@ -191,9 +191,15 @@ pub fn retry_cancellations(
 
   var left = List<Stranded>()
   for at, each in stranded {
-    invariant every other in left { stranded.has(other) and other.must_wait(before, after, part) }
+    invariant every other in left {
+      any was in stranded {
+        other == was.restated(old after, part) and was.must_wait(before, after, part)
+      }
+    }
+
     invariant every i in 0..at {
-      left.has(stranded[i]) or any to: Day { stranded[i].is_revived(before, after, part, to) }
+      left.has(stranded[i].restated(old after, part))
+        or any to: Day { stranded[i].is_revived(before, after, part, to) }
     }
 
     invariant every to: Day {
@@ -202,11 +208,15 @@ pub fn retry_cancellations(
     }
 
     Stranded { exception, day, unit, .. } = each
-    is_attached = exception.change is :canceled
-      and attach_nearby(before, edit after, part, day, unit, exception) is none
-    if not is_attached { left.push(each) }
+    if exception.change is not :canceled {
+      left.push(each)
+    } else if attach_nearby(before, edit after, part, day, unit, exception) is some(reason) {
+      // The list is the only notice that its week or month meets again, so it has to say so.
+      left.push(if reason is :taken { Stranded { ..each, reason } } else { each })
+    }
   }
 
+  proof gains_undo_nothing(before, old after, after, part)
   left
 }
 

@@ -33,13 +33,15 @@ pub spec fn is_carried_over(
 
   // Nothing is stranded that could have been carried over.
   none_is_left_out = every each in stranded {
-    each.is_justified(before, after, part)
-      or (listed.has(each) and each.must_wait(before, after, part))
+    each.is_justified(before, after, part) or any was in listed {
+      each == was.restated(after, part) and was.must_wait(before, after, part)
+    }
   }
 
   // Nothing leaves the list, unless it's a cancellation that takes effect again.
   none_is_dropped = every each in listed {
-    stranded.has(each) or any to: Day { each.is_revived(before, after, part, to) }
+    stranded.has(each.restated(after, part))
+      or any to: Day { each.is_revived(before, after, part, to) }
   }
 
   each_is_placed and none_is_misplaced and none_is_left_out and none_is_dropped
@@ -139,6 +141,16 @@ spec fn Stranded.must_wait(self, before: Meetings, after: Meetings, part: Part) 
   @exception.change is not :canceled or has_no_room(before, after, part, @day, @unit)
 }
 
+// How one that stays stranded is listed. A cancellation has to say if it now has a counterpart.
+spec fn Stranded.restated(self, after: Meetings, part: Part) -> Stranded {
+  has_counterpart = any to, _ in after { is_near(@day, @unit, part, to) }
+  if @exception.change is :canceled and has_counterpart {
+    Stranded { ..self, reason: :taken }
+  } else {
+    self
+  }
+}
+
 // What the second try for stranded cancellations does to `carried`, the meetings of the first.
 pub spec fn is_retried(
   before: Meetings,
@@ -148,9 +160,14 @@ pub spec fn is_retried(
   listed: [Stranded],
   left: [Stranded],
 ) -> Bool {
-  (every each in left { listed.has(each) and each.must_wait(before, after, part) })
+  (every each in left {
+    any was in listed {
+      each == was.restated(after, part) and was.must_wait(before, after, part)
+    }
+  })
     and (every each in listed {
-      left.has(each) or any to: Day { each.is_revived(before, after, part, to) }
+      left.has(each.restated(after, part))
+        or any to: Day { each.is_revived(before, after, part, to) }
     })
     and every to: Day {
       after.get(to) == carried.get(to)
@@ -186,6 +203,7 @@ proof fn gains_undo_nothing(before: Meetings, so_far: Meetings, after: Meetings,
     if each.is_revived(before, so_far, part, to) { each.is_revived(before, after, part, to) }
   }
 
+  claim every each: Stranded { each.restated(so_far, part) == each.restated(after, part) }
   claim every each: Stranded {
     if each.is_justified(before, so_far, part) { each.is_justified(before, after, part) }
   }

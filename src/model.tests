@@ -121,8 +121,14 @@ fn Model.replaced(self, scope: Scope, pattern: Pattern?) -> Model {
     }
   }
 
-  still =
+  var still =
     @stranded.filter(each => not (each.entry.is_canceled() and next.place(each.entry, @entries)))
+  for edit each in still {
+    if each.entry.is_canceled() and next.why_stranded(each.entry, start, pattern) is :taken {
+      each.reason = :taken
+    }
+  }
+
   Model { ..next, stranded: still + next.stranded }
 }
 
