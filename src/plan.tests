@@ -192,6 +192,22 @@ test "when two meetings have one counterpart, the earlier one's exception gets i
     == ["2027-03-01 Mon"]
 }
 
+test "of two stranded cancellations, the earlier meeting's takes effect again" {
+  lines = [
+    "from 2027-03-01 until 2027-03-31 every week on Monday",
+    "change 2027-03-08 and later to every month on the last Thursday",
+    "cancel 2027-03-25",
+    "change all to every month on the first Monday",
+    "cancel 2027-03-01",
+    "change all to every month on the fifth Friday",
+    "change all to every month on the first Monday",
+  ]
+
+  expect section("Canceled", lines) == ["2027-03-01 Mon"]
+  expect section("Stranded", lines)
+    == ["cancel 2027-03-25: its counterpart belonged to another meeting"]
+}
+
 test "an earlier part's meeting isn't mistaken for a counterpart" {
   // March keeps its weekly meeting of the 1st, but has no fifth Friday.
   lines = [
