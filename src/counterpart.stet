@@ -23,12 +23,15 @@ pub spec fn is_carried_over(
     }
   }
 
-  // A new meeting only gets an exception from its own week or month.
+  // A new meeting only gets an exception from its own week or month, and only the earliest of those
+  // that were stranded.
   none_is_misplaced = every to, now in after {
     before.has(to)
       or now.exception is none
       or (any from: Day { is_handed(before, after, part, from, to) })
-      or any each in listed { each.is_revived(before, after, part, to) }
+      or any each in listed {
+        each.is_revived(before, after, part, to) and each.is_first_for(listed, part, to)
+      }
   }
 
   // Nothing is stranded that could have been carried over.
@@ -139,6 +142,15 @@ spec fn has_no_room(before: Meetings, after: Meetings, part: Part, day: Day, uni
 // Whether an exception that was already stranded has to stay so.
 spec fn Stranded.must_wait(self, before: Meetings, after: Meetings, part: Part) -> Bool {
   @exception.change is not :canceled or has_no_room(before, after, part, @day, @unit)
+}
+
+// Whether no earlier meeting's cancellation is waiting for the meeting on `to`.
+spec fn Stranded.is_first_for(self, listed: [Stranded], part: Part, to: Day) -> Bool {
+  every other in listed {
+    if other.exception.change is :canceled and is_near(other.day, other.unit, part, to) {
+      @day <= other.day
+    }
+  }
 }
 
 // How one that stays stranded is listed. A cancellation has to say if it now has a counterpart.
