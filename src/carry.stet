@@ -26,6 +26,12 @@ pub spec fn are_ascending(meetings: [Meeting]) -> Bool {
   }
 }
 
+pub spec fn are_by_day(stranded: [Stranded]) -> Bool {
+  every j in 0..stranded.size {
+    every i in 0..j { stranded[i].day <= stranded[j].day }
+  }
+}
+
 pub spec fn times_in(meetings: [Meeting], exception: Exception) -> Int {
   meetings.count(meeting => meeting.exception == exception)
 }
@@ -168,6 +174,17 @@ pub fn strand_all(replaced: [Meeting]) -> List<Stranded> {
   stranded
 }
 
+// Returns both lists as one, in the order of their days.
+pub fn merge(listed: [Stranded], newly: [Stranded]) -> List<Stranded> {
+  claim are_by_day(result)
+  claim every each: Stranded { result.has(each) == (listed.has(each) or newly.has(each)) }
+  claim every each: Exception {
+    times_listed(result, each) == times_listed(listed, each) + times_listed(newly, each)
+  }
+
+  (listed + newly).sorted_by(each => each.day)
+}
+
 // Gives the cancellations that earlier edits stranded another try, so that a month or a week that
 // was canceled stays so when it has a meeting again. Returns all that's still stranded.
 pub fn retry_cancellations(
@@ -176,6 +193,7 @@ pub fn retry_cancellations(
   edit after: Meetings,
   part: Part,
 ) -> List<Stranded> {
+  proved require are_by_day(stranded) and ends_with_part(after, part)
   claim only_gains_exceptions(old after, after) and after.keys() == (old after).keys()
   claim every day, _ in before { after.get(day) == (old after).get(day) }
   claim every each: Exception {
@@ -189,6 +207,7 @@ pub fn retry_cancellations(
 
   claim is_retried(before, old after, after, part, stranded, result)
 
+  proof has_one_counterpart(after, part)
   var left = List<Stranded>()
   for at, each in stranded {
     invariant every other in left {
@@ -202,9 +221,12 @@ pub fn retry_cancellations(
         or any to: Day { stranded[i].is_revived(before, after, part, to) }
     }
 
+    invariant every i in 0..at { stranded[i].must_wait(before, after, part) }
     invariant every to: Day {
-      after.get(to) == (old after).get(to)
-        or any i in 0..at { stranded[i].is_revived(before, after, part, to) }
+      after.get(to) == (old after).get(to) or any i in 0..at {
+        stranded[i].is_revived(before, after, part, to)
+          and stranded[i].is_first_for(stranded, part, to)
+      }
     }
 
     Stranded { exception, day, unit, .. } = each

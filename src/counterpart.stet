@@ -182,8 +182,9 @@ pub spec fn is_retried(
         or any to: Day { each.is_revived(before, after, part, to) }
     })
     and every to: Day {
-      after.get(to) == carried.get(to)
-        or any each in listed { each.is_revived(before, after, part, to) }
+      after.get(to) == carried.get(to) or any each in listed {
+        each.is_revived(before, after, part, to) and each.is_first_for(listed, part, to)
+      }
     }
 }
 
@@ -195,11 +196,13 @@ pub proof fn retry_completes_carry(
   listed: [Stranded],
   left: [Stranded],
   newly: [Stranded],
+  stranded: [Stranded],
 ) {
   require is_carried_over(before, carried, part, [], newly)
   require is_retried(before, carried, after, part, listed, left)
   require only_gains_exceptions(carried, after)
-  claim is_carried_over(before, after, part, listed, left + newly)
+  require every each: Stranded { stranded.has(each) == (left.has(each) or newly.has(each)) }
+  claim is_carried_over(before, after, part, listed, stranded)
 
   gains_undo_nothing(before, carried, after, part)
 }
@@ -229,10 +232,20 @@ pub proof fn carry_prevents_returns(
   stranded: [Stranded],
 ) {
   require is_carried_over(before, after, part, listed, stranded)
-  require every day, _ in after { day < part.first or part.names(day) }
+  require ends_with_part(after, part)
   claim none_returns_unannounced(before, after, part, listed, stranded)
 
-  prove every day: Day, unit: Unit, one: Day, other: Day {
+  has_one_counterpart(after, part)
+}
+
+// Whether the part names every meeting from its first day on.
+pub spec fn ends_with_part(after: Meetings, part: Part) -> Bool {
+  every day, _ in after { day < part.first or part.names(day) }
+}
+
+proof fn has_one_counterpart(after: Meetings, part: Part) {
+  require ends_with_part(after, part)
+  claim every day: Day, unit: Unit, one: Day, other: Day {
     if after.has(one)
         and after.has(other)
         and is_near(day, unit, part, one)
@@ -240,12 +253,12 @@ pub proof fn carry_prevents_returns(
       one == other
     }
   } by {
-    has_one_counterpart(day, unit, part, one, other)
+    meets_once(day, unit, part, one, other)
   }
 }
 
 // No pattern meets twice in the period where a counterpart is looked for.
-proof fn has_one_counterpart(day: Day, unit: Unit, part: Part, one: Day, other: Day) {
+proof fn meets_once(day: Day, unit: Unit, part: Part, one: Day, other: Day) {
   require part.names(one) and is_near(day, unit, part, one)
   require part.names(other) and is_near(day, unit, part, other)
   claim one == other

@@ -129,7 +129,7 @@ fn Model.replaced(self, scope: Scope, pattern: Pattern?) -> Model {
     }
   }
 
-  Model { ..next, stranded: still + next.stranded }
+  Model { ..next, stranded: (still + next.stranded).sorted_by(each => each.entry.day) }
 }
 
 // Gives the entry's exception to a new meeting in its month or week, if there's one that's free.

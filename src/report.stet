@@ -95,9 +95,10 @@ fn canceled_lines(series: Series) -> List<Text> {
 }
 
 fn stranded_lines(series: Series) -> List<Text> {
-  claim is_permutation(result, series.stranded.map(each => stranded_line(each)))
+  claim result.size == series.stranded.size
+  claim every at, each in series.stranded { result[at] == stranded_line(each) }
 
-  series.stranded.sorted_by(each => each.day).map(each => stranded_line(each))
+  series.stranded.map(each => stranded_line(each))
 }
 
 fn meeting_line(series: Series, meeting: Meeting) -> Text {

@@ -30,6 +30,7 @@ pub type Series {
   // **The meetings are on all the days that the parts name, and on no others.**
   claim are_named_by(@meetings, @parts)
   claim is_ascending(@meetings.keys())
+  claim carry.are_by_day(@stranded)
   claim lie_within(@parts, @span)
   claim are_in_order(@grids)
   claim every day: Day {
@@ -309,14 +310,17 @@ spec fn lists_the_rest(
   listed: [Stranded],
   stranded: [Stranded],
 ) -> Bool {
-  if not listed.is_prefix_of(stranded) { return false }
-  added = stranded[listed.size..]
-  (every each in added {
-    each.came_from(before) and each.day >= end and each.reason is :series_ended
-  })
+  (every each in listed { stranded.has(each) })
+    and (every each in stranded { listed.has(each) or is_cut_off(each, before, end) })
     and every day, was in before {
-      day < end or was.exception is none or any each in added { each.day == day }
+      day < end
+        or was.exception is none
+        or any each in stranded { each.day == day and is_cut_off(each, before, end) }
     }
+}
+
+spec fn is_cut_off(stranded: Stranded, before: Meetings, end: Int) -> Bool {
+  stranded.came_from(before) and stranded.day >= end and stranded.reason is :series_ended
 }
 
 spec fn stays_canceled(before: Meetings, after: Meetings) -> Bool {
@@ -385,11 +389,12 @@ fn Series.change(edit self, scope: Scope, pattern: Pattern) {
   @protect_earlier(scope, newly_stranded)
   spec carried = after
   left = carry.retry_cancellations(@stranded, @meetings, edit after, part)
+  stranded = carry.merge(left, newly_stranded)
   proof carry.retry_completes_carry(
-    @meetings, carried, after, part, @stranded, left, newly_stranded,
+    @meetings, carried, after, part, @stranded, left, newly_stranded, stranded,
   )
-  proof carry.carry_prevents_returns(@meetings, after, part, @stranded, left + newly_stranded)
-  @stranded = left + newly_stranded
+  proof carry.carry_prevents_returns(@meetings, after, part, @stranded, stranded)
+  @stranded = stranded
 
   for day, meeting in after {
     invariant every other in @ever_canceled {
@@ -426,7 +431,7 @@ fn Series.end(edit self, scope: Scope) {
 
   newly_stranded = carry.strand_all(@meetings_from(start))
   @protect_earlier(scope, newly_stranded)
-  @stranded.append(newly_stranded)
+  @stranded = carry.merge(@stranded, newly_stranded)
 
   // These keep the proof of the claims on Series quick.
   proof names_survive_end(@meetings, @parts, @meetings_before(start), start)
