@@ -67,7 +67,7 @@ pub fn carry_over(
     before.get(meeting.day) == meeting and after.get(meeting.day)?.exception is none
   }
 
-  proved require are_ascending(replaced)
+  proved require are_ascending(replaced) and ends_with_part(after, part)
   proved require every meeting in replaced { meeting.day >= part.first }
   proved require every day, meeting in before {
     if day < part.first {
@@ -207,9 +207,14 @@ pub fn retry_cancellations(
 
   claim is_retried(before, old after, after, part, stranded, result)
 
-  proof has_one_counterpart(after, part)
   var left = List<Stranded>()
   for at, each in stranded {
+    invariant only_gains_exceptions(old after, after) and after.keys() == (old after).keys()
+    invariant every other: Exception {
+      times_attached(after, other) + times_listed(left, other)
+        == times_attached(old after, other) + times_listed(stranded[..at], other)
+    }
+
     invariant every other in left {
       any was in stranded {
         other == was.restated(old after, part) and was.must_wait(before, after, part)
@@ -232,10 +237,21 @@ pub fn retry_cancellations(
     Stranded { exception, day, unit, .. } = each
     if exception.change is not :canceled {
       left.push(each)
-    } else if attach_nearby(before, edit after, part, day, unit, exception) is some(reason) {
-      // The list is the only notice that its week or month meets again, so it has to say so.
-      left.push(if reason is :taken { Stranded { ..each, reason } } else { each })
+      continue
     }
+
+    spec so_far = after
+    found = attach_nearby(before, edit after, part, day, unit, exception)
+    proof gains_undo_nothing(before, so_far, after, part)
+    reason = found else continue
+
+    // The list is the only notice that its week or month meets again, so it has to say so.
+    restated = if reason is :taken { Stranded { ..each, reason } } else { each }
+    prove restated == each.restated(old after, part) by {
+      gains_undo_nothing(before, old after, after, part)
+    }
+
+    left.push(restated)
   }
 
   proof gains_undo_nothing(before, old after, after, part)
@@ -244,8 +260,8 @@ pub fn retry_cancellations(
 
 // Two monthly meetings correspond if they're in the same month. If either is weekly, it takes the
 // same week, since one canceled Tuesday says nothing about the rest of its month.
-fn shared_unit(one: Unit, other: Unit) -> Unit {
-  if one is :month and other is :month { :month } else { :week }
+fn shared_unit(old_unit: Unit, part: Part) -> Unit {
+  if old_unit is :month and part.pattern.rule.unit() is :month { :month } else { :week }
 }
 
 // Attaches the exception to the meeting that the change added in the same week or month as `day`.
@@ -258,6 +274,7 @@ fn attach_nearby(
   old_unit: Unit,
   exception: Exception,
 ) -> Reason? {
+  proved require ends_with_part(after, part)
   claim only_gains_exceptions(old after, after) and after.keys() == (old after).keys()
   claim every other, _ in before { after.get(other) == (old after).get(other) }
   claim every each: Exception {
@@ -265,10 +282,9 @@ fn attach_nearby(
       == times_attached(old after, each) + Int(result is none and each == exception)
   }
 
+  claim has_no_room(before, after, part, day, old_unit)
   claim if result is some(reason) {
-    identical(after, old after)
-      and has_no_room(before, after, part, day, old_unit)
-      and is_right_reason(reason, after, part, day, old_unit)
+    identical(after, old after) and is_right_reason(reason, after, part, day, old_unit)
   } else {
     any to: Day {
       is_near(day, old_unit, part, to)
@@ -278,27 +294,28 @@ fn attach_nearby(
     }
   }
 
-  unit = shared_unit(old_unit, part.pattern.rule.unit())
-  var reason = Reason.no_counterpart(unit)
-  period = unit.around(day)
-  for number in period.start..period.end {
-    invariant identical(after, old after)
-    invariant every to, now in after {
-      if period.start <= to < number and to >= part.first {
-        reason is :taken and (before.has(to) or now.exception is not none)
-      }
-    }
+  to = find_counterpart(after, part, day, old_unit)
+    else return :no_counterpart(shared_unit(old_unit, part))
+  if not before.has(to) and attach(edit after, to, exception) { none } else { :taken }
+}
 
-    invariant reason == :no_counterpart(unit)
-      or (reason is :taken and any to, _ in after { is_near(day, old_unit, part, to) })
-
-    nearby = Day.of(number) else continue  // The calendar's first and last weeks aren't whole.
-    if nearby < part.first or not after.has(nearby) { continue }
-    if not before.has(nearby) and attach(edit after, nearby, exception) { return none }
-    reason = :taken
+// Returns the day of the new part's meeting in the same week or month as `day`.
+fn find_counterpart(after: Meetings, part: Part, day: Day, old_unit: Unit) -> Day? {
+  proved require ends_with_part(after, part)
+  claim every to: Day {
+    (result == to) == (after.has(to) and is_near(day, old_unit, part, to))
   }
 
-  reason
+  proof has_one_counterpart(after, part)
+  period = shared_unit(old_unit, part).around(day)
+  for number in period.start..period.end {
+    invariant every to, _ in after { not (period.start <= to < number and to >= part.first) }
+
+    nearby = Day.of(number) else continue  // The calendar's first and last weeks aren't whole.
+    if nearby >= part.first and after.has(nearby) { return nearby }
+  }
+
+  none
 }
 
 // Returns false if there's no meeting on that day, or it already has an exception.
