@@ -132,6 +132,12 @@ test "a canceled date that returns through other patterns is announced" {
   expect section("Canceled", lines) == ["2027-03-23 Tue  carried over from 2027-03-09"]
 }
 
+test "a restored meeting is still announced after its pattern changes" {
+  lines = [spring, "cancel 2027-03-09", "restore 2027-03-09", to_last_thursday]
+  expect section("Meetings", lines)
+    == ["2027-03-25 Thu  BACK ON after being canceled", "2027-04-29 Thu", "2027-05-27 Thu"]
+}
+
 test "a change to later meetings splits the series, and leaves earlier exceptions alone" {
   lines = [
     spring,
