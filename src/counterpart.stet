@@ -100,6 +100,22 @@ spec fn is_handed(before: Meetings, after: Meetings, part: Part, from: Day, to: 
     and after.get(to)?.exception == was.exception
 }
 
+// Whether the meeting on `from` was going ahead, and the change gave it the new date `to`.
+pub spec fn is_rescheduled(
+  before: Meetings,
+  after: Meetings,
+  part: Part,
+  from: Day,
+  to: Day,
+) -> Bool {
+  was = before.get(from) else return false
+  not was.is_canceled()
+    and not after.has(from)
+    and after.has(to)
+    and not before.has(to)
+    and is_near(from, was.unit, part, to)
+}
+
 // Whether this is a cancellation that's in effect again, on the new meeting near it.
 spec fn Stranded.is_revived(self, before: Meetings, after: Meetings, part: Part, to: Day) -> Bool {
   @exception.change is :canceled

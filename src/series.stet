@@ -1,7 +1,7 @@
 // A series of meetings, and the edits that can be made to it.
 import ./carry {
-  Meetings, Stranded, is_carried_over, none_returns_unannounced, times_attached, times_in,
-  times_listed,
+  Meetings, Stranded, is_carried_over, is_rescheduled, none_returns_unannounced, times_attached,
+  times_in, times_listed,
 }
 import ./days { Day, Span, Unit, is_ascending }
 import ./grid { Grid, are_in_order, has_month_of }
@@ -186,6 +186,16 @@ pub fn Series.apply(edit self, request: Edit) {
   // Nor does it come back on its counterpart's date, unless its cancellation is listed as stranded.
   claim if succeeds and request is :change(_, _) and @parts.last() is some(part) {
     none_returns_unannounced(old @meetings, @meetings, part, old @stranded, @stranded)
+  }
+
+  // A meeting that's back on is still announced when a change gives it another date.
+  claim if succeeds and request is :change(_, _) and @parts.last() is some(part) {
+    every from: Day, to: Day {
+      if (old @ever_canceled).has(from)
+          and is_rescheduled(old @meetings, @meetings, part, from, to) {
+        @ever_canceled.has(to)
+      }
+    }
   }
 
   claim if succeeds and request is :end(:from(named)) { @span.end <= named }
