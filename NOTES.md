@@ -6,7 +6,7 @@ SPEC.md is a brief, so these were decided here.
 - **Where does "this meeting and later" begin?** The named meeting takes the new pattern too, even if that's earlier in its month or week. Changing 29 April and later to the second Tuesday gives 13 April, since April would otherwise lose its meeting. The new pattern never begins on or before the date of the previous meeting.
 - **Is a meeting "earlier" by its usual date, or by the date it was moved to?** By either. If an edit to later meetings would strand one that was moved ahead of the named meeting, the edit is refused.
 - **Does a stranded move still take place?** No. It's listed, for a person to decide.
-- **Is the stranded list announcement enough?** Yes. If a cancellation is stranded and its month or week has a meeting on another date, that meeting goes ahead with no mark. `BACK ON` is only for a date that was itself canceled.
+- **Is the stranded list announcement enough?** Yes. If a cancellation is stranded and its month or week has a meeting on another date, that meeting goes ahead with no mark. `BACK ON` is only for a date that was itself canceled, and for the dates that its meeting goes on to have.
 
 ## Rules that must always hold
 1. An edit to later meetings never changes an earlier one.
@@ -24,5 +24,5 @@ SPEC.md is a brief, so these were decided here.
 - Canceling later meetings ends the series before the named meeting's week or month, but not before the previous meeting. Their exceptions are listed as stranded. It can't be undone, and once none of the series' days is left, a change is refused.
 - A meeting can be moved to any date, even outside the series or onto another meeting's date, where both are listed.
 - Moving or canceling a moved meeting replaces its move. Canceling twice does nothing. Moving a canceled meeting is refused, and so is restoring one that has no exception.
-- A restored meeting is marked `BACK ON` too, if it had been canceled.
+- A restored meeting is marked `BACK ON` too, if it had been canceled. A change passes the mark to the meeting's counterpart, unless that's missing or was already a meeting. The old date is still marked if it ever has a meeting again.
 - The first mistake stops the run, and no dates are printed.

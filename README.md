@@ -53,7 +53,7 @@ An edit names a meeting by its *usual date*, the one that its pattern gives it a
 
 Patterns look like `every week on Tuesday`, `every 2 weeks on Friday`, `every month on the second Tuesday` (first to fifth, or last), `every 3 months on day 31` and `every month on the last day`. A month that lacks the day is skipped.
 
-When a pattern changes, each exception goes to its meeting's *counterpart*. That's the meeting on the same date, if there still is one. Otherwise it's the new meeting in the same month, or in the same week (Monday to Sunday) if either pattern is weekly. A moved meeting keeps the date that it was moved to. An exception with no counterpart is stranded, and has no effect. If a date that was once canceled has its meeting again, it's marked `BACK ON`. NOTES.md has the finer points.
+When a pattern changes, each exception goes to its meeting's *counterpart*. That's the meeting on the same date, if there still is one. Otherwise it's the new meeting in the same month, or in the same week (Monday to Sunday) if either pattern is weekly. A moved meeting keeps the date that it was moved to. An exception with no counterpart is stranded, and has no effect. If a date that was once canceled has its meeting again, it's marked `BACK ON`, and the mark follows that meeting when a change gives it a new date. NOTES.md has the finer points.
 
 It exits with 0 even if something is stranded, 1 for a mistake in the plan, 2 for a wrong option or an unreadable file, and 3 if Python's grids are wrong or output is lost.
 
@@ -76,7 +76,7 @@ The proofs start from a series and its edits as they've been read, and hold afte
 
 **The report**
 - Each part, meeting and stranded exception has one line, in the right section. A meeting's line starts with the date that it was moved to, or else its usual one. A stranded line starts with the cancel or the move as it was made, with its dates.
-- A meeting's date is followed by `BACK ON` just if its usual date was once canceled and now isn't.
+- A meeting's date is followed by `BACK ON` just if it isn't canceled, and its usual date is on record as canceled. A date goes on record, for good, just when its meeting is canceled, or when a change makes it the new date of a meeting that has the mark.
 - If the program runs a plan and exits with 0, it has printed that report and nothing else.
 
 ## What's checked as it runs

@@ -258,6 +258,35 @@ pub fn retry_cancellations(
   left
 }
 
+// Adds the days that a change leaves canceled. It also adds the new date of each meeting that's
+// back on, so that the report still announces it.
+pub fn record_canceled(
+  edit ever_canceled: Set<Day>,
+  before: Meetings,
+  after: Meetings,
+  part: Part,
+) {
+  proved require ends_with_part(after, part)
+  claim is_recorded(before, after, part, old ever_canceled, ever_canceled)
+
+  had = ever_canceled.keys()
+  for at, from in had {
+    invariant every day: Day {
+      ever_canceled.has(day)
+        == (had.has(day) or any i in 0..at { is_rescheduled(before, after, part, had[i], day) })
+    }
+
+    was = before.get(from) else continue
+    if was.is_canceled() or after.has(from) { continue }
+    to = find_counterpart(after, part, from, was.unit) else continue
+    if not before.has(to) { ever_canceled.add(to) }
+  }
+
+  for day, meeting in after {
+    if meeting.is_canceled() { ever_canceled.add(day) }
+  }
+}
+
 // Two monthly meetings correspond if they're in the same month. If either is weekly, it takes the
 // same week, since one canceled Tuesday says nothing about the rest of its month.
 fn shared_unit(old_unit: Unit, part: Part) -> Unit {

@@ -116,6 +116,23 @@ pub spec fn is_rescheduled(
     and is_near(from, was.unit, part, to)
 }
 
+// Whether the days that were ever canceled have gained just those that are canceled now, and the
+// new dates of meetings that are back on.
+pub spec fn is_recorded(
+  before: Meetings,
+  after: Meetings,
+  part: Part,
+  had: Set<Day>,
+  recorded: Set<Day>,
+) -> Bool {
+  every day: Day {
+    recorded.has(day)
+      == (had.has(day)
+        or (after.get(day) is some(now) and now.is_canceled())
+        or any from in had { is_rescheduled(before, after, part, from, day) })
+  }
+}
+
 // Whether this is a cancellation that's in effect again, on the new meeting near it.
 spec fn Stranded.is_revived(self, before: Meetings, after: Meetings, part: Part, to: Day) -> Bool {
   @exception.change is :canceled

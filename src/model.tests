@@ -86,6 +86,8 @@ pub fn Model.after(self, request: Edit) -> Model {
   next
 }
 
+fn Model.has(self, day: Day) -> Bool { @entries.any(entry => entry.day == day) }
+
 fn Model.find(self, day: Day) -> Int {
   @entries.find_where(entry => entry.day == day) else fail Refused {}
 }
@@ -118,6 +120,15 @@ fn Model.replaced(self, scope: Scope, pattern: Pattern?) -> Model {
     } else if not next.place(entry, @entries) {
       if entry.moved_to() is some(to) and to < protected_before { fail Refused {} }
       next.stranded.push(Loose { entry, reason: next.why_stranded(entry, start, pattern) })
+    }
+  }
+
+  back_on = @entries.filter(each => @ever_canceled.has(each.day) and not each.is_canceled())
+  for entry in back_on.filter(each => not next.has(each.day)) {
+    for added in next.entries.filter(each => not @has(each.day)) {
+      if together(added.day, entry.day, added.is_monthly and entry.is_monthly) {
+        next.ever_canceled.add(added.day)
+      }
     }
   }
 

@@ -102,7 +102,7 @@ fn stranded_lines(series: Series) -> List<Text> {
 }
 
 fn meeting_line(series: Series, meeting: Meeting) -> Text {
-  // The mark follows the date and its weekday, just if the meeting's usual day was once canceled.
+  // The mark follows the date and its weekday, just if the meeting's usual day is on record.
   claim result.starts_with("{date(meeting.actual_day())} ") and result.size >= 14
   claim result.bytes[14..].starts_with("  BACK ON")
     == (series.ever_canceled.has(meeting.day) and not meeting.is_canceled())

@@ -17,8 +17,8 @@ pub type Series {
   pub readonly meetings: Meetings,
   pub readonly stranded: List<Stranded> = [],
 
-  // Each usual day whose meeting has been canceled at some point. If such a day has a meeting
-  // again, by whatever chain of edits, the report announces it.
+  // Each usual day whose meeting has been canceled at some point, perhaps under an earlier date.
+  // If such a day has a meeting again, by whatever chain of edits, the report announces it.
   pub readonly ever_canceled: Set<Day> = Set(),
 }
   claim @span.start <= @span.end
@@ -201,9 +201,15 @@ pub fn Series.apply(edit self, request: Edit) {
   claim if succeeds and request is :end(:from(named)) { @span.end <= named }
   claim if succeeds and request is :end(:all) { @span.end == @span.start }
 
-  // No day goes on record as canceled unless its meeting is.
+  // No day goes on record as canceled unless its meeting is, or was under its last date.
   claim every day in @ever_canceled {
-    (old @ever_canceled).has(day) or (@meetings.get(day) is some(now) and now.is_canceled())
+    (old @ever_canceled).has(day)
+      or (@meetings.get(day) is some(now) and now.is_canceled())
+      or (request is :change(_, _)
+        and @parts.last() is some(part)
+        and any from in old @ever_canceled {
+          is_rescheduled(old @meetings, @meetings, part, from, day)
+        })
   }
 
   // **A split changes no date.** Only the parts change, and each day is under the same rule as it
@@ -379,16 +385,12 @@ fn Series.change(edit self, scope: Scope, pattern: Pattern) {
       and (old self).begins(scope, pattern.rule.unit(), part.first)
       and is_carried_over(old @meetings, @meetings, part, old @stranded, @stranded)
       and none_returns_unannounced(old @meetings, @meetings, part, old @stranded, @stranded)
+      and carry.is_recorded(old @meetings, @meetings, part, old @ever_canceled, @ever_canceled)
   }
 
   claim keeps_earlier(old @meetings, @meetings, scope)
   claim keeps_moved_ahead(old @meetings, @meetings, scope)
   claim every each: Exception { @times_kept(each) == (old self).times_kept(each) }
-  claim every day in old @ever_canceled { @ever_canceled.has(day) }
-  claim every day in @ever_canceled {
-    (old @ever_canceled).has(day) or (@meetings.get(day) is some(now) and now.is_canceled())
-  }
-
   claim stays_canceled(old @meetings, @meetings)
 
   if @span.end == @span.start { fail Refusal.all_canceled }
@@ -405,14 +407,7 @@ fn Series.change(edit self, scope: Scope, pattern: Pattern) {
   )
   proof carry.carry_prevents_returns(@meetings, after, part, @stranded, stranded)
   @stranded = stranded
-
-  for day, meeting in after {
-    invariant every other in @ever_canceled {
-      (old @ever_canceled).has(other) or (after.get(other) is some(now) and now.is_canceled())
-    }
-
-    if meeting.is_canceled() { @ever_canceled.add(day) }
-  }
+  carry.record_canceled(edit @ever_canceled, @meetings, after, part)
 
   proof names_survive_change(@meetings, @parts, after, part)
   proof order_survives_change(@parts, @span, part)
