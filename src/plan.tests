@@ -287,6 +287,10 @@ test "edits work in the calendar's first and last weeks, which aren't whole" {
     == ["cancel 9999-12-31: the new pattern had no meeting that week"]
 }
 
+test "a comment ends at a carriage return" {
+  expect section("Canceled", ["{spring} # Board\rcancel 2027-03-09\r"]) == ["2027-03-09 Tue"]
+}
+
 test "a damaged edit is either made or refused" (position: u8, new_byte: u8?) {
   var edits = copy """
     move 2027-03-09 to 2027-03-10
