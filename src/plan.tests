@@ -291,6 +291,16 @@ test "a comment ends at a carriage return" {
   expect section("Canceled", ["{spring} # Board\rcancel 2027-03-09\r"]) == ["2027-03-09 Tue"]
 }
 
+test "every line is read and counted, however it ends" {
+  endings: List<Str> = ["\n", "\r\n", "\r"]
+  lines: List<Str> = [spring, "cancel 2027-03-09", to_last_thursday]
+  var plan = ""
+  for line in lines { plan.add("{line}{each("", " # a note")}{each(endings)}") }
+
+  expect report.write(run(plan)) == report.write(run(lines.join("\n")))
+  expect run("{plan}nonsense") fails Mistake { line_number: 4, .. }
+}
+
 test "a damaged edit is either made or refused" (position: u8, new_byte: u8?) {
   var edits = copy """
     move 2027-03-09 to 2027-03-10
