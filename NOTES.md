@@ -25,4 +25,5 @@ SPEC.md is a brief, so these were decided here.
 - A meeting can be moved to any date, even outside the series or onto another meeting's date, where both are listed.
 - Moving or canceling a moved meeting replaces its move. Canceling twice does nothing. Moving a canceled meeting is refused, and so is restoring one that has no exception.
 - A restored meeting is marked `BACK ON` too, if it had been canceled. A change passes the mark to the meeting's counterpart, unless that's missing or was already a meeting. The old date is still marked if it ever has a meeting again.
+- A plan's lines may end in LF, CR LF or CR.
 - The first mistake stops the run, and no dates are printed.

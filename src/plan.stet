@@ -10,8 +10,9 @@ pub data Mistake { line_number: Int, message: Text }
 pub data NoSeries {}
 
 pub fn run(plan: [u8]) -> Series {
+  text = (plan.strip_prefix(byte_order_mark) else plan).replace("\r\n", "\n").replace("\r", "\n")
   var so_far: Series? = none
-  for index, line in (plan.strip_prefix(byte_order_mark) else plan).split('\n').list() {
+  for index, line in text.split('\n').list() {
     line_number = index + 1
     run_line(edit so_far, line) catch e {
       match e {
