@@ -144,7 +144,9 @@ fn stranded_line(stranded: Stranded) -> Text {
 }
 
 fn section(title: Str, lines: [Text]) -> Text {
-  claim if not lines.is_empty() {
+  claim if lines.is_empty() {
+    result == "{title}: none\n"
+  } else {
     result.bytes == "{title}:\n".bytes + lines.flat_map(line => "  {line}\n".bytes)
   }
 
