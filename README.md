@@ -63,7 +63,7 @@ The proofs start from a series and its edits as they've been read, and hold afte
 **Dates**
 - The meetings' usual dates are all the dates that the series' parts name, and no others. That's by the calendar, intervals included, so none comes from a grid's padding or a month that lacks the day. The parts are in order and don't overlap.
 - A change puts the new pattern in force from where NOTES.md says it begins to the end of the series. Canceling later meetings ends the series at that point, and no edit extends it.
-- An edit to later meetings leaves each meeting with an earlier usual date as it was, and adds none among them. Nor does it undo a move to a date ahead of the named meeting.
+- An edit to later meetings leaves each meeting with an earlier usual date as it was, and adds none among them. Nor does it undo a move to a date that's ahead of both the named meeting's usual date and any that it was moved to.
 - A split at any meeting is accepted, starts a part there, and changes no meeting or exception.
 - Canceling, moving or restoring a meeting does just that, and changes no other. It's refused only if there's no such meeting, or it's a move of a canceled one, or there's nothing to restore. A refused edit changes nothing.
 
@@ -71,8 +71,8 @@ The proofs start from a series and its edits as they've been read, and hold afte
 - After a change of pattern, a split or an early end, each exception is either on a meeting or in the stranded list. None is lost, copied or made up.
 - A meeting that keeps its date keeps its exception. Any other exception goes to its meeting's counterpart, of which there's at most one, and nowhere else.
 - A change strands an exception only if its counterpart is missing, was already a meeting, or went to an earlier meeting's exception, and it records the right reason. An early end strands just the exceptions that it cuts off.
-- A stranded cancellation takes effect again when a change adds a meeting in its month or week that's left free. Nothing else leaves the stranded list.
-- A canceled date that still has a meeting after an edit is still canceled, unless the edit is a restore. If it loses its date, then its counterpart is canceled or the cancellation is in the stranded list.
+- A stranded cancellation takes effect again when a change adds a meeting in its month or week that's left free, and the earliest meeting's goes first. If that meeting is another's, the cancellation's reason says so. Nothing else leaves the stranded list.
+- A canceled date that still has a meeting after an edit is still canceled, unless the edit is a restore. If it loses its date, then its counterpart is canceled or the cancellation is in the stranded list. That's for meetings canceled one at a time. After an early end, it's only proved that no meeting has a usual date from the end on.
 
 **The report**
 - Each part, meeting and stranded exception has one line, in the right section. A meeting's line starts with the date that it was moved to, or else its usual one. A stranded line starts with the cancel or the move as it was made, with its dates.

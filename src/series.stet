@@ -415,8 +415,8 @@ fn Series.change(edit self, scope: Scope, pattern: Pattern) {
   @parts = parts_before(@parts, part.first) + [part]
 }
 
-// Cancels meetings by ending the series before them, so that no later pattern can bring them back.
-// That takes the rest of the first one's week or month too, where it might have had a counterpart.
+// Cancels meetings by ending the series before them, so that no later pattern can use their dates.
+// That takes the rest of the first one's week or month too, whichever its own pattern repeats by.
 fn Series.end(edit self, scope: Scope) {
   claim if fails { identical(self, old self) and may_refuse(@meetings, scope) }
   claim if succeeds { @is_cut_short and (old self).ends(scope, @span.end) }
