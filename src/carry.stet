@@ -210,10 +210,6 @@ pub fn retry_cancellations(
   var left = List<Stranded>()
   for at, each in stranded {
     invariant only_gains_exceptions(old after, after) and after.keys() == (old after).keys()
-    invariant every other: Exception {
-      times_attached(after, other) + times_listed(left, other)
-        == times_attached(old after, other) + times_listed(stranded[..at], other)
-    }
 
     invariant every other in left {
       any was in stranded {
@@ -338,8 +334,6 @@ fn find_counterpart(after: Meetings, part: Part, day: Day, old_unit: Unit) -> Da
   proof has_one_counterpart(after, part)
   period = shared_unit(old_unit, part).around(day)
   for number in period.start..period.end {
-    invariant every to, _ in after { not (period.start <= to < number and to >= part.first) }
-
     nearby = Day.of(number) else continue  // The calendar's first and last weeks aren't whole.
     if nearby >= part.first and after.has(nearby) { return nearby }
   }

@@ -32,7 +32,11 @@ pub fn write(series: Series) -> Text {
   spec up_to_canceled = up_to_held + sections[1].bytes + "\n"
   spec up_to_stranded = up_to_canceled + sections[2].bytes + "\n"
   proof still_shows(up_to_held, sections[1], "\n" + sections[2].bytes + "\n" + sections[3].bytes)
+
+  // That goes for a canceled meeting,
   proof still_shows(up_to_canceled, sections[2], "\n" + sections[3].bytes)
+
+  // and for a stranded exception.
   proof still_shows(up_to_stranded, sections[3], "")
   sections.join("\n")
 }

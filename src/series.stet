@@ -438,7 +438,15 @@ fn Series.end(edit self, scope: Scope) {
   @protect_earlier(scope, newly_stranded)
   @stranded = carry.merge(@stranded, newly_stranded)
 
-  // These keep the proof of the claims on Series quick.
+  // These keep the proofs quick.
+  proof end_lists_the_rest(
+    @meetings,
+    @meetings_from(start),
+    start,
+    old @stranded,
+    newly_stranded,
+    @stranded,
+  )
   proof names_survive_end(@meetings, @parts, @meetings_before(start), start)
   proof order_survives_end(@parts, @span, start)
   @meetings = @meetings_before(start)
@@ -553,6 +561,24 @@ fn parts_before(parts: [Part], start: Day) -> List<Part> {
   parts
     .filter(part => part.first < start)
     .map(part => Part { ..part, last: min(part.last, start - 1) })
+}
+
+proof fn end_lists_the_rest(
+  before: Meetings,
+  cut_off: [Meeting],
+  end: Day,
+  listed: [Stranded],
+  newly: [Stranded],
+  stranded: [Stranded],
+) {
+  require every day, was in before { was.day == day and (day < end or cut_off.has(was)) }
+  require every was in cut_off {
+    was.exception is none or any each in newly { each.day == was.day }
+  }
+
+  require every each in newly { is_cut_off(each, before, end) }
+  require every each: Stranded { stranded.has(each) == (listed.has(each) or newly.has(each)) }
+  claim lists_the_rest(before, end, listed, stranded)
 }
 
 proof fn names_survive_end(before: Meetings, parts: [Part], after: Meetings, end: Day) {
