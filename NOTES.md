@@ -1,24 +1,26 @@
 # Notes
 
 ## Open questions
-SPEC.md is a brief, so these were decided here.
-
-- **Where does "this meeting and later" begin?** The named meeting takes the new pattern too, even if that's earlier in its month or week. Changing 29 April and later to the second Tuesday gives 13 April, since April would otherwise lose its meeting. The new pattern never begins on or before the date of the previous meeting.
-- **Is a meeting "earlier" by its usual date, or by the date it was moved to?** By either. If an edit to later meetings would strand one that was moved ahead of the named meeting, the edit is refused.
-- **If the named meeting was itself postponed, does "later" count from its new date?** No, from its usual one, which is the date in the edit. With 9 March moved to 30 April, canceling 9 March and later also cancels 13 April, and strands any move to a date in between. The alternative is to refuse the edit.
-- **Can a weekly pattern meet in the week of a monthly meeting that was canceled with the later ones?** Yes, with no mark, if that week began in the month before. After canceling Thursday 1 April and later, the series runs to 31 March, so a change to every Monday gives 29 March. The alternative is to mark that one `BACK ON`.
-- **Does moving a meeting back to its usual date undo the move?** No, only `restore` does. The meeting stays on that date when the pattern changes.
-- **Does a stranded move still take place?** No. It's listed, for a person to decide.
-- **Is the stranded list announcement enough?** Yes. If a cancellation is stranded and its month or week has a meeting on another date, that meeting goes ahead with no mark. `BACK ON` is only for a date that was itself canceled, and for the dates that its meeting goes on to have. So if the second Tuesday, 9 March, is canceled, and the series goes to every Tuesday and then to the last Thursday, 25 March goes ahead, and the cancellation is listed as having no meeting that week. The alternative is a note on each such meeting, which would also land on some that were never canceled.
+- **Should closed days count when deciding which meetings are "earlier"?** They don't, since edits are accepted and refused as if no day were closed. With 13 April moved to a closed 15 March, and 11 May moved to 20 March, the report has meetings on 20 March and 13 April. Canceling 13 April and later is still accepted, and lists both moves as stranded. Nor is a later meeting protected by being shifted ahead of the named one. The alternative is to refuse those edits.
 
 ## Rules that must always hold
 1. An edit to later meetings never changes an earlier one.
 2. A canceled meeting never comes back unannounced.
-3. Every exception is either carried over or listed as stranded.
+3. Every exception is either still in effect, carried over if need be, or listed as stranded.
 4. Splitting a series without changing it yields exactly the same dates.
-5. A meeting falls on the day that its pattern names: never on a grid's padding, and never in a month that has no such day.
+5. A meeting's usual date is the day that its pattern names: never on a grid's padding, and never in a month that has no such day.
+6. No meeting is ever held on a closed day.
+7. Every meeting is listed exactly once, as held, canceled or skipped.
+8. Closing days never changes a meeting that would be held on an open day, and never brings back a canceled one.
 
 ## Other rules
+- In a change to "this meeting and later", the named meeting takes the new pattern too, even if that's earlier in its month or week. Changing 29 April and later to the second Tuesday gives 13 April. The new pattern never begins on or before the date of the previous meeting.
+- A meeting is "earlier" by either its usual date or the date that it was moved to. If an edit to later meetings would strand one that was moved ahead of the named meeting, the edit is refused.
+- If the named meeting was itself postponed, "later" counts from its usual date. With 9 March moved to 30 April, canceling 9 March and later also cancels 13 April, and strands any move to a date in between.
+- A weekly pattern can meet, with no mark, in the week of a monthly meeting that was canceled with the later ones, if that week began in the month before. After canceling Thursday 1 April and later, the series runs to 31 March, so a change to every Monday gives 29 March.
+- Moving a meeting back to its usual date doesn't undo the move. Only `restore` does. The meeting stays on that date when the pattern changes, and the move is stranded if that date is closed.
+- A stranded move doesn't take place. It's listed, for a person to decide.
+- If a cancellation is stranded and its month or week has a meeting on another date, that meeting goes ahead with no mark. `BACK ON` is only for a usual date that was itself canceled, and for the dates that its meeting goes on to have. So if the second Tuesday, 9 March, is canceled, and the series goes to every Tuesday and then to the last Thursday, 25 March goes ahead, and the cancellation is listed as having no meeting that week.
 - An interval such as "every 2 weeks" is counted from the week or month that its part starts in, even if that one's meeting would fall before the start. A change to later meetings counts from the named meeting's week or month, and a change to all from the series' first date.
 - A change to later meetings replaces every later part, and a change to all leaves one part. No edit gives a meeting a usual date outside the series' dates, so a counterpart that would fall there is missing.
 - A meeting whose date survives a change never takes another meeting's exception. If two exceptions have the same new counterpart, the earlier meeting's gets it, and the other is stranded.
@@ -28,5 +30,8 @@ SPEC.md is a brief, so these were decided here.
 - A meeting can be moved to any date, even outside the series or onto another meeting's date, where both are listed.
 - Moving or canceling a moved meeting replaces its move. Canceling twice does nothing. Moving a canceled meeting is refused, and so is restoring one that has no exception.
 - A restored meeting is marked `BACK ON` too, if it had been canceled. A change passes the mark to the meeting's counterpart, unless that's missing or was already a meeting. The old date is still marked if it ever has a meeting again.
+- A meeting that's shifted onto a canceled meeting's date isn't marked `BACK ON`, and the canceled one stays under Canceled.
+- How far a meeting may be shifted goes by the pattern that it has after all the edits.
+- Any `close` line brings the Skipped section, even one that closes no meeting's day. `open` and `if closed` lines alone don't, and it's no mistake to open a day that nothing closes.
 - A plan's lines may end in LF, CR LF or CR.
 - The first mistake stops the run, and no dates are printed.
