@@ -1,7 +1,8 @@
 // Reads the lines of a plan, and writes parts in the same words.
 import time { Date }
-import ./days { Day }
-import ./grid { Weekday }
+import ./closures { Notice, Recurring }
+import ./days { Day, Span }
+import ./grid { Nth, Weekday }
 import ./pattern { Interval, Part, Pattern, Rule }
 import ./series { Edit }
 
@@ -16,9 +17,18 @@ pub table SyntaxError | message: Str {
   bad_weekday         | "expected a weekday, such as Tuesday"
   bad_nth             | "expected first, second, third, fourth, fifth or last"
   bad_day             | "expected a day of the month from 1 to 31"
+  bad_close           | "expected close DATE, close DATE until DATE, close every WEEKDAY or close every year on DAY"
+  backwards_range     | "the closed days end before they start"
+  bad_yearly          | "expected a day of the year, such as December 25 or the fourth Thursday of November"
+  bad_month           | "expected a month's full name, such as December"
+  no_such_day         | "no year has that day"
+  bad_open            | "expected a day to keep open, as in: open DATE"
 }
 
 const ordinals: [Str; 5] = ["first", "second", "third", "fourth", "fifth"]
+
+// A leap year has every day that any year has.
+const leap_year = 2000
 
 // Returns a line's words in lower case, without any comment.
 pub fn words_of(line: [u8]) -> List<Text> {
@@ -47,6 +57,48 @@ pub fn read_edit(words: [Text]) -> Edit {
     ["split", "at", day] => :split(read_day(day))
     else => fail SyntaxError.bad_edit
   }
+}
+
+// Returns none if the line isn't about closed days.
+pub fn read_notice(words: [Text]) -> Notice? {
+  match words {
+    ["close", "every", "year", "on", ..] => :close_every(read_yearly(words[4..]))
+    ["close", "every", weekday] => :close_every(:weekly(read_weekday(weekday)))
+    ["close", day] => :close(read_span(day, day))
+    ["close", from, "until", until] => :close(read_span(from, until))
+    ["close", ..] => fail SyntaxError.bad_close
+    ["open", day] => :open(read_day(day))
+    ["open", ..] => fail SyntaxError.bad_open
+    else => none
+  }
+}
+
+fn read_span(from: Str, until: Str) -> Span {
+  first = read_day(from)
+  last = read_day(until)
+  if last < first { fail SyntaxError.backwards_range }
+  Span { start: first, end: last + 1 }
+}
+
+fn read_yearly(words: [Text]) -> Recurring {
+  match words {
+    ["the", "last", weekday, "of", month] => :last_weekday(read_month(month), read_weekday(weekday))
+    ["the", ordinal, weekday, "of", month] =>
+      :nth_weekday(read_month(month), read_nth(ordinal), read_weekday(weekday))
+    [name, digits] => {
+      month = read_month(name)
+      day = read_day_of_month(digits)
+      if day > time.days_in_month(leap_year, month) { fail SyntaxError.no_such_day }
+      :day_of_month(month, day)
+    }
+    else => fail SyntaxError.bad_yearly
+  }
+}
+
+fn read_month(word: Str) -> time.Month {
+  at = time.month_names.find_where(name => name.equals_no_case_ascii(word))
+    else fail SyntaxError.bad_month
+  at + 1
 }
 
 fn read_day(word: Str) -> Day {
@@ -83,16 +135,20 @@ fn read_monthly(words: [Text]) -> Rule {
   match words {
     ["the", "last", "day"] => :last_day
     ["the", "last", weekday] => :last_weekday(read_weekday(weekday))
-    ["the", ordinal, weekday] => {
-      at = ordinals.find_where(each => each == ordinal) else fail SyntaxError.bad_nth
-      :nth_weekday(at + 1, read_weekday(weekday))
-    }
-    ["day", digits] => {
-      number = digits.parse_digits(10) else fail SyntaxError.bad_day
-      :day_of_month(time.Day.of(number) else fail SyntaxError.bad_day)
-    }
+    ["the", ordinal, weekday] => :nth_weekday(read_nth(ordinal), read_weekday(weekday))
+    ["day", digits] => :day_of_month(read_day_of_month(digits))
     else => fail SyntaxError.bad_pattern
   }
+}
+
+fn read_nth(word: Str) -> Nth {
+  at = ordinals.find_where(each => each == word) else fail SyntaxError.bad_nth
+  at + 1
+}
+
+fn read_day_of_month(digits: Str) -> time.Day {
+  number = digits.parse_digits(10) else fail SyntaxError.bad_day
+  time.Day.of(number) else fail SyntaxError.bad_day
 }
 
 fn read_weekday(word: Str) -> Weekday { Weekday.from_name(word) else fail SyntaxError.bad_weekday }
