@@ -11,6 +11,7 @@ pub type Reason =
   | no_counterpart(Unit)  // The new pattern has no meeting in the same week or month.
   | taken                 // It has one, but that's the counterpart of another meeting.
   | series_ended
+  | closed  // It moves its meeting to a closed day. No edit gives this reason.
 
 // An exception that's no longer in effect, with the day and unit of the last meeting that had it.
 pub data Stranded { exception: Exception, day: Day, unit: Unit, reason: Reason }

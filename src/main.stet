@@ -20,16 +20,16 @@ fn complain(exit_code: u8, message: Str) -> u8 {
 }
 
 fn main() -> u8 {
-  // What's printed is the report of the series that the whole plan left.
+  // What's printed is the report of the schedule that the whole plan left.
   claim if result == 0 and plan.run called {
-    any plan.run(_) returned series { io.printed() == report.write(series).bytes }
+    any plan.run(_) returned schedule { io.printed() == report.write(schedule).bytes }
   }
 
   claim before io.write_stdout(_) { plan.run returned _ }
 
   options = cli.read<Options>("meetings") catch e { return cli.report(e) }
   text = io.reader_or_stdin(options.plan?.path()).read_all() catch e { return complain(2, "{e}") }
-  series = plan.run(text) catch e {
+  schedule = plan.run(text) catch e {
     return match e {
       plan.Mistake(mistake) => complain(1, "line {mistake.line_number}: {mistake.message}")
       plan.NoSeries(_) => complain(1, "the plan has no series")
@@ -37,7 +37,7 @@ fn main() -> u8 {
     }
   }
 
-  io.write_stdout(report.write(series)) catch e {
+  io.write_stdout(report.write(schedule)) catch e {
     return complain(3, "the output is incomplete: {e}")
   }
 

@@ -209,6 +209,7 @@ fn Loose.line(self) -> Text {
     :no_counterpart(:month) => ": the new pattern had no meeting that month"
     :taken => ": its counterpart belonged to another meeting"
     :series_ended => ": the series was ended before it"
+    :closed => ": that day is closed"
   }
 }
 

@@ -1,6 +1,8 @@
-// Runs a plan, which is a line that describes a series, and then a line for each edit.
+// Runs a plan, which is a line that describes a series, and then a line for each edit or notice.
+import ./closures { Notice }
 import ./days { date }
 import ./grid
+import ./schedule { Schedule }
 import ./series { Refusal, Series }
 import ./syntax { SyntaxError }
 
@@ -9,12 +11,12 @@ const byte_order_mark = "\u{feff}"
 pub data Mistake { line_number: Int, message: Text }
 pub data NoSeries {}
 
-pub fn run(plan: [u8]) -> Series {
+pub fn run(plan: [u8]) -> Schedule {
   text = (plan.strip_prefix(byte_order_mark) else plan).replace("\r\n", "\n").replace("\r", "\n")
-  var so_far: Series? = none
+  var so_far: Series? = none, notices = List<Notice>()
   for index, line in text.split('\n').list() {
     line_number = index + 1
-    run_line(edit so_far, line) catch e {
+    run_line(edit so_far, edit notices, line) catch e {
       match e {
         SyntaxError(error) => fail Mistake { line_number, message: error.message }
         Refusal(refusal) => fail Mistake { line_number, message: explain(refusal) }
@@ -23,13 +25,16 @@ pub fn run(plan: [u8]) -> Series {
     }
   }
 
-  so_far else fail NoSeries {}
+  Schedule.new(so_far else fail NoSeries {}, notices)
 }
 
-fn run_line(edit so_far: Series?, line: [u8]) {
+fn run_line(edit so_far: Series?, edit notices: List<Notice>, line: [u8]) {
   words = syntax.words_of(line)
   if words.is_empty() { return }
-  if edit so_far is some(started) { return started.apply(syntax.read_edit(words)) }
+  if edit so_far is some(started) {
+    if syntax.read_notice(words) is some(notice) { return notices.push(notice) }
+    return started.apply(syntax.read_edit(words))
+  }
 
   part = syntax.read_series(words)
   so_far = Series.new(part, grid.load(date(part.first).year_month(), date(part.last).year_month()))

@@ -315,3 +315,152 @@ test "a damaged edit is either made or refused" (position: u8, new_byte: u8?) {
   series = run(concat([spring, "\n", edits])) catch Mistake(_) { return }
   expect report.write(series).starts_with("Series")
 }
+
+test "meetings on closed days are skipped, and a canceled one stays canceled" {
+  plan = """
+    from 2027-11-15 until 2028-01-09 every week on Thursday
+    close every year on the fourth Thursday of November
+    close 2027-12-23 until 2027-12-30
+    close every year on February 29
+    cancel 2027-12-30
+    """
+
+  expect report.write(run(plan)) == """
+    Series:
+      from 2027-11-15 until 2028-01-09 every week on Thursday
+
+    Meetings:
+      2027-11-18 Thu
+      2027-12-02 Thu
+      2027-12-09 Thu
+      2027-12-16 Thu
+      2028-01-06 Thu
+
+    Canceled:
+      2027-12-30 Thu
+
+    Skipped:
+      2027-11-25 Thu
+      2027-12-23 Thu
+
+    Stranded: none
+
+    """
+}
+
+test "closed days stay on their dates when the pattern changes, and strand moves to them" {
+  plan = """
+    from 2027-01-01 until 2027-05-31 every month on the second Tuesday
+    close 2027-02-09
+    move 2027-03-09 to 2027-03-11
+    move 2027-04-13 to 2027-04-15
+    move 2027-05-11 to 2027-05-13
+    close 2027-03-11
+    close 2027-04-29
+    close 2027-05-13 until 2027-05-27
+    change all to every month on the last Thursday
+    """
+
+  expect report.write(run(plan)) == """
+    Series:
+      from 2027-01-01 until 2027-05-31 every month on the last Thursday
+
+    Meetings:
+      2027-01-28 Thu
+      2027-02-25 Thu
+      2027-03-25 Thu
+      2027-04-15 Thu  moved from 2027-04-29; carried over from 2027-04-13
+
+    Canceled: none
+
+    Skipped:
+      2027-05-27 Thu
+
+    Stranded:
+      move 2027-03-09 to 2027-03-11 (carried over to 2027-03-25): that day is closed
+      move 2027-05-11 to 2027-05-13 (carried over to 2027-05-27): that day is closed
+
+    """
+}
+
+test "only a meeting's last move counts, and its day may be opened afterward" {
+  plan = """
+    from 2027-01-01 until 2027-03-31 every month on the second Tuesday
+    close every Saturday
+    move 2027-02-09 to 2027-02-13
+    open 2027-02-13
+    move 2027-03-09 to 2027-03-13
+    move 2027-03-09 to 2027-03-12
+    """
+
+  expect report.write(run(plan)) == """
+    Series:
+      from 2027-01-01 until 2027-03-31 every month on the second Tuesday
+
+    Meetings:
+      2027-01-12 Tue
+      2027-02-13 Sat  moved from 2027-02-09
+      2027-03-12 Fri  moved from 2027-03-09
+
+    Canceled: none
+
+    Skipped: none
+
+    Stranded: none
+
+    """
+}
+
+test "a day that no year has, or a range that runs backward, is a mistake on its line" {
+  winter = "from 2027-01-01 until 2027-03-31 every month on the second Tuesday"
+  expect refusal([winter, "close every Sunday", "close every year on April 31"])
+    == "no year has that day"
+  expect refusal([winter, "close 2027-02-10 until 2027-02-09"])
+    == "the closed days end before they start"
+}
+
+test "days can be closed anywhere after the series' line, and not before it" {
+  expect refusal(["close every Sunday"]).starts_with("expected the series")
+  expect section("Skipped", [spring, "cancel all", "close every Tuesday"]) == []
+}
+
+test "only a close line brings the Skipped section, even if it closes no meeting's day" {
+  expect section("Skipped", [spring, "close 1999-01-01", "open 1999-01-01"]) == []
+  expect report.write(run("{spring}\nopen 2027-03-09")) == report.write(run(spring))
+}
+
+test "a skipped meeting has no notes, even if it was back on" {
+  lines = [spring, "close 2027-03-09", "cancel 2027-03-09", "restore 2027-03-09"]
+  expect section("Skipped", lines) == ["2027-03-09 Tue"]
+}
+
+test "a move to a closed day is listed after what edits stranded from the same date" {
+  lines = [
+    spring,
+    "move 2027-04-13 to 2027-04-20",
+    "move 2027-05-11 to 2027-05-12",
+    to_fifth_tuesday,
+    "change all to every month on the second Tuesday",
+    "move 2027-04-13 to 2027-04-14",
+    "close every Wednesday",
+  ]
+
+  expect section("Meetings", lines) == ["2027-03-09 Tue", "2027-04-13 Tue", "2027-05-11 Tue"]
+  expect section("Stranded", lines) == [
+    "move 2027-04-13 to 2027-04-20: the new pattern had no meeting that month",
+    "move 2027-04-13 to 2027-04-14: that day is closed",
+    "move 2027-05-11 to 2027-05-12: the new pattern had no meeting that month",
+  ]
+}
+
+test "edits are accepted and refused as if no day were closed" {
+  ahead: List<Str> = [spring, "move 2027-05-11 to 2027-03-20"]
+  end = "cancel 2027-04-13 and later"
+  expect refusal(ahead + ["close 2027-03-20", end]).starts_with("this would strand")
+
+  lines = ahead + ["move 2027-04-13 to 2027-03-15", "close 2027-03-15", end]
+  expect section("Stranded", lines) == [
+    "move 2027-04-13 to 2027-03-15: the series was ended before it",
+    "move 2027-05-11 to 2027-03-20: the series was ended before it",
+  ]
+}

@@ -1,44 +1,48 @@
-// Writes out a series for people to read.
+// Writes out a schedule for people to read.
 import ./carry { Stranded }
 import ./days { Day, date }
 import ./grid { Weekday }
-import ./meeting { Exception, Meeting }
+import ./meeting { Exception }
+import ./schedule { Listing, Schedule }
 import ./series { Series }
 import ./syntax
 
-pub fn write(series: Series) -> Text {
+pub fn write(schedule: Schedule) -> Text {
   claim result
-    == section("Series", part_lines(series))
+    == section("Series", part_lines(schedule.series))
       + "\n"
-      + section("Meetings", held_lines(series))
+      + section("Meetings", held_lines(schedule))
       + "\n"
-      + section("Canceled", canceled_lines(series))
+      + section("Canceled", canceled_lines(schedule))
       + "\n"
-      + section("Stranded", stranded_lines(series))
+      + skipped_section(schedule)
+      + section("Stranded", stranded_lines(schedule))
 
   // **No meeting and no stranded exception goes unannounced.**
-  claim every _, meeting in series.meetings { shows(result, meeting_line(series, meeting)) }
-  claim every each in series.stranded { shows(result, stranded_line(each)) }
+  claim every each in schedule.listings { shows(result, meeting_line(schedule.series, each)) }
+  claim every each in schedule.stranded { shows(result, stranded_line(each)) }
 
-  sections = [
-    section("Series", part_lines(series)),
-    section("Meetings", held_lines(series)),
-    section("Canceled", canceled_lines(series)),
-    section("Stranded", stranded_lines(series)),
-  ]
+  parts = section("Series", part_lines(schedule.series))
+  held = section("Meetings", held_lines(schedule))
+  canceled = section("Canceled", canceled_lines(schedule))
+  skipped = skipped_section(schedule)
+  stranded = section("Stranded", stranded_lines(schedule))
 
   // A line that's in its section is in the whole report.
-  spec up_to_held = sections[0].bytes + "\n"
-  spec up_to_canceled = up_to_held + sections[1].bytes + "\n"
-  spec up_to_stranded = up_to_canceled + sections[2].bytes + "\n"
-  proof still_shows(up_to_held, sections[1], "\n" + sections[2].bytes + "\n" + sections[3].bytes)
+  spec up_to_held = parts.bytes + "\n"
+  spec up_to_canceled = up_to_held + held.bytes + "\n"
+  spec up_to_skipped = up_to_canceled + canceled.bytes + "\n"
+  proof still_shows(up_to_held, held, "\n" + canceled.bytes + "\n" + skipped.bytes + stranded.bytes)
 
   // That goes for a canceled meeting,
-  proof still_shows(up_to_canceled, sections[2], "\n" + sections[3].bytes)
+  proof still_shows(up_to_canceled, canceled, "\n" + skipped.bytes + stranded.bytes)
+
+  // for a skipped one,
+  proof still_shows(up_to_skipped, skipped, stranded)
 
   // and for a stranded exception.
-  proof still_shows(up_to_stranded, sections[3], "")
-  sections.join("\n")
+  proof still_shows(up_to_skipped + skipped.bytes, stranded, "")
+  "{parts}\n{held}\n{canceled}\n{skipped}{stranded}"
 }
 
 // Whether the text has this line, indented as in a section.
@@ -62,57 +66,73 @@ fn part_lines(series: Series) -> List<Text> {
   series.parts.map(part => syntax.write_part(part))
 }
 
-fn held_lines(series: Series) -> List<Text> {
-  claim result.size == series.meetings.values().count(meeting => not meeting.is_canceled())
-  claim every _, meeting in series.meetings {
-    meeting.is_canceled() or result.has(meeting_line(series, meeting))
+fn held_lines(schedule: Schedule) -> List<Text> {
+  claim result.size == schedule.listings.count(each => each.outcome is :held(_))
+  claim every each in schedule.listings {
+    if each.outcome is :held(_) { result.has(meeting_line(schedule.series, each)) }
   }
 
   claim every line in result {
-    any _, meeting in series.meetings {
-      not meeting.is_canceled() and line == meeting_line(series, meeting)
+    any each in schedule.listings {
+      each.outcome is :held(_) and line == meeting_line(schedule.series, each)
     }
   }
 
-  held = series.meetings.values().filter(meeting => not meeting.is_canceled())
-  held.sorted_by(meeting => meeting.actual_day()).map(meeting => meeting_line(series, meeting))
+  held = schedule.listings.filter(each => each.outcome is :held(_))
+  held.sorted_by(each => each.day()).map(each => meeting_line(schedule.series, each))
 }
 
-fn canceled_lines(series: Series) -> List<Text> {
+fn canceled_lines(schedule: Schedule) -> List<Text> {
   claim result.size
-    == series.meetings.values().count(meeting => meeting.is_canceled()) + Int(series.is_cut_short)
-  claim every _, meeting in series.meetings {
-    not meeting.is_canceled() or result.has(meeting_line(series, meeting))
+    == schedule.listings.count(each => each.outcome is :canceled)
+      + Int(schedule.series.is_cut_short)
+  claim every each in schedule.listings {
+    if each.outcome is :canceled { result.has(meeting_line(schedule.series, each)) }
   }
 
-  claim if series.is_cut_short {
-    result.last() == "all meetings with usual dates from {date(series.span.end)} on"
+  claim if schedule.series.is_cut_short {
+    result.last() == "all meetings with usual dates from {date(schedule.series.span.end)} on"
   }
 
-  canceled = series.meetings.values().filter(meeting => meeting.is_canceled())
-  var lines = canceled.map(meeting => meeting_line(series, meeting))
-  if series.is_cut_short {
-    lines.push("all meetings with usual dates from {date(series.span.end)} on")
+  canceled = schedule.listings.filter(each => each.outcome is :canceled)
+  var lines = canceled.map(each => meeting_line(schedule.series, each))
+  if schedule.series.is_cut_short {
+    lines.push("all meetings with usual dates from {date(schedule.series.span.end)} on")
   }
 
   lines
 }
 
-fn stranded_lines(series: Series) -> List<Text> {
-  claim result.size == series.stranded.size
-  claim every at, each in series.stranded { result[at] == stranded_line(each) }
-
-  series.stranded.map(each => stranded_line(each))
+// Returns the section and the blank line after it, or nothing if the plan has no `close` line.
+fn skipped_section(schedule: Schedule) -> Text {
+  if schedule.has_close_line() { section("Skipped", skipped_lines(schedule)) + "\n" } else { "" }
 }
 
-fn meeting_line(series: Series, meeting: Meeting) -> Text {
-  // The mark follows the date and its weekday, just if the meeting's usual day is on record.
-  claim result.starts_with("{date(meeting.actual_day())} ") and result.size >= 14
+fn skipped_lines(schedule: Schedule) -> List<Text> {
+  skipped = schedule.listings.filter(each => each.outcome is :skipped)
+  skipped.map(each => meeting_line(schedule.series, each))
+}
+
+fn stranded_lines(schedule: Schedule) -> List<Text> {
+  claim result.size == schedule.stranded.size
+  claim every at, each in schedule.stranded { result[at] == stranded_line(each) }
+
+  schedule.stranded.map(each => stranded_line(each))
+}
+
+fn meeting_line(series: Series, listing: Listing) -> Text {
+  // The mark follows the date and its weekday, just if the meeting is held and its usual day is on
+  // record.
+  claim result.starts_with("{date(listing.day())} ") and result.size >= 14
   claim result.bytes[14..].starts_with("  BACK ON")
-    == (series.ever_canceled.has(meeting.day) and not meeting.is_canceled())
+    == (series.ever_canceled.has(listing.meeting.day) and listing.outcome is :held(_))
+
+  Listing { meeting, outcome } = listing
+  day = with_weekday(listing.day())
+  if outcome is :skipped { return day }
 
   var notes = List<Text>()
-  if series.ever_canceled.has(meeting.day) and not meeting.is_canceled() {
+  if series.ever_canceled.has(meeting.day) and outcome is :held(_) {
     notes.push("BACK ON after being canceled")
   }
 
@@ -121,7 +141,6 @@ fn meeting_line(series: Series, meeting: Meeting) -> Text {
     notes.push("carried over from {date(exception.made_for)}")
   }
 
-  day = with_weekday(meeting.actual_day())
   if notes.is_empty() { day } else { "{day}  {notes.join("; ")}" }
 }
 
@@ -142,6 +161,7 @@ fn stranded_line(stranded: Stranded) -> Text {
     :no_counterpart(unit) => "the new pattern had no meeting that {unit.name}"
     :taken => "its counterpart belonged to another meeting"
     :series_ended => "the series was ended before it"
+    :closed => "that day is closed"
   }
 
   "{what}{carried}: {why}"

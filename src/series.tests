@@ -2,6 +2,7 @@
 // model.
 import ./model { Entry, Loose, Model }
 import ./report
+import ./schedule { Schedule }
 import ./syntax
 
 // A step picks its meeting by position, so that most steps name one that exists.
@@ -84,7 +85,7 @@ fn expect_model_agrees(take start: Series, steps: [Step]) {
 
     parts = series.parts.map(part => "\n  {syntax.write_part(part)}").join("")
     heading = if parts.is_empty() { "Series: none" } else { "Series:{parts}" }
-    expect report.write(series) == "{heading}\n\n{expected.report()}"
+    expect report.write(Schedule.new(series, [])) == "{heading}\n\n{expected.report()}"
   }
 }
 
@@ -190,7 +191,7 @@ test "the report has a line for each meeting and exception, and announces each r
   steps: List<Step>,
 ) {
   series = after_steps(rhythm, offset, steps)
-  sections = report.write(series)
+  sections = report.write(Schedule.new(series, []))
     .split_text("\n\n")
     .map(each => each.lines()[1..].map(line => copy line.trim()))
   [_, held, canceled, stranded] = sections else panic("a report has four sections")
