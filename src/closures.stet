@@ -10,23 +10,38 @@ pub type Recurring =
   | nth_weekday(time.Month, Nth, Weekday)
   | last_weekday(time.Month, Weekday)
 
-// A line of a plan that's about dates, and not about meetings.
-pub type Notice = close(Span) | close_every(Recurring) | open(Day)
+// Which way a meeting on a closed day looks for an open one.
+pub table IfClosed | looks_earlier: Bool | looks_later: Bool {
+  skip             | false               | false
+  earlier          | true                | false
+  later            | false               | true
+  nearest          | true                | true
+}
+
+// A line of a plan that's about closed days, and isn't an edit.
+pub type Notice = close(Span) | close_every(Recurring) | open(Day) | if_closed(IfClosed)
 
 // The notices, arranged so that looking up a day doesn't have to go through them all.
-pub type Closures { spans: List<Span>, recurring: Set<Recurring>, kept_open: Set<Day> }
+pub type Closures {
+  spans: List<Span>,
+  recurring: Set<Recurring>,
+  kept_open: Set<Day>,
+  pub readonly if_closed: IfClosed,
+}
 
 pub fn Closures.new(notices: [Notice]) -> Closures {
   var spans = List<Span>(), recurring = Set<Recurring>(), kept_open = Set<Day>()
+  var if_closed = IfClosed.skip
   for notice in notices {
     match notice {
       :close(span) => spans.push(span)
       :close_every(each) => recurring.add(each)
       :open(day) => kept_open.add(day)
+      :if_closed(choice) => if_closed = choice
     }
   }
 
-  Closures { spans: outermost(spans), recurring, kept_open }
+  Closures { spans: outermost(spans), recurring, kept_open, if_closed }
 }
 
 // Sorts the spans, and drops any that's inside an earlier one, so that their ends are in order too.

@@ -426,7 +426,8 @@ test "days can be closed anywhere after the series' line, and not before it" {
 
 test "only a close line brings the Skipped section, even if it closes no meeting's day" {
   expect section("Skipped", [spring, "close 1999-01-01", "open 1999-01-01"]) == []
-  expect report.write(run("{spring}\nopen 2027-03-09")) == report.write(run(spring))
+  expect report.write(run("{spring}\nopen 2027-03-09\nif closed meet later"))
+    == report.write(run(spring))
 }
 
 test "a skipped meeting has no notes, even if it was back on" {
@@ -463,4 +464,134 @@ test "edits are accepted and refused as if no day were closed" {
     "move 2027-04-13 to 2027-03-15: the series was ended before it",
     "move 2027-05-11 to 2027-03-20: the series was ended before it",
   ]
+}
+
+test "the last choice counts, and a monthly meeting is shifted by up to seven days" {
+  plan = """
+    from 2027-05-01 until 2027-10-31 every month on the last day
+    if closed meet earlier
+    close every Saturday
+    close every Sunday
+    close every year on the last Monday of May
+    close 2027-06-30 until 2027-07-06
+    close 2027-08-31 until 2027-09-07
+    cancel 2027-07-31
+    restore 2027-07-31
+    if closed meet later
+    """
+
+  expect report.write(run(plan)) == """
+    Series:
+      from 2027-05-01 until 2027-10-31 every month on the last day
+
+    Meetings:
+      2027-06-01 Tue  shifted from 2027-05-31
+      2027-07-07 Wed  shifted from 2027-06-30
+      2027-08-02 Mon  BACK ON after being canceled; shifted from 2027-07-31
+      2027-09-30 Thu
+      2027-11-01 Mon  shifted from 2027-10-31
+
+    Canceled: none
+
+    Skipped:
+      2027-08-31 Tue
+
+    Stranded: none
+
+    """
+}
+
+test "a weekly meeting takes the nearest open day in its week, and the later on a tie" {
+  plan = """
+    from 2027-03-01 until 2027-04-04 every week on Friday
+    open 2027-03-13
+    close every Saturday
+    close every Sunday
+    close 2027-03-05
+    close 2027-03-12
+    close 2027-03-16 until 2027-03-26
+    if closed meet nearest
+    """
+
+  expect report.write(run(plan)) == """
+    Series:
+      from 2027-03-01 until 2027-04-04 every week on Friday
+
+    Meetings:
+      2027-03-04 Thu  shifted from 2027-03-05
+      2027-03-13 Sat  shifted from 2027-03-12
+      2027-03-15 Mon  shifted from 2027-03-19
+      2027-04-02 Fri
+
+    Canceled: none
+
+    Skipped:
+      2027-03-26 Fri
+
+    Stranded: none
+
+    """
+}
+
+test "a shift may leave the series' dates, or land on another meeting's" {
+  plan = """
+    from 2027-01-01 until 2027-06-30 every month on day 1
+    Close Every Year On January 1  # New Year's Day
+    close every Saturday
+    if closed meet earlier
+    move 2027-04-01 to 2027-04-30
+    split at 2027-05-01
+    cancel 2027-06-01 and later
+    """
+
+  expect report.write(run(plan)) == """
+    Series:
+      from 2027-01-01 until 2027-04-30 every month on day 1
+      from 2027-05-01 until 2027-05-31 every month on day 1
+
+    Meetings:
+      2026-12-31 Thu  shifted from 2027-01-01
+      2027-02-01 Mon
+      2027-03-01 Mon
+      2027-04-30 Fri  moved from 2027-04-01
+      2027-04-30 Fri  shifted from 2027-05-01
+
+    Canceled:
+      all meetings with usual dates from 2027-06-01 on
+
+    Skipped: none
+
+    Stranded: none
+
+    """
+}
+
+test "a meeting whose move is stranded is shifted from its usual date" {
+  to = each("2027-03-09", "2027-03-23")
+  lines = [spring, "move 2027-03-09 to {to}", "close every Tuesday", "if closed meet later"]
+  expect section("Meetings", lines)[0] == "2027-03-10 Wed  shifted from 2027-03-09"
+  expect section("Stranded", lines) == ["move 2027-03-09 to {to}: that day is closed"]
+}
+
+test "a shift onto a canceled meeting's date doesn't bring that one back" {
+  lines = [
+    "from 2027-03-01 until 2027-04-30 every month on the last day",
+    "change 2027-04-30 and later to every month on day 1",
+    "cancel 2027-04-01",
+    "close 2027-03-31",
+    "if closed meet later",
+  ]
+
+  expect section("Meetings", lines) == ["2027-04-01 Thu  shifted from 2027-03-31"]
+  expect section("Canceled", lines) == ["2027-04-01 Thu"]
+}
+
+test "no meeting is shifted off either end of the calendar" {
+  first: List<Str> = ["from 0000-01-01 until 0000-01-01 every week on Saturday", "close 0000-01-01"]
+  expect section("Skipped", first + ["if closed meet earlier"]) == ["0000-01-01 Sat"]
+
+  last: List<Str> = ["from 9999-12-01 until 9999-12-31 every month on day 31", "close 9999-12-31"]
+  expect section("Skipped", last + ["if closed meet later"]) == ["9999-12-31 Fri"]
+  expect section("Meetings", last + ["if closed meet nearest"])
+    == ["9999-12-30 Thu  shifted from 9999-12-31"]
 }

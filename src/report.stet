@@ -136,6 +136,7 @@ fn meeting_line(series: Series, listing: Listing) -> Text {
     notes.push("BACK ON after being canceled")
   }
 
+  if listing.day() != meeting.actual_day() { notes.push("shifted from {date(meeting.day)}") }
   if meeting.actual_day() != meeting.day { notes.push("moved from {date(meeting.day)}") }
   if meeting.exception is some(exception) and exception.made_for != meeting.day {
     notes.push("carried over from {date(exception.made_for)}")

@@ -1,9 +1,12 @@
 // What becomes of a series' meetings once its edits are made and the closed days are known.
 import ./carry { Stranded }
 import ./closures { Closures, Notice }
-import ./days { Day }
+import ./days { Day, Span }
 import ./meeting { Meeting }
 import ./series { Series }
+
+// How many days a monthly meeting may be shifted by. A weekly one stays within its week.
+const max_shift = 7
 
 pub type Outcome = held(Day) | canceled | skipped
 
@@ -48,6 +51,35 @@ fn settle(meeting: Meeting, closures: Closures) -> Listing {
   planned = meeting.actual_day()
   if closures.is_open(planned) { return Listing { meeting, outcome: :held(planned) } }
 
-  outcome: Outcome = if closures.is_open(meeting.day) { :held(meeting.day) } else { :skipped }
+  outcome: Outcome = if closest_open_day(meeting, closures) is some(day) {
+    :held(day)
+  } else {
+    :skipped
+  }
+
   Listing { meeting: Meeting { ..meeting, exception: none }, outcome }
+}
+
+// Returns the meeting's usual day if that's open, and otherwise any day that it's shifted to.
+fn closest_open_day(meeting: Meeting, closures: Closures) -> Day? {
+  if closures.is_open(meeting.day) { return meeting.day }
+
+  reach = match meeting.unit {
+    :week => meeting.unit.around(meeting.day)
+    :month => Span { start: meeting.day - max_shift, end: meeting.day + max_shift + 1 }
+  }
+
+  for distance in 1..=max_shift {
+    // The later day is tried first, so that it wins a tie.
+    (earlier, later) = (meeting.day - distance, meeting.day + distance)
+    if closures.if_closed.looks_later and reach.has(later) and closures.is_open(later) {
+      return later
+    }
+
+    if closures.if_closed.looks_earlier and reach.has(earlier) and closures.is_open(earlier) {
+      return earlier
+    }
+  }
+
+  none
 }

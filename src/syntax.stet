@@ -23,6 +23,7 @@ pub table SyntaxError | message: Str {
   bad_month           | "expected a month's full name, such as December"
   no_such_day         | "no year has that day"
   bad_open            | "expected a day to keep open, as in: open DATE"
+  bad_if_closed       | "expected if closed, and then skip, meet earlier, meet later or meet nearest"
 }
 
 const ordinals: [Str; 5] = ["first", "second", "third", "fourth", "fifth"]
@@ -69,6 +70,11 @@ pub fn read_notice(words: [Text]) -> Notice? {
     ["close", ..] => fail SyntaxError.bad_close
     ["open", day] => :open(read_day(day))
     ["open", ..] => fail SyntaxError.bad_open
+    ["if", "closed", "skip"] => :if_closed(:skip)
+    ["if", "closed", "meet", "earlier"] => :if_closed(:earlier)
+    ["if", "closed", "meet", "later"] => :if_closed(:later)
+    ["if", "closed", "meet", "nearest"] => :if_closed(:nearest)
+    ["if", "closed", ..] => fail SyntaxError.bad_if_closed
     else => none
   }
 }

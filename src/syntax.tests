@@ -63,3 +63,13 @@ test "each mistake in a closed day is named" {
     each("open", "open every Monday", "open 2027-02-09 until 2027-02-10")
   ) fails :bad_open
 }
+
+test "each choice for a closed day is read, and no other" {
+  expect notice("If closed skip") == :if_closed(:skip)
+  expect notice("if closed meet earlier") == :if_closed(:earlier)
+  expect notice("if closed meet later") == :if_closed(:later)
+  expect notice("if closed meet nearest") == :if_closed(:nearest)
+  expect notice(
+    "if closed {each("", "meet", "meet skip", "later", "skip it")}"
+  ) fails :bad_if_closed
+}
