@@ -2,6 +2,7 @@
 // day at a time, with no grids and no Python, and shares only types with the real one.
 import time { Date }
 import ./carry { Reason }
+import ./closures { IfClosed, Notice }
 import ./days { Day }
 import ./meeting { Exception }
 import ./pattern { Pattern, Rule }
@@ -166,37 +167,97 @@ fn Model.why_stranded(self, loose: Entry, start: Day, pattern: Pattern?) -> Reas
   :no_counterpart(if by_month { :month } else { :week })
 }
 
+fn closes(notice: Notice, day: Day) -> Bool {
+  month = date_of(day).month
+  match notice {
+    :close(span) => span.start <= day < span.end
+    :close_every(:weekly(weekday)) => fits(:weekly(weekday), day)
+    :close_every(:day_of_month(named, number)) =>
+      month == named and fits(:day_of_month(number), day)
+    :close_every(:nth_weekday(named, n, weekday)) =>
+      month == named and fits(:nth_weekday(n, weekday), day)
+    :close_every(:last_weekday(named, weekday)) =>
+      month == named and fits(:last_weekday(weekday), day)
+    :open(_) | :if_closed(_) => false
+  }
+}
+
+pub fn is_open(notices: [Notice], day: Day) -> Bool {
+  notices.has(:open(day)) or not notices.any(notice => closes(notice, day))
+}
+
+// Returns the day that an unmoved meeting is held, or none if it's skipped.
+fn Entry.held_on(self, notices: [Notice]) -> Day? {
+  var choice = IfClosed.skip, best: Day? = none
+  for notice in notices {
+    if notice is :if_closed(chosen) { choice = chosen }
+  }
+
+  for day in @day - 7..=@day + 7 {
+    is_allowed = match choice {
+      :skip => day == @day
+      :earlier => day <= @day
+      :later => day >= @day
+      :nearest => true
+    }
+
+    if not (is_allowed and is_open(notices, day)) { continue }
+    if not (@is_monthly or together(day, @day, false)) { continue }
+    if best is some(so_far) and (so_far - @day).abs() < (day - @day).abs() { continue }
+    best = day
+  }
+
+  best
+}
+
 // Returns all that the report should say after the series' parts.
-pub fn Model.report(self) -> Text {
-  var held = List<(Day, Text)>(), canceled = List<(Day, Text)>()
-  for entry in @entries {
-    day = entry.moved_to() else entry.day
-    line = @line_for(entry, day)
-    if entry.is_canceled() { canceled.push((day, line)) } else { held.push((day, line)) }
+pub fn Model.report(self, notices: [Notice]) -> Text {
+  var held = List<(Day, Text)>(), canceled = List<(Day, Text)>(), skipped = List<(Day, Text)>()
+  var loose = copy @stranded
+  for planned in @entries {
+    var entry = planned
+    if entry.moved_to() is some(to) and not is_open(notices, to) {
+      loose.push(Loose { entry, reason: :closed })
+      entry.exception = none
+    }
+
+    if entry.is_canceled() {
+      canceled.push((entry.day, @line_for(entry, entry.day)))
+    } else if (entry.moved_to() else entry.held_on(notices)) is some(day) {
+      held.push((day, @line_for(entry, day)))
+    } else {
+      skipped.push((entry.day, dated(entry.day)))
+    }
   }
 
   if @is_cut_short {
     canceled.push((@last + 1, "all meetings with usual dates from {date_of(@last + 1)} on"))
   }
 
-  stranded = @stranded.map(each => (each.entry.day, each.line()))
-  [listing("Meetings", held), listing("Canceled", canceled), listing("Stranded", stranded)].join(
-    "\n"
-  )
+  var sections: List<Text> = [listing("Meetings", held), listing("Canceled", canceled)]
+  if notices.any(notice => notice is :close(_) | :close_every(_)) {
+    sections.push(listing("Skipped", skipped))
+  }
+
+  sections.push(listing("Stranded", loose.map(each => (each.entry.day, each.line()))))
+  sections.join("\n")
 }
 
 const weekday_names: [Str; 7] = ["Mon", "Tue", "Wed", "Thu", "Fri", "Sat", "Sun"]
+
+fn dated(day: Day) -> Text { "{date_of(day)} {weekday_names[date_of(day).weekday() - 1]}" }
 
 fn Model.line_for(self, entry: Entry, day: Day) -> Text {
   made_for = entry.exception?.made_for else entry.day
   notes: List<(Bool, Text)> = [
     (@ever_canceled.has(entry.day) and not entry.is_canceled(), "BACK ON after being canceled"),
-    (day != entry.day, "moved from {date_of(entry.day)}"),
+    (day != entry.day and entry.moved_to() is not none, "moved from {date_of(entry.day)}"),
+    (day != entry.day and entry.moved_to() is none, "shifted from {date_of(entry.day)}"),
     (made_for != entry.day, "carried over from {date_of(made_for)}"),
   ]
 
   shown = notes.filter(((applies, _)) => applies).map(((_, note)) => copy note).join("; ")
-  copy "{date_of(day)} {weekday_names[date_of(day).weekday() - 1]}  {shown}".trim_end()
+  copy "{dated(day)}  {shown}".trim_end()
 }
 
 fn Loose.line(self) -> Text {

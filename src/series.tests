@@ -1,5 +1,8 @@
 // Makes generated edits to a series, and after each one tries the rules and compares with the
 // model.
+import time
+import ./closures { IfClosed, Notice }
+import ./grid { Nth, Weekday }
 import ./model { Entry, Loose, Model }
 import ./report
 import ./schedule { Schedule }
@@ -65,7 +68,7 @@ fn as_model(series: Series) -> Model {
 }
 
 // Makes the edits to the series and to the model, and compares both them and their reports.
-fn expect_model_agrees(take start: Series, steps: [Step]) {
+fn expect_model_agrees(take start: Series, steps: [Step], notices: [Notice] = []) {
   var series = start
   Part { pattern, first, last } = series.parts[0]
   var expected = Model { first, last, entries: model.entries_of(pattern, first, last) }
@@ -85,7 +88,7 @@ fn expect_model_agrees(take start: Series, steps: [Step]) {
 
     parts = series.parts.map(part => "\n  {syntax.write_part(part)}").join("")
     heading = if parts.is_empty() { "Series: none" } else { "Series:{parts}" }
-    expect report.write(Schedule.new(series, [])) == "{heading}\n\n{expected.report()}"
+    expect report.write(Schedule.new(series, notices)) == "{heading}\n\n{expected.report(notices)}"
   }
 }
 
@@ -185,16 +188,20 @@ fn held_days(series: Series) -> List<Day> {
   series.meetings.values().filter(each => not each.is_canceled()).map(each => each.actual_day())
 }
 
+// Returns the lines of each section of the report.
+fn sections_of(series: Series, notices: [Notice]) -> List<List<Text>> {
+  report.write(Schedule.new(series, notices))
+    .split_text("\n\n")
+    .map(each => each.lines()[1..].map(line => copy line.trim()))
+}
+
 test "the report has a line for each meeting and exception, and announces each return" (
   rhythm: Rhythm,
   offset: u8,
   steps: List<Step>,
 ) {
   series = after_steps(rhythm, offset, steps)
-  sections = report.write(Schedule.new(series, []))
-    .split_text("\n\n")
-    .map(each => each.lines()[1..].map(line => copy line.trim()))
-  [_, held, canceled, stranded] = sections else panic("a report has four sections")
+  [_, held, canceled, stranded] = sections_of(series, []) else panic("a report has four sections")
   expect held.size + canceled.size == series.meetings.size + Int(series.is_cut_short)
   expect held.map(line => copy line[..10])
     == held_days(series).sorted().map(day => "{days.date(day)}")
@@ -212,4 +219,90 @@ test "the report has a line for each meeting and exception, and announces each r
       expect held.any(line => line.starts_with(on) and line.contains("BACK ON"))
     }
   }
+}
+
+// These name days in and around a generated series, which generated notices would seldom do.
+type Closing =
+  | range(offset: u8, more: Extra)
+  | weekly(Weekday)
+  | yearly(offset: u8)
+  | nth(offset: u8, Nth, Weekday)
+  | last(offset: u8, Weekday)
+  | open(offset: u8)
+  | if_closed(IfClosed)
+
+type Extra = Int where 0 <= it <= 20
+
+// Generated numbers lean toward small ones, so this spreads them out.
+fn day_at(offset: u8) -> Day { 21_080 + 37 * Int(offset) % 256 }
+fn month_at(offset: u8) -> Int { days.date(day_at(offset)).month }
+
+fn Closing.notice(self) -> Notice {
+  match self {
+    :range(offset, more) => :close(Span { start: day_at(offset), end: day_at(offset) + more + 1 })
+    :weekly(weekday) => :close_every(:weekly(weekday))
+    :yearly(offset) => :close_every(:day_of_month(month_at(offset), days.date(day_at(offset)).day))
+    :nth(offset, n, weekday) => :close_every(:nth_weekday(month_at(offset), n, weekday))
+    :last(offset, weekday) => :close_every(:last_weekday(month_at(offset), weekday))
+    :open(offset) => :open(day_at(offset))
+    :if_closed(choice) => :if_closed(choice)
+  }
+}
+
+fn notices_for(choice: IfClosed, closings: [Closing]) -> List<Notice> {
+  [Notice.if_closed(choice)] + closings.map(each => each.notice())
+}
+
+test "reports with closed days agree with the plain model" (
+  rhythm: Rhythm,
+  offset: u8,
+  steps: List<Step>,
+  choice: IfClosed,
+  closings: List<Closing>,
+) {
+  expect_model_agrees(new_series(rhythm, offset), steps, notices_for(choice, closings))
+}
+
+test "each pair of open days around a meeting agrees with the plain model" {
+  rules: List<Rule> = [:weekly(:monday), :weekly(:thursday), :weekly(:sunday), :day_of_month(4)]
+  march = 20_878  // This is Monday 1 March 2027.
+  part = Part { pattern: Pattern { rule: each(rules) }, first: march, last: march + 6 }
+  month = days.date(march).year_month()
+  series = Series.new(part, grid.load(month, month))
+  usual = pick(series, 0)
+  for choice in IfClosed.all {
+    for before in 0..=8 {
+      for after in 0..=8 {
+        closed = Span { start: usual - before, end: usual + after + 1 }
+        expect_model_agrees(series, [:split(0), :move(0, 3)], [:close(closed), :if_closed(choice)])
+      }
+    }
+  }
+}
+
+test "closing days leaves no meeting on one, and changes no other line of the report" (
+  rhythm: Rhythm,
+  offset: u8,
+  steps: List<Step>,
+  choice: IfClosed,
+  closings: List<Closing>,
+) {
+  series = after_steps(rhythm, offset, steps)
+  notices = notices_for(choice, closings)
+  [_, was_held, was_canceled, was_stranded] =
+    sections_of(series, []) else panic("a report has four sections")
+  sections = sections_of(series, notices)
+  (held, canceled, stranded) = (sections[1], sections[2], sections[sections.size - 1])
+  skipped_count = if sections.size == 5 { sections[3].size } else { 0 }
+
+  expect held.all(line => is_on_open_day(line, notices))
+  expect was_held.all(line => held.has(line) or not is_on_open_day(line, notices))
+  expect held.size + skipped_count == was_held.size
+  expect canceled == was_canceled
+  expect stranded.filter(line => not line.ends_with("that day is closed")) == was_stranded
+}
+
+fn is_on_open_day(line: Str, notices: [Notice]) -> Bool {
+  on = time.Date.parse(line[..10]) else panic("a meeting's line starts with its date")
+  model.is_open(notices, on.day_number())
 }
