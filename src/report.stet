@@ -105,7 +105,11 @@ fn canceled_lines(schedule: Schedule) -> List<Text> {
 
 // Returns the section and the blank line after it, or nothing if the plan has no `close` line.
 fn skipped_section(schedule: Schedule) -> Text {
-  if schedule.has_close_line() { section("Skipped", skipped_lines(schedule)) + "\n" } else { "" }
+  if schedule.closures.has_close_line() {
+    section("Skipped", skipped_lines(schedule)) + "\n"
+  } else {
+    ""
+  }
 }
 
 fn skipped_lines(schedule: Schedule) -> List<Text> {

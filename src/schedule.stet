@@ -20,7 +20,7 @@ pub fn Listing.day(self) -> Day {
 
 pub type Schedule {
   pub readonly series: Series,
-  pub readonly notices: List<Notice>,
+  pub readonly closures: Closures,
   pub readonly listings: List<Listing>,   // One for each meeting, in the order of their usual days.
   pub readonly stranded: List<Stranded>,  // What the edits stranded, and the moves to closed days.
 }
@@ -31,11 +31,7 @@ pub fn Schedule.new(take series: Series, take notices: List<Notice>) -> Schedule
   listings = meetings.map(meeting => settle(meeting, closures))
   blocked = meetings.filter_map(meeting => blocked_move(meeting, closures))
   stranded = carry.merge(series.stranded, blocked)
-  Schedule { series, notices, listings, stranded }
-}
-
-pub fn Schedule.has_close_line(self) -> Bool {
-  @notices.any(notice => notice is :close(_) | :close_every(_))
+  Schedule { series, closures, listings, stranded }
 }
 
 // Returns the meeting's move, stranded, if it's to a closed day.
