@@ -105,6 +105,12 @@ fn canceled_lines(schedule: Schedule) -> List<Text> {
 
 // Returns the section and the blank line after it, or nothing if the plan has no `close` line.
 fn skipped_section(schedule: Schedule) -> Text {
+  claim if any notice in schedule.closures.notices { notice is :close(_) | :close_every(_) } {
+    result == section("Skipped", skipped_lines(schedule)) + "\n"
+  } else {
+    result == ""
+  }
+
   if schedule.closures.has_close_line() {
     section("Skipped", skipped_lines(schedule)) + "\n"
   } else {
@@ -113,6 +119,11 @@ fn skipped_section(schedule: Schedule) -> Text {
 }
 
 fn skipped_lines(schedule: Schedule) -> List<Text> {
+  claim result.size == schedule.listings.count(each => each.outcome is :skipped)
+  claim every each in schedule.listings {
+    if each.outcome is :skipped { result.has(meeting_line(schedule.series, each)) }
+  }
+
   skipped = schedule.listings.filter(each => each.outcome is :skipped)
   skipped.map(each => meeting_line(schedule.series, each))
 }
@@ -130,6 +141,9 @@ fn meeting_line(series: Series, listing: Listing) -> Text {
   claim result.starts_with("{date(listing.day())} ") and result.size >= 14
   claim result.bytes[14..].starts_with("  BACK ON")
     == (series.ever_canceled.has(listing.meeting.day) and listing.outcome is :held(_))
+
+  // A skipped meeting has no notes.
+  claim if listing.outcome is :skipped { result.size == 14 }
 
   Listing { meeting, outcome } = listing
   day = with_weekday(listing.day())
