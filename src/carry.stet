@@ -237,16 +237,12 @@ pub fn retry_cancellations(
       continue
     }
 
-    spec so_far = after
     found = attach_nearby(before, edit after, part, day, unit, exception)
-    proof gains_undo_nothing(before, so_far, after, part)
     reason = found else continue
 
     // The list is the only notice that its week or month meets again, so it has to say so.
     restated = if reason is :taken { Stranded { ..each, reason } } else { each }
-    prove restated == each.restated(old after, part) by {
-      gains_undo_nothing(before, old after, after, part)
-    }
+    prove restated == each.restated(old after, part)
 
     left.push(restated)
   }

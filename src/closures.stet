@@ -108,7 +108,6 @@ fn outermost(spans: [Span]) -> List<Span> {
   var kept = List<Span>()
   by_start = spans.sorted_by(each => each.start)
   for at, span in by_start {
-    invariant are_staggered(kept)
     invariant every each in kept { by_start[..at].has(each) }
     invariant every i in 0..at { is_inside_one(by_start[i], kept) }
 

@@ -32,9 +32,11 @@ pub fn write(schedule: Schedule) -> Text {
   spec up_to_held = parts.bytes + "\n"
   spec up_to_canceled = up_to_held + held.bytes + "\n"
   spec up_to_skipped = up_to_canceled + canceled.bytes + "\n"
+
+  // That goes for a meeting that's held,
   proof still_shows(up_to_held, held, "\n" + canceled.bytes + "\n" + skipped.bytes + stranded.bytes)
 
-  // That goes for a canceled meeting,
+  // for a canceled one,
   proof still_shows(up_to_canceled, canceled, "\n" + skipped.bytes + stranded.bytes)
 
   // for a skipped one,
