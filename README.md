@@ -1,5 +1,5 @@
 # Recurring Meeting Editor
-Applies edits to one meeting, all later meetings or a whole series. When the pattern changes, it carries moves and cancellations over to the new dates, and lists any that are left stranded. Its month grids come from Python's `calendar`.
+Applies edits to one meeting, all later meetings or a whole series. When the pattern changes, it carries moves and cancellations over to the new dates, and lists any that are left stranded. It keeps meetings off the days that a plan closes. Its month grids come from Python's `calendar`.
 
 Building takes Stet, Python 3.11 or later and a C compiler. The program needs the folder main.foreign beside it.
 
@@ -41,7 +41,7 @@ August has no fifth Thursday, so it prints:
       move 2027-08-10 to 2027-08-12 (carried over to 2027-08-26): the new pattern had no meeting that month
 
 ## Plans
-The first line is the series, `from DATE until DATE PATTERN`, which includes both dates. Each later line is an edit, and they're made in order. Capitals don't matter, and `#` starts a comment.
+The first line is the series, `from DATE until DATE PATTERN`, which includes both dates. Each later line is an edit, or is about [closed days](#closed-days). Edits are made in order. Capitals don't matter, and `#` starts a comment.
 
 | To edit | Write |
 |-|-|
@@ -57,8 +57,26 @@ When a pattern changes, each exception goes to its meeting's *counterpart*. That
 
 It exits with 0 even if something is stranded, 1 for a mistake in the plan, 2 for a wrong option or an unreadable file, and 3 if Python's grids are wrong or output is lost.
 
+## Closed days
+| To | Write |
+|-|-|
+| close a day, or a range with both its ends | `close DATE`, `close DATE until DATE` |
+| close a weekday | `close every Saturday` |
+| close a day in each year that has it | `close every year on December 25`, `close every year on the fourth Thursday of November` (first to fifth, or last) |
+| keep a day open, whatever closes it | `open DATE` |
+| choose what a meeting on a closed day does | `if closed skip` (the default), `if closed meet earlier`, `if closed meet later`, `if closed meet nearest` |
+
+These lines can stand anywhere after the series' line, and the last `if closed` counts. They apply to what all the edits leave, so edits work as if no day were closed. A range that ends before it starts is a mistake, and so is a day that no year has.
+
+- A canceled meeting stays canceled, and one that was moved to an open day stays there.
+- A move to a closed day is stranded, with the reason `that day is closed`, and its meeting is treated as never moved.
+- An unmoved meeting on a closed day is skipped, or shifted to the closest open day in the chosen direction. `nearest` takes the later on a tie. A weekly meeting looks within its week (Monday to Sunday), and a monthly one up to seven days away. With no open day there, it's skipped. Days outside the years 0000 to 9999 count as closed.
+- A shift may leave the month or the series' dates, or land on another meeting's date. Meetings are listed by the date that they're held, and then by usual date.
+
+A shifted meeting reads `2027-05-17 Mon  shifted from 2027-05-15`. If the plan has a `close` line, the report has a section `Skipped`, with each skipped meeting's usual date.
+
 ## What's proved
-The proofs start from a series and its edits as they've been read, and hold after any number of edits. They take the calendar from Stet's `time` module.
+The proofs start from a series, its edits and the lines about closed days, as they've been read, and hold after any number of edits. They take the calendar from Stet's `time` module. Dates and Exceptions are about what the edits leave, before any day is closed.
 
 **Dates**
 - The meetings' usual dates are all the dates that the series' parts name, and no others. That's by the calendar, intervals included, so none comes from a grid's padding or a month that lacks the day. The parts are in order and don't overlap.
@@ -74,18 +92,27 @@ The proofs start from a series and its edits as they've been read, and hold afte
 - A stranded cancellation takes effect again when a change adds a meeting in its month or week that's left free, and the earliest meeting's goes first. If that meeting is another's, the cancellation's reason says so. Nothing else leaves the stranded list.
 - A canceled date that still has a meeting after an edit is still canceled, unless the edit is a restore. If it loses its date, then its counterpart is canceled or the cancellation is in the stranded list. That's for meetings canceled one at a time. After an early end, it's only proved that no meeting has a usual date from the end on.
 
+**Closed days**
+- A day is closed just if a `close` line covers it and no `open` line names it, or it's off the calendar.
+- No meeting is held on a closed day.
+- Each meeting is exactly one of held, canceled or skipped.
+- Closing days changes no meeting that would be held on an open day. It neither brings back a canceled meeting nor cancels one.
+- Each exception is still in effect or in the stranded list, and none is copied or made up. Closing days strands just the moves to closed days.
+- A meeting that has no exception, or whose move was to a closed day, is held on the closest open day that its pattern and the last `if closed` allow, and the later on a tie. It's skipped only if there's none.
+
 **The report**
-- Each part, meeting and stranded exception has one line, in the right section. A meeting's line starts with the date that it was moved to, or else its usual one. A stranded line starts with the cancel or the move as it was made, with its dates.
-- A meeting's date is followed by `BACK ON` just if it isn't canceled, and its usual date is on record as canceled. A date goes on record, for good, just when its meeting is canceled, or when a change makes it the new date of a meeting that has the mark.
+- Each part, meeting and stranded exception has one line, in the right section. A meeting's line starts with the date that it's held, or its usual one if it's canceled or skipped. A stranded line starts with the cancel or the move as it was made, with its dates.
+- There's a Skipped section just if the plan has a `close` line, and its lines have no notes.
+- A meeting's date is followed by `BACK ON` just if it's held, and its usual date is on record as canceled. A date goes on record, for good, just when its meeting is canceled, or when a change makes it the new date of a meeting that has the mark.
 - If the program runs a plan and exits with 0, it has printed that report and nothing else.
 
 ## What's checked as it runs
 Nothing is proved of the Python. Each of its grids is checked on every run, and a wrong one stops the program before it prints any dates.
 
 ## What's only tested
-- Reading the plan, passing each edit on in order, the messages and the exit codes.
-- The rest of the report's text: the words that describe a part, the weekdays, the "moved from" and "carried over" notes, the words for each reason, and the order of the lines.
+- Reading the plan, passing each of its lines on in order, the messages and the exit codes.
+- The rest of the report's text: the words that describe a part, the weekdays, the "moved from", "shifted from" and "carried over" notes, the words for each reason, and the order of the lines.
 - Just when a change or an early end is refused for a meeting that was moved ahead. It's proved that one which would strand that meeting is refused, and that any refusal needs such a move, a date with no meeting, or a series that's wholly canceled.
 - That the program always finishes, without a panic. The proofs are about runs that end normally.
 
-After each of many generated edits, the series and its report are compared with a plain model that walks the calendar day by day. So is each case of a small month with two patterns, where exceptions compete for one counterpart. A script runs a weekly series of 10,000 years with 520,000 exceptions, which takes a few seconds.
+After each of many generated edits, the series and its report are compared with a plain model that walks the calendar day by day. So is each case of a small month with two patterns, where exceptions compete for one counterpart. The model is also given generated closed days, and each closed range of up to eight days either side of a meeting. Scripts run a weekly series of 10,000 years with 520,000 exceptions, with 100,000 `close` lines, and with every day closed. Each takes a few seconds.
