@@ -1,7 +1,8 @@
 # Notes
 
 ## Open questions
-- **Should closed days count when deciding which meetings are "earlier"?** They don't, since edits are accepted and refused as if no day were closed. With 13 April moved to a closed 15 March, and 11 May moved to 20 March, the report has meetings on 20 March and 13 April. Canceling 13 April and later is still accepted, and lists both moves as stranded. Nor is a later meeting protected by being shifted ahead of the named one. The alternative is to refuse those edits.
+- **Should a series that was ended early be extended?** It is, since an extension adds meetings from the day after the last day, and rule 2 is kept by marking those that return. After `cancel 2027-04-13 and later` in a series that ran to 31 May, extending to 30 June gives 13 April and 11 May marked `BACK ON`, and 8 June with no mark. The alternatives are to refuse the extension, or to leave April and May canceled.
+- **Should an extension put a stranded cancellation back in effect?** It does, as a change would, to keep rule 2. In a series that ends on 15 May, canceling 11 May and changing to the last Thursday strands the cancellation. Extending then adds 27 May as canceled. The alternative is to hold it, with a mark.
 
 ## Rules that must always hold
 1. An edit to later meetings never changes an earlier one.
@@ -12,10 +13,13 @@
 6. No meeting is ever held on a closed day.
 7. Every meeting is listed exactly once, as held, canceled or skipped.
 8. Closing days never changes a meeting that would be held on an open day, and never brings back a canceled one.
+9. Extending never changes or removes a meeting that the series has at that point.
+10. A series whose only edits are extensions prints just what it would if its first line had the final date.
 
 ## Other rules
 - In a change to "this meeting and later", the named meeting takes the new pattern too, even if that's earlier in its month or week. Changing 29 April and later to the second Tuesday gives 13 April. The new pattern never begins on or before the date of the previous meeting.
 - A meeting is "earlier" by either its usual date or the date that it was moved to. If an edit to later meetings would strand one that was moved ahead of the named meeting, the edit is refused.
+- Closed days don't count when deciding which meetings are "earlier". A move to a closed day counts by the date that it names, and a later meeting isn't protected by being shifted ahead of the named one.
 - If the named meeting was itself postponed, "later" counts from its usual date. With 9 March moved to 30 April, canceling 9 March and later also cancels 13 April, and strands any move to a date in between.
 - A weekly pattern can meet, with no mark, in the week of a monthly meeting that was canceled with the later ones, if that week began in the month before. After canceling Thursday 1 April and later, the series runs to 31 March, so a change to every Monday gives 29 March.
 - Moving a meeting back to its usual date doesn't undo the move. Only `restore` does. The meeting stays on that date when the pattern changes, and the move is stranded if that date is closed.
@@ -24,9 +28,11 @@
 - An interval such as "every 2 weeks" is counted from the week or month that its part starts in, even if that one's meeting would fall before the start. A change to later meetings counts from the named meeting's week or month, and a change to all from the series' first date.
 - A change to later meetings replaces every later part, and a change to all leaves one part. No edit gives a meeting a usual date outside the series' dates, so a counterpart that would fall there is missing.
 - A meeting whose date survives a change never takes another meeting's exception. If two exceptions have the same new counterpart, the earlier meeting's gets it, and the other is stranded.
-- A stranded exception's reason is the one from the edit that stranded it. But if a later change gives a stranded cancellation a counterpart that belongs to another meeting, its reason changes to say so. Only the new pattern's meetings count as counterparts, and not an earlier part's in the same month or week.
-- A stranded cancellation takes effect again if a later change adds a meeting in its month or week, and no exception that was in effect goes there. A stranded move stays stranded.
-- Canceling later meetings ends the series before the named meeting's week or month, but not before the previous meeting. Their exceptions are listed as stranded. It can't be undone, and once none of the series' days is left, a change is refused.
+- A stranded exception's reason is the one from the edit that stranded it. But if a later change or extension gives a stranded cancellation a counterpart that belongs to another meeting, its reason changes to say so. Only the new pattern's meetings, or those that the extension adds, count as counterparts, and not earlier ones in the same month or week.
+- A stranded cancellation takes effect again if a later change or extension adds a meeting in its month or week, and no exception that was in effect goes there. A stranded move stays stranded.
+- Canceling later meetings ends the series before the named meeting's week or month, but not before the previous meeting. Their exceptions are listed as stranded. Only an extension brings them back, and it counts from the last day that the early end left. Once none of the series' days is left, a change or an extension is refused.
+- An early end cancels every date from there to the end of the week of the last meeting that it cuts off, and of its month too if it's monthly. Once an extension takes in such a date, a meeting with that usual date is marked `BACK ON`, whatever its pattern.
+- After an early end, the line "all meetings with usual dates from DATE on" gives the day after the series' last. It goes once the series is extended as far as it ever ran.
 - A meeting can be moved to any date, even outside the series or onto another meeting's date, where both are listed.
 - Moving or canceling a moved meeting replaces its move. Canceling twice does nothing. Moving a canceled meeting is refused, and so is restoring one that has no exception.
 - A restored meeting is marked `BACK ON` too, if it had been canceled. A change passes the mark to the meeting's counterpart, unless that's missing or was already a meeting. The old date is still marked if it ever has a meeting again.
