@@ -1,6 +1,6 @@
 // These tests run the real main on a simulated machine.
 import server/scenarios { CommandResult, run_command, start_command }
-import ./month_grids { MonthGrids }
+import ./month_grids { Month, MonthGrids }
 
 const spring = "from 2027-03-01 until 2027-05-31 every month on the second Tuesday\n"
 
@@ -52,4 +52,15 @@ test "no dates are printed from a wrong grid" with scenarios {
   with_tool(() => {
     expect run_command("spring") == refused(3, "Python's calendar gave a wrong month grid")
   })
+}
+
+test "no dates are printed from a wrong grid for an extension" with scenarios {
+  MonthGrids.weeks_of.answer_next(MonthGrids.weeks_of([Month { year: 2027, month: 3 }]))
+  MonthGrids.weeks_of.answer_next([])
+  input = "from 2027-03-01 until 2027-03-31 every week on Monday\nextend until 2027-04-30"
+  with_tool(() => {
+    expect run_command("", input: input) == refused(3, "Python's calendar gave a wrong month grid")
+  })
+
+  expect MonthGrids.weeks_of.calls.size == 3
 }

@@ -14,6 +14,7 @@ pub data Loose { entry: Entry, reason: Reason }
 pub data Model {
   first: Day,
   last: Day,
+  patterns: List<(Day, Pattern)>,  // Each one that's in force, after the day that it begins.
   entries: List<Entry>,
   stranded: List<Loose> = [],
   is_cut_short: Bool = false,
@@ -75,9 +76,15 @@ pub fn Model.after(self, request: Edit) -> Model {
       if @entries[@find(day)].exception is none { fail Refused {} }
       next.entries[@find(day)].exception = none
     }
-    :split(day) => _ = @find(day)
+    :split(day) => {
+      _ = @find(day)
+      (begins, pattern) = @pattern_on(day)
+      if begins != day { next.patterns.push((day, pattern)) }
+      next.patterns.sort_by(each => each.0)
+    }
     :change(scope, pattern) => next = @replaced(scope, pattern)
     :end(scope) => next = @replaced(scope, none)
+    :extend(last) => next = @extended(last)
   }
 
   for entry in copy next.entries {
@@ -91,6 +98,19 @@ fn Model.has(self, day: Day) -> Bool { @entries.any(entry => entry.day == day) }
 
 fn Model.find(self, day: Day) -> Int {
   @entries.find_where(entry => entry.day == day) else fail Refused {}
+}
+
+fn Model.pattern_on(self, day: Day) -> (Day, Pattern) {
+  @patterns.last_where(((begins, _)) => begins <= day) else fail Refused {}
+}
+
+fn Model.extended(self, last: Day) -> Model {
+  (begins, pattern) = @pattern_on(@last)
+  if last < @last { fail Refused {} }
+  added = entries_of(pattern, begins, last).filter(entry => entry.day > @last)
+  var next = Model { ..self, last, entries: @entries + added }
+  next.stranded = next.retry(self, @last + 1, pattern)
+  next
 }
 
 // Replaces the meetings in scope with those of the pattern, or with nothing.
@@ -108,7 +128,9 @@ fn Model.replaced(self, scope: Scope, pattern: Pattern?) -> Model {
   }
 
   var next = Model { ..self, entries: @entries.filter(entry => entry.day < start), stranded: [] }
+  next.patterns.retain(((begins, _)) => begins < start)
   if pattern is some(new) {
+    next.patterns.push((start, new))
     next.entries.append(entries_of(new, start, @last))
   } else {
     next.last = start - 1
@@ -133,15 +155,22 @@ fn Model.replaced(self, scope: Scope, pattern: Pattern?) -> Model {
     }
   }
 
-  var still =
-    @stranded.filter(each => not (each.entry.is_canceled() and next.place(each.entry, @entries)))
+  still = next.retry(self, start, pattern)
+  Model { ..next, stranded: (still + next.stranded).sorted_by(each => each.entry.day) }
+}
+
+// Tries what was stranded before an edit on the meetings that it added, and returns what's left.
+fn Model.retry(edit self, before: Model, start: Day, pattern: Pattern?) -> List<Loose> {
+  var still = before.stranded.filter(
+    each => not (each.entry.is_canceled() and @place(each.entry, before.entries))
+  )
   for edit each in still {
-    if each.entry.is_canceled() and next.why_stranded(each.entry, start, pattern) is :taken {
+    if each.entry.is_canceled() and @why_stranded(each.entry, start, pattern) is :taken {
       each.reason = :taken
     }
   }
 
-  Model { ..next, stranded: (still + next.stranded).sorted_by(each => each.entry.day) }
+  still
 }
 
 // Gives the entry's exception to a new meeting in its month or week, if there's one that's free.

@@ -49,5 +49,6 @@ fn explain(refusal: Refusal) -> Text {
     :no_exception(day) => "the meeting of {date(day)} is neither moved nor canceled"
     :strands_earlier(day, to) =>
       "this would strand the meeting of {date(day)}, which was moved ahead to {date(to)}"
+    :runs_longer(until) => "the series already runs until {date(until)}"
   }
 }

@@ -595,3 +595,192 @@ test "no meeting is shifted off either end of the calendar" {
   expect section("Meetings", last + ["if closed meet nearest"])
     == ["9999-12-30 Thu  shifted from 9999-12-31"]
 }
+
+test "an extension keeps the exceptions, and later edits can name its meetings" {
+  plan = """
+    from 2027-01-01 until 2027-03-31 every month on the second Tuesday
+    cancel 2027-02-09
+    move 2027-03-09 to 2027-04-15
+    extend until 2027-06-08
+    move 2027-05-11 to 2027-05-12
+    """
+
+  expect report.write(run(plan)) == """
+    Series:
+      from 2027-01-01 until 2027-06-08 every month on the second Tuesday
+
+    Meetings:
+      2027-01-12 Tue
+      2027-04-13 Tue
+      2027-04-15 Thu  moved from 2027-03-09
+      2027-05-12 Wed  moved from 2027-05-11
+      2027-06-08 Tue
+
+    Canceled:
+      2027-02-09 Tue
+
+    Stranded: none
+
+    """
+}
+
+test "extensions lengthen the last part, and keep its rhythm" {
+  plan = """
+    from 2027-03-01 until 2027-03-23 every 2 weeks on Friday
+    split at 2027-03-19
+    Extend Until 2027-04-01  # adds no meeting
+    extend until 2027-04-29
+    extend until 2027-04-29
+    """
+
+  expect report.write(run(plan)) == """
+    Series:
+      from 2027-03-01 until 2027-03-18 every 2 weeks on Friday
+      from 2027-03-19 until 2027-04-29 every 2 weeks on Friday
+
+    Meetings:
+      2027-03-05 Fri
+      2027-03-19 Fri
+      2027-04-02 Fri
+      2027-04-16 Fri
+
+    Canceled: none
+
+    Stranded: none
+
+    """
+}
+
+test "an extension follows the last part's pattern, even in the rest of the old last month" {
+  plan = """
+    from 2027-09-01 until 2027-12-14 every month on the second Tuesday
+    change 2027-10-12 and later to every month on day 31
+    extend until 2028-04-30
+    """
+
+  expect report.write(run(plan)) == """
+    Series:
+      from 2027-09-01 until 2027-09-30 every month on the second Tuesday
+      from 2027-10-01 until 2028-04-30 every month on day 31
+
+    Meetings:
+      2027-09-14 Tue
+      2027-10-31 Sun
+      2027-12-31 Fri
+      2028-01-31 Mon
+      2028-03-31 Fri
+
+    Canceled: none
+
+    Stranded: none
+
+    """
+}
+
+test "closed days apply to the meetings that an extension adds" {
+  plan = """
+    from 2027-11-08 until 2027-11-21 every week on Thursday
+    close every year on the fourth Thursday of November
+    if closed meet earlier
+    extend until 2027-12-12
+    close 2027-12-06 until 2027-12-10
+    """
+
+  expect report.write(run(plan)) == """
+    Series:
+      from 2027-11-08 until 2027-12-12 every week on Thursday
+
+    Meetings:
+      2027-11-11 Thu
+      2027-11-18 Thu
+      2027-11-24 Wed  shifted from 2027-11-25
+      2027-12-02 Thu
+
+    Canceled: none
+
+    Skipped:
+      2027-12-09 Thu
+
+    Stranded: none
+
+    """
+}
+
+test "a change below an extension reaches to the new last day" {
+  plan = """
+    from 2027-01-01 until 2027-02-28 every month on the second Tuesday
+    extend until 2027-04-30
+    cancel 2027-03-09
+    change 2027-02-09 and later to every month on the last Thursday
+    """
+
+  expect report.write(run(plan)) == """
+    Series:
+      from 2027-01-01 until 2027-01-31 every month on the second Tuesday
+      from 2027-02-01 until 2027-04-30 every month on the last Thursday
+
+    Meetings:
+      2027-01-12 Tue
+      2027-02-25 Thu
+      2027-04-29 Thu
+
+    Canceled:
+      2027-03-25 Thu  carried over from 2027-03-09
+
+    Stranded: none
+
+    """
+}
+
+test "an extension can't shorten the series, and edits above it can't name its meetings" {
+  winter = "from 2027-01-01 until 2027-03-31 every month on the second Tuesday"
+  expect refusal([winter, "extend until 2027-06-30", "extend until 2027-06-29"])
+    == "the series already runs until 2027-06-30"
+
+  lines = [
+    winter,
+    "extend until 2027-04-30",
+    "move 2027-05-11 to 2027-05-12",
+    "extend until 2027-05-31",
+  ]
+  expect run(lines.join("\n")) fails Mistake { line_number: 3, .. }
+}
+
+test "an extension needs a date, and a part to run on" {
+  expect refusal([spring, each("extend until", "extend 2027-06-30")])
+    .starts_with("expected an edit")
+  expect refusal([spring, "extend until 2027-06-31"]).starts_with("expected a date")
+  expect refusal([spring, "cancel all", "extend until 2027-06-30"])
+    == "the whole series has been canceled"
+}
+
+test "a series can be extended to the calendar's last day, and again" {
+  extend = "extend until 9999-12-31"
+  lines = ["from 9999-12-20 until 9999-12-30 every week on Friday", extend, extend]
+  expect section("Meetings", lines) == ["9999-12-24 Fri", "9999-12-31 Fri"]
+}
+
+test "a change reaches the end of an extension of thousands of years" {
+  lines = [
+    "from 2027-10-09 until 2028-03-07 every month on the last day",
+    "extend until 9999-12-29",
+    "change all to every 2 months on the last Monday",
+  ]
+
+  meetings = section("Meetings", lines)
+  expect meetings.size == 2 + 6 * (9999 - 2027) and meetings.last() == "9999-12-27 Mon"
+}
+
+test "an extension puts a stranded cancellation back in effect, but not a stranded move" {
+  // The last Thursday of May falls after the series' end, until it's extended.
+  short = "from 2027-05-01 until 2027-05-15 every month on the second Tuesday"
+  canceled = [short, "cancel 2027-05-11", to_last_thursday, "extend until 2027-06-30"]
+  expect section("Meetings", canceled) == ["2027-06-24 Thu"]
+  expect section("Canceled", canceled) == ["2027-05-27 Thu  carried over from 2027-05-11"]
+  expect section("Stranded", canceled) == []
+
+  moved = [short, "move 2027-05-11 to 2027-05-12", to_last_thursday, "extend until 2027-06-30"]
+  expect section("Meetings", moved) == ["2027-05-27 Thu", "2027-06-24 Thu"]
+  expect section("Stranded", moved)
+    == ["move 2027-05-11 to 2027-05-12: the new pattern had no meeting that month"]
+}

@@ -64,19 +64,21 @@ pub type Edit =
   | change(Scope, Pattern)
   | split(Day)
   | end(Scope)
+  | extend(until: Day)
 
 // The whole series, or one meeting and those after it.
 pub type Scope = all | from(Day)
 
-// Why an edit can't be made. A case's first day is a meeting's usual one.
+// Why an edit can't be made. A day with no label is a meeting's usual one.
 pub type Refusal =
   | all_canceled
   | no_meeting(Day)
   | is_canceled(Day)
   | no_exception(Day)
   | strands_earlier(Day, moved_to: Day)
+  | runs_longer(until: Day)
 
-// The grids have to be those of the part's months. No edit reaches outside them.
+// The grids have to be those of the part's months. An extension loads any more that it needs.
 pub fn Series.new(part: Part, take grids: List<Grid>) -> Series {
   require part.first <= part.last
   proved require are_in_order(grids) and has_months_of(grids, part)
@@ -150,9 +152,10 @@ pub fn Series.apply(edit self, request: Edit) {
       and (old self).begins(scope, pattern.rule.unit(), part.first)
   }
 
-  // Canceling later meetings ends the series where the scope begins, and nothing else moves its
-  // ends.
-  claim request is :end(_) or (@span == old @span and @is_cut_short == old @is_cut_short)
+  // Canceling later meetings ends the series where the scope begins, and only that or an extension
+  // moves its ends.
+  claim request is :end(_) | :extend(_)
+    or (@span == old @span and @is_cut_short == old @is_cut_short)
   claim if succeeds and request is :end(scope) {
     @is_cut_short and @span.start == old @span.start and (old self).ends(scope, @span.end)
   }
@@ -178,10 +181,10 @@ pub fn Series.apply(edit self, request: Edit) {
   }
 
   // **A canceled meeting never comes back unannounced.** No canceled day is forgotten, one that
-  // still has a meeting stays canceled until it's restored, and an ended series never grows again.
+  // still has a meeting stays canceled until it's restored, and only an extension adds days.
   claim every day in old @ever_canceled { @ever_canceled.has(day) }
   claim request is :restore(_) or stays_canceled(old @meetings, @meetings)
-  claim @span.end <= old @span.end
+  claim request is :extend(_) or @span.end <= old @span.end
 
   // Nor does it come back on its counterpart's date, unless its cancellation is listed as stranded.
   claim if succeeds and request is :change(_, _) and @parts.last() is some(part) {
@@ -248,6 +251,7 @@ pub fn Series.apply(edit self, request: Edit) {
     :change(scope, pattern) => @change(scope, pattern)
     :split(day) => @split(day)
     :end(scope) => @end(scope)
+    :extend(last) => @extend(last)
   }
 }
 
@@ -453,6 +457,32 @@ fn Series.end(edit self, scope: Scope) {
   @parts = parts_before(@parts, start)
   @span.end = start
   @is_cut_short = true
+}
+
+// Lets the last part run on until `last`.
+fn Series.extend(edit self, last: Day) {
+  final = @parts.last() else fail Refusal.all_canceled
+  if last < final.last { fail Refusal.runs_longer(final.last) }
+  if last == final.last { return }
+
+  first_month = days.date(final.last + 1).year_month()
+  grids = grid.load(first_month, days.date(last).year_month())
+  longer = Part { ..final, last }
+  added = longer.days(grids).filter(day => day > final.last)
+  if added.first() is some(first) {
+    // Starting at a meeting keeps the interval's rhythm.
+    (_, rest) = longer.split(first)
+    add_meetings(edit @meetings, rest, grids)
+
+    // All of the rest's meetings are new, so there are no old ones to keep cancellations off.
+    @stranded = carry.retry_cancellations(@stranded, Map(), edit @meetings, rest)
+    @ever_canceled.extend(added.filter(day => @meetings[day].is_canceled()))
+  }
+
+  @grids.truncate(@grids.partition_point(each => each.month < first_month))
+  @grids.append(grids)
+  @parts[@parts.size - 1] = longer
+  @span.end = last + 1
 }
 
 // Makes the meeting the first of its part. It already is if a part starts on its day.

@@ -17,6 +17,7 @@ type Step =
   | change_later(u8, Rhythm)
   | change_all(Rhythm)
   | end_later(u8)
+  | extend(by: i8)
   | anything(Edit)
 
 type Short = Int where 1 <= it <= 3
@@ -33,6 +34,10 @@ fn edit_for(step: Step, series: Series) -> Edit {
     :change_later(n, rhythm) => :change(:from(pick(series, n)), rhythm.pattern())
     :change_all(rhythm) => :change(:all, rhythm.pattern())
     :end_later(n) => :end(:from(pick(series, n)))
+    :extend(by) => :extend(series.span.end - 1 + by)
+
+    // Thousands of years would be too slow to check after every step.
+    :anything(:extend(last)) => :extend(min(last, series.span.end + 127))
     :anything(request) => request
   }
 }
@@ -53,6 +58,7 @@ fn as_model(series: Series) -> Model {
   Model {
     first: series.span.start,
     last: series.span.end - 1,
+    patterns: series.parts.map(part => (part.first, part.pattern)),
     entries: series.meetings.values().map(each => Entry {
       day: each.day,
       is_monthly: each.unit is :month,
@@ -71,7 +77,13 @@ fn as_model(series: Series) -> Model {
 fn expect_model_agrees(take start: Series, steps: [Step], notices: [Notice] = []) {
   var series = start
   Part { pattern, first, last } = series.parts[0]
-  var expected = Model { first, last, entries: model.entries_of(pattern, first, last) }
+  var expected = Model {
+    first,
+    last,
+    patterns: [(first, pattern)],
+    entries: model.entries_of(pattern, first, last),
+  }
+
   expect as_model(series) == expected
 
   for step in steps {
@@ -161,7 +173,7 @@ test "changing later meetings to the pattern that they have changes no date" (
   for day in part.days(before.grids) {
     var series = copy before
     series.apply(:change(:from(day), part.pattern))
-    expect as_model(series) == as_model(before)
+    expect Model { ..as_model(series), patterns: [] } == Model { ..as_model(before), patterns: [] }
   }
 }
 
@@ -182,6 +194,25 @@ test "an edit to later meetings takes nothing earlier off the calendar" (
       _ = calendar.remove(calendar.find(earlier) else panic("a meeting was lost"))
     }
   }
+}
+
+test "a series that's only extended prints what it would with the final date in its first line" (
+  rhythm: Rhythm,
+  offset: u8,
+  lengths: List<u8>,
+  choice: IfClosed,
+  closings: List<Closing>,
+) {
+  var series = new_series(rhythm, offset), part = copy series.parts[0]
+  for length in lengths {
+    part.last += length
+    series.apply(:extend(part.last))
+  }
+
+  months = grid.load(days.date(part.first).year_month(), days.date(part.last).year_month())
+  notices = notices_for(choice, closings)
+  expect report.write(Schedule.new(series, notices))
+    == report.write(Schedule.new(Series.new(part, months), notices))
 }
 
 fn held_days(series: Series) -> List<Day> {

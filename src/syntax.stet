@@ -56,6 +56,7 @@ pub fn read_edit(words: [Text]) -> Edit {
     ["change", day, "and", "later", "to", ..] =>
       :change(:from(read_day(day)), read_pattern(words[5..]))
     ["split", "at", day] => :split(read_day(day))
+    ["extend", "until", day] => :extend(read_day(day))
     else => fail SyntaxError.bad_edit
   }
 }
