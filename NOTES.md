@@ -31,7 +31,7 @@
 - A stranded exception's reason is the one from the edit that stranded it. But if a later change or extension gives a stranded cancellation a counterpart that belongs to another meeting, its reason changes to say so. Only the new pattern's meetings, or those that the extension adds, count as counterparts, and not earlier ones in the same month or week.
 - A stranded cancellation takes effect again if a later change or extension adds a meeting in its month or week, and no exception that was in effect goes there. A stranded move stays stranded.
 - Canceling later meetings ends the series before the named meeting's week or month, but not before the previous meeting. Their exceptions are listed as stranded. Only an extension brings them back, and it counts from the last day that the early end left. Once none of the series' days is left, a change or an extension is refused.
-- An early end cancels every date from there to the end of the week of the last meeting that it cuts off, and of its month too if it's monthly. Once an extension takes in such a date, a meeting with that usual date is marked `BACK ON`, whatever its pattern.
+- An early end cancels every date from there to the end of the week of the latest meeting that any early end has cut off, and of its month too if it's monthly. Once an extension takes in such a date, a meeting with that usual date is marked `BACK ON`, whatever its pattern.
 - After an early end, the line "all meetings with usual dates from DATE on" gives the day after the series' last. It goes once the series is extended as far as it ever ran.
 - A meeting can be moved to any date, even outside the series or onto another meeting's date, where both are listed.
 - Moving or canceling a moved meeting replaces its move. Canceling twice does nothing. Moving a canceled meeting is refused, and so is restoring one that has no exception.

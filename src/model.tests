@@ -17,7 +17,8 @@ pub data Model {
   patterns: List<(Day, Pattern)>,  // Each one that's in force, after the day that it begins.
   entries: List<Entry>,
   stranded: List<Loose> = [],
-  is_cut_short: Bool = false,
+  furthest: Day,       // The latest last day that it has had.
+  last_canceled: Day,  // The last day that an early end has canceled, or one before the series.
   ever_canceled: Set<Day> = Set(),
 }
 
@@ -108,8 +109,12 @@ fn Model.extended(self, last: Day) -> Model {
   (begins, pattern) = @pattern_on(@last)
   if last < @last { fail Refused {} }
   added = entries_of(pattern, begins, last).filter(entry => entry.day > @last)
-  var next = Model { ..self, last, entries: @entries + added }
+  var next = Model { ..self, last, furthest: max(@furthest, last), entries: @entries + added }
   next.stranded = next.retry(self, @last + 1, pattern)
+  for day in @last + 1..=last {
+    if day <= @last_canceled { next.ever_canceled.add(day) }
+  }
+
   next
 }
 
@@ -134,7 +139,13 @@ fn Model.replaced(self, scope: Scope, pattern: Pattern?) -> Model {
     next.entries.append(entries_of(new, start, @last))
   } else {
     next.last = start - 1
-    next.is_cut_short = true
+    for entry in @entries.filter(each => each.day >= start) {
+      for day in entry.day..entry.day + 31 {
+        if together(entry.day, day, entry.is_monthly) or together(entry.day, day, false) {
+          next.last_canceled = max(next.last_canceled, day)
+        }
+      }
+    }
   }
 
   for entry in @entries.filter(each => each.day >= start and each.exception is not none) {
@@ -259,7 +270,7 @@ pub fn Model.report(self, notices: [Notice]) -> Text {
     }
   }
 
-  if @is_cut_short {
+  if @last < @furthest {
     canceled.push((@last + 1, "all meetings with usual dates from {date_of(@last + 1)} on"))
   }
 

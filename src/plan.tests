@@ -784,3 +784,53 @@ test "an extension puts a stranded cancellation back in effect, but not a strand
   expect section("Stranded", moved)
     == ["move 2027-05-11 to 2027-05-12: the new pattern had no meeting that month"]
 }
+
+const end_in_april = "cancel 2027-04-13 and later"
+
+test "an extension announces the meetings that an early end canceled, and no others" {
+  lines = [spring, end_in_april, "extend until 2027-06-30"]
+  expect section("Canceled", lines) == []
+  expect section("Meetings", lines) == [
+    "2027-03-09 Tue",
+    "2027-04-13 Tue  BACK ON after being canceled",
+    "2027-05-11 Tue  BACK ON after being canceled",
+    "2027-06-08 Tue",
+  ]
+}
+
+test "an extension counts from an early end, and what it doesn't reach stays canceled" {
+  expect refusal([spring, end_in_april, "extend until 2027-03-30"])
+    == "the series already runs until 2027-03-31"
+  expect report.write(run("{spring}\n{end_in_april}\nextend until 2027-03-31"))
+    == report.write(run("{spring}\n{end_in_april}"))
+  expect section("Canceled", [spring, end_in_april, "extend until 2027-04-30"])
+    == ["all meetings with usual dates from 2027-05-01 on"]
+}
+
+test "a meeting that was canceled by itself stays so through an early end and an extension" {
+  lines = [
+    spring,
+    "move 2027-04-13 to 2027-04-14",
+    "cancel 2027-05-11",
+    end_in_april,
+    "extend until 2027-05-31",
+  ]
+
+  expect section("Meetings", lines)
+    == ["2027-03-09 Tue", "2027-04-13 Tue  BACK ON after being canceled"]
+  expect section("Canceled", lines) == ["2027-05-11 Tue"]
+  expect section("Stranded", lines)
+    == ["move 2027-04-13 to 2027-04-14: the series was ended before it"]
+}
+
+test "a returning meeting is announced even on a date that the series never reached" {
+  lines = [
+    "from 2027-04-01 until 2027-05-11 every month on the second Tuesday",
+    "cancel 2027-05-11 and later",
+    to_last_thursday,
+    "extend until 2027-06-30",
+  ]
+
+  expect section("Meetings", lines)
+    == ["2027-04-29 Thu", "2027-05-27 Thu  BACK ON after being canceled", "2027-06-24 Thu"]
+}

@@ -87,18 +87,18 @@ fn held_lines(schedule: Schedule) -> List<Text> {
 fn canceled_lines(schedule: Schedule) -> List<Text> {
   claim result.size
     == schedule.listings.count(each => each.outcome is :canceled)
-      + Int(schedule.series.is_cut_short)
+      + Int(schedule.series.is_cut_short())
   claim every each in schedule.listings {
     if each.outcome is :canceled { result.has(meeting_line(schedule.series, each)) }
   }
 
-  claim if schedule.series.is_cut_short {
+  claim if schedule.series.is_cut_short() {
     result.last() == "all meetings with usual dates from {date(schedule.series.span.end)} on"
   }
 
   canceled = schedule.listings.filter(each => each.outcome is :canceled)
   var lines = canceled.map(each => meeting_line(schedule.series, each))
-  if schedule.series.is_cut_short {
+  if schedule.series.is_cut_short() {
     lines.push("all meetings with usual dates from {date(schedule.series.span.end)} on")
   }
 

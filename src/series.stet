@@ -11,8 +11,7 @@ import ./pattern { Part, Pattern, Rule }
 pub type Series {
   grids: List<Grid>,
   pub readonly span: Span,
-  // Whether an edit canceled all that came after the span.
-  pub readonly is_cut_short: Bool = false,
+  furthest_end: Int,  // The latest that the span has ever ended.
   pub readonly parts: List<Part>,
   pub readonly meetings: Meetings,
   pub readonly stranded: List<Stranded> = [],
@@ -20,8 +19,12 @@ pub type Series {
   // Each usual day whose meeting has been canceled at some point, perhaps under an earlier date.
   // If such a day has a meeting again, by whatever chain of edits, the report announces it.
   pub readonly ever_canceled: Set<Day> = Set(),
+
+  // Early ends have canceled the days from the span's end up to this one. Each of them joins
+  // `ever_canceled` when an extension takes it in.
+  canceled_end: Int,
 }
-  claim @span.start <= @span.end
+  claim @span.start <= @span.end <= @furthest_end
   claim every day, meeting in @meetings { meeting.day == day and @span.has(day) }
   claim every day, meeting in @meetings {
     if meeting.is_canceled() { @ever_canceled.has(day) }
@@ -84,12 +87,16 @@ pub fn Series.new(part: Part, take grids: List<Grid>) -> Series {
   proved require are_in_order(grids) and has_months_of(grids, part)
   claim result.parts == [part] and result.span == Span { start: part.first, end: part.last + 1 }
   claim every _, meeting in result.meetings { meeting.exception is none }
-  claim result.stranded.is_empty() and result.ever_canceled.is_empty() and not result.is_cut_short
+  claim result.stranded.is_empty() and result.ever_canceled.is_empty() and not result.is_cut_short()
 
   var meetings: Meetings = Map()
   add_meetings(edit meetings, part, grids)
-  Series { grids, span: Span { start: part.first, end: part.last + 1 }, parts: [part], meetings }
+  span = Span { start: part.first, end: part.last + 1 }
+  Series { grids, span, furthest_end: span.end, parts: [part], meetings, canceled_end: span.start }
 }
+
+// Whether an edit canceled all that came after the span.
+pub fn Series.is_cut_short(self) -> Bool { @span.end < @furthest_end }
 
 spec fn has_months_of(grids: [Grid], part: Part) -> Bool {
   every day: Day {
@@ -155,9 +162,9 @@ pub fn Series.apply(edit self, request: Edit) {
   // Canceling later meetings ends the series where the scope begins, and only that or an extension
   // moves its ends.
   claim request is :end(_) | :extend(_)
-    or (@span == old @span and @is_cut_short == old @is_cut_short)
+    or (@span == old @span and @is_cut_short() == (old self).is_cut_short())
   claim if succeeds and request is :end(scope) {
-    @is_cut_short and @span.start == old @span.start and (old self).ends(scope, @span.end)
+    @is_cut_short() and @span.start == old @span.start and (old self).ends(scope, @span.end)
   }
 
   // Neither edit is refused without cause.
@@ -423,7 +430,7 @@ fn Series.change(edit self, scope: Scope, pattern: Pattern) {
 // That takes the rest of the first one's week or month too, whichever its own pattern repeats by.
 fn Series.end(edit self, scope: Scope) {
   claim if fails { identical(self, old self) and may_refuse(@meetings, scope) }
-  claim if succeeds { @is_cut_short and (old self).ends(scope, @span.end) }
+  claim if succeeds { @is_cut_short() and (old self).ends(scope, @span.end) }
   claim if succeeds {
     lists_the_rest(old @meetings, @span.end, old @stranded, @stranded)
   }
@@ -438,25 +445,31 @@ fn Series.end(edit self, scope: Scope) {
     :from(day) => @start_of(scope, @meeting_on(day).unit)
   }
 
-  newly_stranded = carry.strand_all(@meetings_from(start))
+  cut_off = @meetings_from(start)
+  newly_stranded = carry.strand_all(cut_off)
   @protect_earlier(scope, newly_stranded)
   @stranded = carry.merge(@stranded, newly_stranded)
 
   // These keep the proofs quick.
-  proof end_lists_the_rest(
-    @meetings,
-    @meetings_from(start),
-    start,
-    old @stranded,
-    newly_stranded,
-    @stranded,
-  )
+  proof end_lists_the_rest(@meetings, cut_off, start, old @stranded, newly_stranded, @stranded)
   proof names_survive_end(@meetings, @parts, @meetings_before(start), start)
   proof order_survives_end(@parts, @span, start)
   @meetings = @meetings_before(start)
   @parts = parts_before(@parts, start)
   @span.end = start
-  @is_cut_short = true
+  @canceled_end = end_of_periods(cut_off, at_least: @canceled_end)
+}
+
+// Returns where the meetings' weeks and months are all over, so that no later day could be a
+// counterpart of theirs. A monthly meeting's week counts too, as the pattern may become weekly.
+fn end_of_periods(meetings: [Meeting], at_least: Int) -> Int {
+  var end = at_least
+  for meeting in meetings {
+    end = max(end, meeting.unit.around(meeting.day).end)
+    end = max(end, Unit.week.around(meeting.day).end)
+  }
+
+  end
 }
 
 // Lets the last part run on until `last`.
@@ -479,10 +492,13 @@ fn Series.extend(edit self, last: Day) {
     @ever_canceled.extend(added.filter(day => @meetings[day].is_canceled()))
   }
 
+  for day in @span.end..min(last + 1, @canceled_end) { @ever_canceled.add(day) }
+
   @grids.truncate(@grids.partition_point(each => each.month < first_month))
   @grids.append(grids)
   @parts[@parts.size - 1] = longer
   @span.end = last + 1
+  @furthest_end = max(@furthest_end, @span.end)
 }
 
 // Makes the meeting the first of its part. It already is if a part starts on its day.

@@ -68,7 +68,8 @@ fn as_model(series: Series) -> Model {
       entry: Entry { day: each.day, is_monthly: each.unit is :month, exception: each.exception },
       reason: each.reason,
     }),
-    is_cut_short: series.is_cut_short,
+    furthest: series.furthest_end - 1,
+    last_canceled: series.canceled_end - 1,
     ever_canceled: series.ever_canceled,
   }
 }
@@ -80,6 +81,8 @@ fn expect_model_agrees(take start: Series, steps: [Step], notices: [Notice] = []
   var expected = Model {
     first,
     last,
+    furthest: last,
+    last_canceled: first - 1,
     patterns: [(first, pattern)],
     entries: model.entries_of(pattern, first, last),
   }
@@ -215,6 +218,31 @@ test "a series that's only extended prints what it would with the final date in 
     == report.write(Schedule.new(Series.new(part, months), notices))
 }
 
+test "a meeting that an early end canceled is announced if it returns, on any date" (
+  rhythm: Rhythm,
+  offset: u8,
+  named: u8,
+  new: Rhythm?,
+) {
+  before = new_series(rhythm, offset)
+  ended = after_steps(rhythm, offset, [:end_later(named)])
+  var steps: List<Step> = [:end_later(named), :extend(10), :extend(100), :extend(100)]
+  if new is some(other) { steps.insert(each(1..=4), :change_all(other)) }
+  series = after_steps(rhythm, offset, steps)
+  held = sections_of(series, [])[1]
+
+  for was in before.meetings_from(ended.span.end) {
+    for now in series.meetings_from(ended.span.end) {
+      unit: Unit = if was.unit == now.unit { was.unit } else { :week }
+      if unit.around(was.day).has(now.day) {
+        expect held.any(
+          line => line.starts_with("{days.date(now.day)}") and line.contains("BACK ON")
+        )
+      }
+    }
+  }
+}
+
 fn held_days(series: Series) -> List<Day> {
   series.meetings.values().filter(each => not each.is_canceled()).map(each => each.actual_day())
 }
@@ -233,7 +261,7 @@ test "the report has a line for each meeting and exception, and announces each r
 ) {
   series = after_steps(rhythm, offset, steps)
   [_, held, canceled, stranded] = sections_of(series, []) else panic("a report has four sections")
-  expect held.size + canceled.size == series.meetings.size + Int(series.is_cut_short)
+  expect held.size + canceled.size == series.meetings.size + Int(series.is_cut_short())
   expect held.map(line => copy line[..10])
     == held_days(series).sorted().map(day => "{days.date(day)}")
   expect stranded.size == series.stranded.size
