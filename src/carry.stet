@@ -207,10 +207,15 @@ pub fn retry_cancellations(
   }
 
   claim is_retried(before, old after, after, part, stranded, result)
+  claim are_by_day(result) and result.size <= stranded.size
 
   var left = List<Stranded>()
   for at, each in stranded {
     invariant only_gains_exceptions(old after, after) and after.keys() == (old after).keys()
+    invariant are_by_day(left)
+    invariant every other in left {
+      every i in at..stranded.size { other.day <= stranded[i].day }
+    }
 
     invariant every other in left {
       any was in stranded {

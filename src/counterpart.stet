@@ -79,6 +79,18 @@ pub spec fn none_returns_unannounced(
   }
 }
 
+// An extension keeps both of those rules, with the days that it adds as the new part.
+pub spec fn is_extended(
+  before: Meetings,
+  after: Meetings,
+  part: Part,
+  listed: [Stranded],
+  stranded: [Stranded],
+) -> Bool {
+  is_carried_over(before, after, part, listed, stranded)
+    and none_returns_unannounced(before, after, part, listed, stranded)
+}
+
 // The period in which a meeting that repeated by `unit` looks for its counterpart in the new part.
 spec fn period_for(unit: Unit, part: Part) -> Unit {
   if unit is :week or part.pattern.rule is :weekly(_) { :week } else { :month }
@@ -238,6 +250,35 @@ pub proof fn retry_completes_carry(
   claim is_carried_over(before, after, part, listed, stranded)
 
   gains_undo_nothing(before, carried, after, part)
+}
+
+// `part` starts at the first meeting that an extension adds, and `start` is its first day.
+pub proof fn retry_completes_extension(
+  before: Meetings,
+  empty: Meetings,
+  added: Meetings,
+  after: Meetings,
+  part: Part,
+  start: Day,
+  listed: [Stranded],
+  left: [Stranded],
+) {
+  require start <= part.first and every day: Day { not empty.has(day) }
+  require every day, was in before { day < start and after.get(day) == was }
+  require every day, now in added {
+    before.has(day) or (day >= part.first and now.exception is none)
+  }
+
+  require is_retried(empty, added, after, part, listed, left)
+  require only_gains_exceptions(added, after) and ends_with_part(after, part)
+  claim is_extended(before, after, Part { ..part, first: start }, listed, left)
+
+  prove is_carried_over(before, after, part, listed, left)
+
+  carry_prevents_returns(before, after, part, listed, left)
+  prove every each: Stranded {
+    each.restated(after, part) == each.restated(after, Part { ..part, first: start })
+  }
 }
 
 // Attaching more exceptions leaves the reasons for the earlier decisions as they were.

@@ -58,9 +58,13 @@ pub spec fn are_in_order(grids: [Grid]) -> Bool {
   }
 }
 
+spec fn are_from(grids: [Grid], first: YearMonth) -> Bool {
+  every grid in grids { first.months_until(grid.month) >= 0 }
+}
+
 // Returns a grid for each month from `first` to `last`.
 pub fn load(first: YearMonth, last: YearMonth) -> List<Grid> {
-  claim if succeeds { are_in_order(result) }
+  claim if succeeds { are_in_order(result) and are_from(result, first) }
   claim if succeeds {
     every day: Day {
       if first.months_until(date(day).year_month()) >= 0
@@ -94,6 +98,21 @@ pub fn load(first: YearMonth, last: YearMonth) -> List<Grid> {
   }
 
   grids
+}
+
+// Puts `later` in place of any grids from the month `first` on.
+pub fn replace_from(edit grids: List<Grid>, first: YearMonth, take later: List<Grid>) {
+  proved require are_in_order(grids) and are_in_order(later) and are_from(later, first)
+  claim are_in_order(grids)
+  claim every day: Day {
+    if has_month_of(old later, day)
+        or (has_month_of(old grids, day) and first.months_until(date(day).year_month()) < 0) {
+      has_month_of(grids, day)
+    }
+  }
+
+  grids.truncate(grids.partition_point(grid => first.months_until(grid.month) < 0))
+  grids.append(later)
 }
 
 // Whether the month has this day, and it falls on this weekday.

@@ -24,7 +24,7 @@ pub type Series {
   // `ever_canceled` when an extension takes it in.
   canceled_end: Int,
 }
-  claim @span.start <= @span.end <= @furthest_end
+  claim @span.start <= @span.end <= @furthest_end and @span.start < @furthest_end
   claim every day, meeting in @meetings { meeting.day == day and @span.has(day) }
   claim every day, meeting in @meetings {
     if meeting.is_canceled() { @ever_canceled.has(day) }
@@ -35,6 +35,7 @@ pub type Series {
   claim is_ascending(@meetings.keys())
   claim carry.are_by_day(@stranded)
   claim lie_within(@parts, @span)
+  claim fill(@parts, @span)
   claim are_in_order(@grids)
   claim every day: Day {
     if @span.has(day) { has_month_of(@grids, day) }
@@ -57,6 +58,15 @@ spec fn lie_within(parts: [Part], span: Span) -> Bool {
     and every j in 0..parts.size {
       every i in 0..j { parts[i].last < parts[j].first }
     }
+}
+
+// Whether each of the span's days is inside a part.
+spec fn fill(parts: [Part], span: Span) -> Bool {
+  every day: Int {
+    if span.has(day) {
+      any part in parts { part.first <= day <= part.last }
+    }
+  }
 }
 
 // An edit names a meeting by its usual day.
@@ -88,6 +98,7 @@ pub fn Series.new(part: Part, take grids: List<Grid>) -> Series {
   claim result.parts == [part] and result.span == Span { start: part.first, end: part.last + 1 }
   claim every _, meeting in result.meetings { meeting.exception is none }
   claim result.stranded.is_empty() and result.ever_canceled.is_empty() and not result.is_cut_short()
+  claim result.is_unedited(part)
 
   var meetings: Meetings = Map()
   add_meetings(edit meetings, part, grids)
@@ -97,6 +108,21 @@ pub fn Series.new(part: Part, take grids: List<Grid>) -> Series {
 
 // Whether an edit canceled all that came after the span.
 pub fn Series.is_cut_short(self) -> Bool { @span.end < @furthest_end }
+
+// Whether the series is as a plan's first line leaves it, if that describes this part.
+spec fn Series.is_unedited(self, part: Part) -> Bool {
+  @parts == [part]
+    and @span == Span { start: part.first, end: part.last + 1 }
+    and (every _, meeting in @meetings { meeting.exception is none })
+    and @stranded.is_empty()
+    and (every day: Day { not @has_canceled(day) })
+    and not @is_cut_short()
+}
+
+// Whether the day is on record as canceled, or will be as soon as it's inside the series again.
+spec fn Series.has_canceled(self, day: Day) -> Bool {
+  @ever_canceled.has(day) or @span.end <= day < @canceled_end
+}
 
 spec fn has_months_of(grids: [Grid], part: Part) -> Bool {
   every day: Day {
@@ -172,8 +198,28 @@ pub fn Series.apply(edit self, request: Edit) {
     (request is :change(_, _) and @span.start == @span.end) or may_refuse(@meetings, scope)
   }
 
+  // An extension lets the last part run on to its date. It's refused just if that would shorten the
+  // series, or no part is left.
+  claim if request is :extend(last) {
+    (fails Refusal) == (old @span.start == old @span.end or last < old @span.end - 1)
+      and if succeeds { @is_extension_of(old self, last) }
+  }
+
+  claim if request is :extend(last) and last == old @span.end - 1 { identical(self, old self) }
+  claim @furthest_end == max(old @furthest_end, @span.end)
+
+  // **Extending never changes or removes a meeting,** or its mark, and adds none among them.
+  claim if request is :extend(_) { @keeps_days_of(old self) }
+
+  // **A series that's only extended is as if its first line had the final date.**
+  claim if succeeds and request is :extend(last) {
+    every part: Part {
+      if (old self).is_unedited(part) { @is_unedited(Part { ..part, last }) }
+    }
+  }
+
   // **Every exception is carried over or listed as stranded,** and none is copied or made up.
-  claim if request is :change(_, _) | :split(_) | :end(_) {
+  claim if request is :change(_, _) | :split(_) | :end(_) | :extend(_) {
     every each: Exception { @times_kept(each) == (old self).times_kept(each) }
   }
 
@@ -198,6 +244,25 @@ pub fn Series.apply(edit self, request: Edit) {
     none_returns_unannounced(old @meetings, @meetings, part, old @stranded, @stranded)
   }
 
+  // An extension treats what's stranded as a change does, for the days that it adds.
+  claim if request is :extend(_) { @revives_since(old self) }
+
+  // Once an early end has canceled a meeting, its date and any that a counterpart could be given by
+  // an extension are announced for good.
+  claim if request is :end(_) {
+    every _, was in old @meetings {
+      every day: Day {
+        if was.day >= @span.end and day >= @span.end and shares_period(was, day) {
+          @has_canceled(day)
+        }
+      }
+    }
+  }
+
+  claim every day: Day {
+    if (old self).has_canceled(day) { @has_canceled(day) }
+  }
+
   // A meeting that's back on is still announced when a change gives it another date.
   claim if succeeds and request is :change(_, _) and @parts.last() is some(part) {
     every from: Day, to: Day {
@@ -211,9 +276,17 @@ pub fn Series.apply(edit self, request: Edit) {
   claim if succeeds and request is :end(:from(named)) { @span.end <= named }
   claim if succeeds and request is :end(:all) { @span.end == @span.start }
 
-  // No day goes on record as canceled unless its meeting is, or was under its last date.
+  // No day goes on record as canceled unless its meeting is, or was under its last date, or an
+  // early end canceled it. That reaches no further than the week or month of a meeting that it cuts
+  // off.
+  claim @canceled_end == old @canceled_end
+    or (request is :end(_) and any _, was in old @meetings {
+      was.day >= @span.end and is_period_end(was, @canceled_end)
+    })
+
   claim every day in @ever_canceled {
     (old @ever_canceled).has(day)
+      or (request is :extend(_) and (old self).has_canceled(day))
       or (@meetings.get(day) is some(now) and now.is_canceled())
       or (request is :change(_, _)
         and @parts.last() is some(part)
@@ -278,6 +351,38 @@ spec fn Series.begins(self, scope: Scope, unit: Unit, start: Int) -> Bool {
 spec fn Series.ends(self, scope: Scope, end: Int) -> Bool {
   :from(named) = scope else return end == @span.start
   @meetings.get(named) is some(first) and @begins(scope, first.unit, end)
+}
+
+spec fn Series.is_extension_of(self, before: Series, last: Day) -> Bool {
+  final = before.parts.last() else return false
+  @span == Span { start: before.span.start, end: last + 1 }
+    and @parts == before.parts[..before.parts.size - 1] + [Part { ..final, last }]
+}
+
+spec fn Series.keeps_days_of(self, before: Series) -> Bool {
+  every day: Day {
+    if day < before.span.end {
+      @meetings.get(day) == before.meetings.get(day)
+        and @ever_canceled.has(day) == before.ever_canceled.has(day)
+    }
+  }
+}
+
+// Whether the rules for a change's new part hold of the days that have been added, if any.
+spec fn Series.revives_since(self, before: Series) -> Bool {
+  if @span.end == before.span.end { return true }
+  first = Day.of(before.span.end) else return false
+  final = @parts.last() else return false
+  carry.is_extended(before.meetings, @meetings, Part { ..final, first }, before.stranded, @stranded)
+}
+
+// Whether some pattern could give the meeting a counterpart on this day.
+spec fn shares_period(meeting: Meeting, day: Day) -> Bool {
+  meeting.unit.holds_both(meeting.day, day) or Unit.week.holds_both(meeting.day, day)
+}
+
+spec fn is_period_end(meeting: Meeting, end: Int) -> Bool {
+  end == meeting.unit.around(meeting.day).end or end == Unit.week.around(meeting.day).end
 }
 
 // Whether the scope names no meeting, or has one in it that was moved ahead of its first.
@@ -435,6 +540,16 @@ fn Series.end(edit self, scope: Scope) {
     lists_the_rest(old @meetings, @span.end, old @stranded, @stranded)
   }
 
+  claim @canceled_end >= old @canceled_end
+  claim @canceled_end == old @canceled_end
+    or any _, was in old @meetings { was.day >= @span.end and is_period_end(was, @canceled_end) }
+
+  claim every _, was in old @meetings {
+    every day: Day {
+      if was.day >= @span.end and shares_period(was, day) { day < @canceled_end }
+    }
+  }
+
   claim keeps_earlier(old @meetings, @meetings, scope)
   claim keeps_moved_ahead(old @meetings, @meetings, scope)
   claim every each: Exception { @times_kept(each) == (old self).times_kept(each) }
@@ -463,6 +578,14 @@ fn Series.end(edit self, scope: Scope) {
 // Returns where the meetings' weeks and months are all over, so that no later day could be a
 // counterpart of theirs. A monthly meeting's week counts too, as the pattern may become weekly.
 fn end_of_periods(meetings: [Meeting], at_least: Int) -> Int {
+  claim result >= at_least
+  claim result == at_least or any meeting in meetings { is_period_end(meeting, result) }
+  claim every meeting in meetings {
+    every day: Day {
+      if shares_period(meeting, day) { day < result }
+    }
+  }
+
   var end = at_least
   for meeting in meetings {
     end = max(end, meeting.unit.around(meeting.day).end)
@@ -474,31 +597,109 @@ fn end_of_periods(meetings: [Meeting], at_least: Int) -> Int {
 
 // Lets the last part run on until `last`.
 fn Series.extend(edit self, last: Day) {
+  claim if fails or last == old @span.end - 1 { identical(self, old self) }
+  claim (fails Refusal) == (old @span.start == old @span.end or last < old @span.end - 1)
+  claim if succeeds { @is_extension_of(old self, last) }
+  claim @furthest_end == max(old @furthest_end, @span.end)
+  claim @keeps_days_of(old self)
+  claim @revives_since(old self)
+  claim every each: Exception { @times_kept(each) == (old self).times_kept(each) }
+  claim if (old @stranded).is_empty() {
+    @stranded.is_empty()
+      and every day, now in @meetings { day < old @span.end or now.exception is none }
+  }
+
+  claim every day: Day {
+    @ever_canceled.has(day)
+      == ((old @ever_canceled).has(day)
+        or (day < @span.end and (old self).has_canceled(day))
+        or (@meetings.get(day) is some(now) and now.is_canceled()))
+  }
+
   final = @parts.last() else fail Refusal.all_canceled
   if last < final.last { fail Refusal.runs_longer(final.last) }
   if last == final.last { return }
 
-  first_month = days.date(final.last + 1).year_month()
+  start: Day = final.last + 1
+  first_month = days.date(start).year_month()
   grids = grid.load(first_month, days.date(last).year_month())
   longer = Part { ..final, last }
-  added = longer.days(grids).filter(day => day > final.last)
-  if added.first() is some(first) {
-    // Starting at a meeting keeps the interval's rhythm.
-    (_, rest) = longer.split(first)
-    add_meetings(edit @meetings, rest, grids)
+  @stranded = run_on(edit @meetings, @stranded, longer, start, grids)
+  for day in start..last + 1 {
+    invariant every other: Day {
+      @ever_canceled.has(other)
+        == ((old @ever_canceled).has(other)
+          or (start <= other < day
+            and (other < @canceled_end or @meetings.get(other)?.exception?.change == :canceled)))
+    }
 
-    // All of the rest's meetings are new, so there are no old ones to keep cancellations off.
-    @stranded = carry.retry_cancellations(@stranded, Map(), edit @meetings, rest)
-    @ever_canceled.extend(added.filter(day => @meetings[day].is_canceled()))
+    if day < @canceled_end or (@meetings.get(day) is some(added) and added.is_canceled()) {
+      @ever_canceled.add(day)
+    }
   }
 
-  for day in @span.end..min(last + 1, @canceled_end) { @ever_canceled.add(day) }
-
-  @grids.truncate(@grids.partition_point(each => each.month < first_month))
-  @grids.append(grids)
+  grid.replace_from(edit @grids, first_month, grids)
   @parts[@parts.size - 1] = longer
   @span.end = last + 1
   @furthest_end = max(@furthest_end, @span.end)
+}
+
+// Adds the part's meetings from `start` on, and gives them the stranded cancellations of their
+// weeks or months. Returns all that's still stranded.
+fn run_on(
+  edit meetings: Meetings,
+  stranded: [Stranded],
+  part: Part,
+  start: Day,
+  grids: [Grid],
+) -> List<Stranded> {
+  proved require part.first < start and every day, _ in meetings { day < start }
+  proved require are_in_order(grids) and has_months_of(grids, Part { ..part, first: start })
+  proved require carry.are_by_day(stranded)
+  claim every day: Day {
+    if day < start {
+      meetings.get(day) == (old meetings).get(day)
+    } else if meetings.get(day) is some(now) {
+      part.names(day) and now.day == day and now.unit == part.pattern.rule.unit()
+    } else {
+      not part.names(day)
+    }
+  }
+
+  claim if is_ascending((old meetings).keys()) { is_ascending(meetings.keys()) }
+  claim carry.are_by_day(result)
+  claim carry.is_extended(old meetings, meetings, Part { ..part, first: start }, stranded, result)
+  claim every each: Exception {
+    times_attached(meetings, each) + times_listed(result, each)
+      == times_attached(old meetings, each) + times_listed(stranded, each)
+  }
+
+  claim if stranded.is_empty() {
+    result.is_empty() and every day, now in meetings { day < start or now.exception is none }
+  }
+
+  first = part.days(grids).first_where(day => day >= start) else return stranded
+
+  // Starting at a meeting keeps the interval's rhythm.
+  (_, rest) = part.split(first)
+  add_meetings(edit meetings, rest, grids)
+  spec added = meetings
+
+  // All of the rest's meetings are new, so there are no old ones to keep cancellations off.
+  old_ones: Meetings = Map()
+  left = carry.retry_cancellations(stranded, old_ones, edit meetings, rest)
+  prove every day, _ in meetings { day < start or day >= first }
+  proof carry.retry_completes_extension(
+    old meetings,
+    old_ones,
+    added,
+    meetings,
+    rest,
+    start,
+    stranded,
+    left,
+  )
+  left
 }
 
 // Makes the meeting the first of its part. It already is if a part starts on its day.
@@ -653,11 +854,14 @@ proof fn names_survive_change(before: Meetings, parts: [Part], after: Meetings, 
 }
 
 proof fn order_survives_end(parts: [Part], span: Span, end: Day) {
-  require lie_within(parts, span)
+  require lie_within(parts, span) and fill(parts, span) and end <= span.end
+  claim if parts_before(parts, end) returns kept { fill(kept, Span { ..span, end }) }
   claim if parts_before(parts, end) returns kept { lie_within(kept, Span { ..span, end }) }
 }
 
 proof fn order_survives_change(parts: [Part], span: Span, part: Part) {
   require lie_within(parts, span) and span.start <= part.first <= part.last < span.end
+  require fill(parts, span) and part.last == span.end - 1
+  claim if parts_before(parts, part.first) returns kept { fill(kept + [part], span) }
   claim if parts_before(parts, part.first) returns kept { lie_within(kept + [part], span) }
 }
