@@ -273,8 +273,6 @@ pub proof fn retry_completes_extension(
   require only_gains_exceptions(added, after) and ends_with_part(after, part)
   claim is_extended(before, after, Part { ..part, first: start }, listed, left)
 
-  prove is_carried_over(before, after, part, listed, left)
-
   carry_prevents_returns(before, after, part, listed, left)
   prove every each: Stranded {
     each.restated(after, part) == each.restated(after, Part { ..part, first: start })
