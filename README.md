@@ -48,12 +48,15 @@ The first line is the series, `from DATE until DATE PATTERN`, which includes bot
 | one meeting | `cancel DATE`, `move DATE to DATE`, `restore DATE` |
 | a meeting and all later ones | `change DATE and later to PATTERN`, `cancel DATE and later`, `split at DATE` |
 | the whole series | `change all to PATTERN`, `cancel all` |
+| the series' last day | `extend until DATE` |
 
 An edit names a meeting by its *usual date*, the one that its pattern gives it at that point, even if it has been moved.
 
 Patterns look like `every week on Tuesday`, `every 2 weeks on Friday`, `every month on the second Tuesday` (first to fifth, or last), `every 3 months on day 31` and `every month on the last day`. A month that lacks the day is skipped.
 
 When a pattern changes, each exception goes to its meeting's *counterpart*. That's the meeting on the same date, if there still is one. Otherwise it's the new meeting in the same month, or in the same week (Monday to Sunday) if either pattern is weekly. A moved meeting keeps the date that it was moved to. An exception with no counterpart is stranded, and has no effect. If a date that was once canceled has its meeting again, it's marked `BACK ON`, and the mark follows that meeting when a change gives it a new date. NOTES.md has the finer points.
+
+`extend until DATE` lets the series' last part run on to that day, with its own pattern and the rhythm of its interval. Meetings are added from the day after the old last day, and only edits below the line can name them. The present last day changes nothing, and an earlier date is a mistake. If an added meeting is a stranded cancellation's counterpart, it's canceled. If `cancel DATE and later` had cut it off, it's marked `BACK ON`. A series that's wholly canceled can't be extended.
 
 It exits with 0 even if something is stranded, 1 for a mistake in the plan, 2 for a wrong option or an unreadable file, and 3 if Python's grids are wrong or output is lost.
 
@@ -79,18 +82,22 @@ A shifted meeting reads `2027-05-17 Mon  shifted from 2027-05-15`. If the plan h
 The proofs start from a series, its edits and the lines about closed days, as they've been read, and hold after any number of edits. They take the calendar from Stet's `time` module. Dates and Exceptions are about what the edits leave, before any day is closed.
 
 **Dates**
-- The meetings' usual dates are all the dates that the series' parts name, and no others. That's by the calendar, intervals included, so none comes from a grid's padding or a month that lacks the day. The parts are in order and don't overlap.
-- A change puts the new pattern in force from where NOTES.md says it begins to the end of the series. Canceling later meetings ends the series at that point, and no edit extends it.
+- The meetings' usual dates are all the dates that the series' parts name, and no others. That's by the calendar, intervals included, so none comes from a grid's padding or a month that lacks the day. The parts are in order, with no gaps or overlaps.
+- A change puts the new pattern in force from where NOTES.md says it begins to the end of the series. Canceling later meetings ends the series at that point, and only an extension lengthens it.
+- An extension makes its date the last day of the series and of its last part, and changes no other part. It's refused just if that date is before the last day, or the series is wholly canceled. Extending to the last day changes nothing.
+- An extension leaves every meeting that the series had as it was, with its exception and its mark, and adds none among them.
+- A series that's only extended has the one part that a first line with the final date gives it, and so the same meetings, with nothing moved, canceled, marked or stranded. That the two reports are the same text is only tested.
 - An edit to later meetings leaves each meeting with an earlier usual date as it was, and adds none among them. Nor does it undo a move to a date that's ahead of both the named meeting's usual date and any that it was moved to.
 - A split at any meeting is accepted, starts a part there, and changes no meeting or exception.
 - Canceling, moving or restoring a meeting does just that, and changes no other. It's refused only if there's no such meeting, or it's a move of a canceled one, or there's nothing to restore. A refused edit changes nothing.
 
 **Exceptions**
-- After a change of pattern, a split or an early end, each exception is either on a meeting or in the stranded list. None is lost, copied or made up.
+- After a change of pattern, a split, an early end or an extension, each exception is either on a meeting or in the stranded list. None is lost, copied or made up.
 - A meeting that keeps its date keeps its exception. Any other exception goes to its meeting's counterpart, of which there's at most one, and nowhere else.
 - A change strands an exception only if its counterpart is missing, was already a meeting, or went to an earlier meeting's exception, and it records the right reason. An early end strands just the exceptions that it cuts off.
-- A stranded cancellation takes effect again when a change adds a meeting in its month or week that's left free, and the earliest meeting's goes first. If that meeting is another's, the cancellation's reason says so. Nothing else leaves the stranded list.
-- A canceled date that still has a meeting after an edit is still canceled, unless the edit is a restore. If it loses its date, then its counterpart is canceled or the cancellation is in the stranded list. That's for meetings canceled one at a time. After an early end, it's only proved that no meeting has a usual date from the end on.
+- A stranded cancellation takes effect again when a change or an extension adds a meeting in its month or week that's left free, and the earliest meeting's goes first. If that meeting is another's, the cancellation's reason says so. Nothing else leaves the stranded list.
+- A canceled date that still has a meeting after an edit is still canceled, unless the edit is a restore. If it loses its date, then its counterpart is canceled or the cancellation is in the stranded list. That's for meetings canceled one at a time.
+- After an early end, no meeting has a usual date from the end on, until an extension. Any such date in the week of a meeting that was cut off, or in its month if it was monthly, goes on record as canceled when an extension takes it in.
 
 **Closed days**
 - A day is closed just if a `close` line covers it and no `open` line names it, or it's off the calendar.
@@ -103,7 +110,7 @@ The proofs start from a series, its edits and the lines about closed days, as th
 **The report**
 - Each part, meeting and stranded exception has one line, in the right section. A meeting's line starts with the date that it's held, or its usual one if it's canceled or skipped. A stranded line starts with the cancel or the move as it was made, with its dates.
 - There's a Skipped section just if the plan has a `close` line, and its lines have no notes.
-- A meeting's date is followed by `BACK ON` just if it's held, and its usual date is on record as canceled. A date goes on record, for good, just when its meeting is canceled, or when a change makes it the new date of a meeting that has the mark.
+- A meeting's date is followed by `BACK ON` just if it's held, and its usual date is on record as canceled. A date goes on record, for good, just when its meeting is canceled, when a change makes it the new date of a meeting that has the mark, or when an extension takes it in after an early end canceled it.
 - If the program runs a plan and exits with 0, it has printed that report and nothing else.
 
 ## What's checked as it runs
@@ -115,4 +122,4 @@ Nothing is proved of the Python. Each of its grids is checked on every run, and 
 - Just when a change or an early end is refused for a meeting that was moved ahead. It's proved that one which would strand that meeting is refused, and that any refusal needs such a move, a date with no meeting, or a series that's wholly canceled.
 - That the program always finishes, without a panic. The proofs are about runs that end normally.
 
-After each of many generated edits, the series and its report are compared with a plain model that walks the calendar day by day. So is each case of a small month with two patterns, where exceptions compete for one counterpart. The model is also given generated closed days, and each closed range of up to eight days either side of a meeting. Scripts run a weekly series of 10,000 years with 520,000 exceptions, with 100,000 `close` lines, and with every day closed. Each takes a few seconds.
+After each of many generated edits, the series and its report are compared with a plain model that walks the calendar day by day. So is each case of a small month with two patterns, where exceptions compete for one counterpart. The model is also given generated closed days, and each closed range of up to eight days either side of a meeting. Scripts run a weekly series of 10,000 years with 520,000 exceptions, with 100,000 `close` lines, with every day closed, and as 104,000 extensions. Each takes a few seconds.
