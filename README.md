@@ -56,7 +56,7 @@ Patterns look like `every week on Tuesday`, `every 2 weeks on Friday`, `every mo
 
 When a pattern changes, each exception goes to its meeting's *counterpart*. That's the meeting on the same date, if there still is one. Otherwise it's the new meeting in the same month, or in the same week (Monday to Sunday) if either pattern is weekly. A moved meeting keeps the date that it was moved to. An exception with no counterpart is stranded, and has no effect. If a date that was once canceled has its meeting again, it's marked `BACK ON`, and the mark follows that meeting when a change gives it a new date. NOTES.md has the finer points.
 
-`extend until DATE` lets the series' last part run on to that day, with its own pattern and the rhythm of its interval. Meetings are added from the day after the old last day, and only edits below the line can name them. The present last day changes nothing, and an earlier date is a mistake. If an added meeting is a stranded cancellation's counterpart, it's canceled. If `cancel DATE and later` had cut it off, it's marked `BACK ON`. A series that's wholly canceled can't be extended.
+`extend until DATE` lets the series' last part run on to that day, with its own pattern and the rhythm of its interval. Meetings are added from the day after the old last day, and only edits below the line can name them. The present last day changes nothing, and an earlier date is a mistake. If an added meeting is a stranded cancellation's counterpart, it's canceled. Otherwise, if `cancel DATE and later` had cut it off, it's marked `BACK ON`. A series with no part left, as after `cancel all`, can't be extended.
 
 It exits with 0 even if something is stranded, 1 for a mistake in the plan, 2 for a wrong option or an unreadable file, and 3 if Python's grids are wrong or output is lost.
 
@@ -79,25 +79,27 @@ These lines can stand anywhere after the series' line, and the last `if closed` 
 A shifted meeting reads `2027-05-17 Mon  shifted from 2027-05-15`. If the plan has a `close` line, the report has a section `Skipped`, with each skipped meeting's usual date.
 
 ## What's proved
-The proofs start from a series, its edits and the lines about closed days, as they've been read, and hold after any number of edits. They take the calendar from Stet's `time` module. Dates and Exceptions are about what the edits leave, before any day is closed.
+The proofs start from a series, its edits and the lines about closed days, as they've been read, and hold after any number of edits. They take the calendar from Stet's `time` module. The rules under Dates and Exceptions are about what the edits leave, before any day is closed.
+
+A *part* is a stretch of the series with one pattern, and has a line under Series in the report. An *early end* is `cancel DATE and later` or `cancel all`.
 
 **Dates**
 - The meetings' usual dates are all the dates that the series' parts name, and no others. That's by the calendar, intervals included, so none comes from a grid's padding or a month that lacks the day. The parts are in order, with no gaps or overlaps.
-- A change puts the new pattern in force from where NOTES.md says it begins to the end of the series. Canceling later meetings ends the series at that point, and only an extension lengthens it.
-- An extension makes its date the last day of the series and of its last part, and changes no other part. It's refused just if that date is before the last day, or the series is wholly canceled. Extending to the last day changes nothing.
+- An edit to later meetings begins with the named meeting's week or month, but after the previous meeting's usual date. A change puts the new pattern in force from there, or from the first day for `change all`, to the end of the series. An early end cuts the series off there, and only an extension lengthens it.
+- An extension makes its date the last day of the series and of its last part, and changes no other part. It's refused just if that date is before the last day, or no part is left. Extending to the last day changes nothing.
 - An extension leaves every meeting that the series had as it was, with its exception and its mark, and adds none among them.
 - A series that's only extended has the one part that a first line with the final date gives it, and so the same meetings, with nothing moved, canceled, marked or stranded. That the two reports are the same text is only tested.
 - An edit to later meetings leaves each meeting with an earlier usual date as it was, and adds none among them. Nor does it undo a move to a date that's ahead of both the named meeting's usual date and any that it was moved to.
-- A split at any meeting is accepted, starts a part there, and changes no meeting or exception.
+- A split at any meeting is accepted, starts a part there, and changes no meeting or exception that the series has at that point.
 - Canceling, moving or restoring a meeting does just that, and changes no other. It's refused only if there's no such meeting, or it's a move of a canceled one, or there's nothing to restore. A refused edit changes nothing.
 
 **Exceptions**
 - After a change of pattern, a split, an early end or an extension, each exception is either on a meeting or in the stranded list. None is lost, copied or made up.
-- A meeting that keeps its date keeps its exception. Any other exception goes to its meeting's counterpart, of which there's at most one, and nowhere else.
+- A meeting that keeps its date keeps its exception. Any other exception goes to its meeting's counterpart, of which there's at most one, or is stranded.
 - A change strands an exception only if its counterpart is missing, was already a meeting, or went to an earlier meeting's exception, and it records the right reason. An early end strands just the exceptions that it cuts off.
-- A stranded cancellation takes effect again when a change or an extension adds a meeting in its month or week that's left free, and the earliest meeting's goes first. If that meeting is another's, the cancellation's reason says so. Nothing else leaves the stranded list.
+- A stranded cancellation takes effect again when a change or an extension adds its counterpart, and no exception that was in effect goes there. If several could, the earliest meeting's does. If the counterpart belongs to another meeting, the cancellation's reason says so. Nothing else leaves the stranded list.
 - A canceled date that still has a meeting after an edit is still canceled, unless the edit is a restore. If it loses its date, then its counterpart is canceled or the cancellation is in the stranded list. That's for meetings canceled one at a time.
-- After an early end, no meeting has a usual date from the end on, until an extension. Any such date in the week of a meeting that was cut off, or in its month if it was monthly, goes on record as canceled when an extension takes it in.
+- After an early end, no meeting has a usual date from the end on, until an extension. If one is then held, it's marked `BACK ON` whenever its usual date is in the week of a meeting that was cut off, or in the month of a monthly one.
 
 **Closed days**
 - A day is closed just if a `close` line covers it and no `open` line names it, or it's off the calendar.
@@ -119,7 +121,8 @@ Nothing is proved of the Python. Each of its grids is checked on every run, and 
 ## What's only tested
 - Reading the plan, passing each of its lines on in order, the messages and the exit codes.
 - The rest of the report's text: the words that describe a part, the weekdays, the "moved from", "shifted from" and "carried over" notes, the words for each reason, and the order of the lines.
-- Just when a change or an early end is refused for a meeting that was moved ahead. It's proved that one which would strand that meeting is refused, and that any refusal needs such a move, a date with no meeting, or a series that's wholly canceled.
+- That a split, a change or an early end leaves the patterns of the parts that it keeps as they were. The proofs cover their meetings, but it's the last part's pattern that decides what a later extension adds.
+- Just when a change or an early end is refused for a meeting that was moved ahead. It's proved that one which would strand that meeting is refused, and that any refusal needs such a move, a date with no meeting, or a series with no part left.
 - That the program always finishes, without a panic. The proofs are about runs that end normally.
 
 After each of many generated edits, the series and its report are compared with a plain model that walks the calendar day by day. So is each case of a small month with two patterns, where exceptions compete for one counterpart. The model is also given generated closed days, and each closed range of up to eight days either side of a meeting. Scripts run a weekly series of 10,000 years with 520,000 exceptions, with 100,000 `close` lines, with every day closed, and as 104,000 extensions. Each takes a few seconds.
