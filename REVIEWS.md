@@ -29,3 +29,38 @@ These older rules in NOTES.md can surprise too. They were seen to work as writte
 - Canceling a monthly 1 April and later, and changing to every Monday, holds 29 March in that week with no mark.
 - A meeting that's moved or shifted onto a canceled meeting's date has no mark, so that date is under both Meetings and Canceled.
 - A meeting that's moved back to its usual date stays there when the pattern changes.
+
+## 2027-01-07, at 8491697
+**No bug found.** This review looked where the one above didn't, and its questions still stand.
+
+### What was tried
+All of it went through the built program.
+- 1,500 generated plans of up to 13 edits, with no model. Each report was compared with the program's own report for a related plan, and none of these failed:
+  - Edits to later meetings left the earlier ones alone, and extensions left every meeting alone, with or without closed days.
+  - No canceled date was held again without a mark. Nor was a canceled week or month, where a plan's patterns were all weekly or all monthly.
+  - The meetings stayed the same with a split after every line, a change to the same pattern, `change all` made twice, an extension made in two steps, the closed days' lines moved about, or every date 1,600 years earlier.
+  - Cut off before its first extension, each plan printed just what it did before extensions were added (c56cdf3).
+- How it's started: an empty environment, Python's variables set to nonsense, other locales and time zones, through a link or PATH, from an oddly named or deleted folder, with each standard stream closed, and 64 runs at once.
+- Slow and non-blocking pipes, odd file names, and Python's process killed during a run.
+- Text: other ways to write a date or a number, UTF-16, control characters in a comment, a line of 10 MB and 5 million blank lines.
+- Size: 400,000 meetings moved onto three dates are listed in the right order in 2 s. A weekly series of 100 years with a change or an early end at every meeting takes about 1 s or less. 100,000 splits made from last to first take 10 s. No run took over 240 MB.
+
+### For the owner to decide
+The first six follow NOTES.md, but could mislead a user. The first three start with `from 2027-01-01 until 2027-05-31 every month on the second Tuesday`.
+
+1. **Should a change say that it replaces a later one?** After `change 2027-05-11 and later to every month on the last Thursday`, any change from 9 March on drops the Thursdays, and the report doesn't mention them. That's so even for a change to the second Tuesday, which March already has.
+2. **Should "and later" reach a meeting that's held sooner?** `move 2027-03-09 to 2027-04-30` and `cancel 2027-03-09 and later` cancel 13 April too, though it comes before the named meeting. With `cancel 2027-04-13 and later` instead, 30 April is still held, after the series' end.
+3. **Should a stranded cancellation be possible to withdraw?** After `cancel 2027-03-09` and `change all to every month on the fifth Thursday`, `restore 2027-03-09` is refused. The cancellation waits, and can cancel March's meeting at a later change.
+4. **Should a stranded cancellation outrank a later restore?** In this plan, 18 March is back on after the sixth line. The seventh makes it 25 March and cancels it, "carried over from 2027-03-09".
+
+       from 2027-03-01 until 2027-03-31 every month on the second Tuesday
+       cancel 2027-03-09
+       change all to every 2 weeks on Thursday
+       cancel 2027-03-18
+       change all to every month on the third Thursday
+       restore 2027-03-18
+       change all to every month on the last Thursday
+
+5. **Should an interval count from the first possible meeting?** `from 2027-01-01 until 2027-02-10 every 2 weeks on Tuesday` first meets on 12 January, and not on the 5th, because it counts from the week of Friday the 1st. So every date is a week off from what a user may expect.
+6. **Should a change say that it leaves the last month with no meeting?** In a series of second Tuesdays that ends on 15 May, `change all to every month on the last Thursday` loses May's meeting. Nothing says so unless that meeting had an exception.
+7. **Should a failure of Python's process have a plain message?** If it's killed during a run, the program prints no dates, but it panics with a stack trace and exits with 101, which README.md doesn't list. No plan that was tried causes this.
