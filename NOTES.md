@@ -1,9 +1,5 @@
 # Notes
 
-## Open questions
-- **Should a series that was ended early be extended?** It is, since an extension adds meetings from the day after the last day, and rule 2 is kept by marking those that return. After `cancel 2027-04-13 and later` in a series that ran to 31 May, extending to 30 June gives 13 April and 11 May marked `BACK ON`, and 8 June with no mark. The alternatives are to refuse the extension, or to leave April and May canceled.
-- **Should an extension put a stranded cancellation back in effect?** It does, as a change would, to keep rule 2. In a series that ends on 15 May, canceling 11 May and changing to the last Thursday strands the cancellation. Extending then adds 27 May as canceled. The alternative is to hold it, with a mark.
-
 ## Rules that must always hold
 1. An edit to later meetings never changes an earlier one.
 2. A canceled meeting never comes back unannounced.
@@ -30,7 +26,9 @@
 - A meeting whose date survives a change never takes another meeting's exception. If two exceptions have the same new counterpart, the earlier meeting's gets it, and the other is stranded.
 - A stranded exception's reason is the one from the edit that stranded it. But if a later change or extension gives a stranded cancellation a counterpart that belongs to another meeting, its reason changes to say so. Only the new pattern's meetings, or those that the extension adds, count as counterparts, and not earlier ones in the same month or week.
 - A stranded cancellation takes effect again if a later change or extension adds a meeting in its month or week, and no exception that was in effect goes there. A stranded move stays stranded.
+- An extension puts a stranded cancellation back in effect even on a date that the series never had. In a series that ends on 15 May, canceling 11 May and changing to the last Thursday strands the cancellation. Extending then adds 27 May as canceled.
 - Canceling later meetings ends the series before the named meeting's week or month, but not before the previous meeting. Their exceptions are listed as stranded. Only an extension brings them back, and it counts from the last day that the early end left. Once none of the series' days is left, a change or an extension is refused.
+- A series that was ended early can be extended, and the meetings that return are marked. After `cancel 2027-04-13 and later` in a series of second Tuesdays that ran to 31 May, extending to 30 June gives 13 April and 11 May marked `BACK ON`, and 8 June with no mark.
 - An early end cancels every date from there to the end of the week of the latest meeting that any early end has cut off, and of its month too if it's monthly. Once an extension takes in such a date, a meeting with that usual date is marked `BACK ON`, whatever its pattern.
 - After an early end, the line "all meetings with usual dates from DATE on" gives the day after the series' last. It goes once the series is extended as far as it ever ran.
 - A meeting can be moved to any date, even outside the series or onto another meeting's date, where both are listed.
