@@ -834,3 +834,124 @@ test "a returning meeting is announced even on a date that the series never reac
   expect section("Meetings", lines)
     == ["2027-04-29 Thu", "2027-05-27 Thu  BACK ON after being canceled", "2027-06-24 Thu"]
 }
+
+// Its meetings are on 12 January, 9 February, 9 March, 13 April and 11 May.
+const to_may = "from 2027-01-01 until 2027-05-31 every month on the second Tuesday"
+const thursdays_from_april = "change 2027-04-13 and later to every month on the last Thursday"
+
+test "an extension goes on with the pattern of the meeting that an early end named" {
+  lines = [to_may, thursdays_from_april, "cancel 2027-04-29 and later", "extend until 2027-06-30"]
+  expect report.write(run(lines.join("\n"))) == """
+    Series:
+      from 2027-01-01 until 2027-03-31 every month on the second Tuesday
+      from 2027-04-01 until 2027-06-30 every month on the last Thursday
+
+    Meetings:
+      2027-01-12 Tue
+      2027-02-09 Tue
+      2027-03-09 Tue
+      2027-04-29 Thu  BACK ON after being canceled
+      2027-05-27 Thu  BACK ON after being canceled
+      2027-06-24 Thu
+
+    Canceled: none
+
+    Stranded: none
+
+    """
+}
+
+test "a part that was cut off whole returns with its rhythm, and later parts stay dropped" {
+  plan = """
+    from 2027-03-01 until 2027-04-30 every week on Monday
+    change 2027-03-15 and later to every 2 weeks on Friday
+    cancel 2027-04-02
+    change 2027-04-16 and later to every week on Tuesday
+    cancel 2027-03-19 and later
+    extend until 2027-03-14
+    extend until 2027-03-16
+    extend until 2027-05-16
+    """
+
+  expect report.write(run(plan)) == """
+    Series:
+      from 2027-03-01 until 2027-03-14 every week on Monday
+      from 2027-03-15 until 2027-05-16 every 2 weeks on Friday
+
+    Meetings:
+      2027-03-01 Mon
+      2027-03-08 Mon
+      2027-03-19 Fri  BACK ON after being canceled
+      2027-04-16 Fri  BACK ON after being canceled
+      2027-04-30 Fri  BACK ON after being canceled
+      2027-05-14 Fri
+
+    Canceled:
+      2027-04-02 Fri
+
+    Stranded: none
+
+    """
+}
+
+test "the latest change or early end decides the pattern of an extension" {
+  ended: List<Str> = [to_may, thursdays_from_april, "cancel 2027-04-29 and later"]
+  extend = "extend until 2027-04-30"
+  changed = ended + ["change 2027-03-09 and later to every month on the first Monday", extend]
+  expect report.write(run(changed.join("\n"))) == """
+    Series:
+      from 2027-01-01 until 2027-02-28 every month on the second Tuesday
+      from 2027-03-01 until 2027-04-30 every month on the first Monday
+
+    Meetings:
+      2027-01-12 Tue
+      2027-02-09 Tue
+      2027-03-01 Mon
+      2027-04-05 Mon  BACK ON after being canceled
+
+    Canceled:
+      all meetings with usual dates from 2027-05-01 on
+
+    Stranded: none
+
+    """
+
+  expect section("Series", ended + ["cancel 2027-03-09 and later", extend])
+    == ["from 2027-01-01 until 2027-04-30 every month on the second Tuesday"]
+  expect section("Series", ended + ["split at 2027-03-09", extend]).last()
+    == "from 2027-04-01 until 2027-04-30 every month on the last Thursday"
+}
+
+test "a series that's canceled from its first meeting can be extended, until it's all canceled" {
+  ended: List<Str> = [to_may, "cancel 2027-01-12 and later"]
+  expect report.write(run((ended + ["extend until 2027-02-28"]).join("\n"))) == """
+    Series:
+      from 2027-01-01 until 2027-02-28 every month on the second Tuesday
+
+    Meetings:
+      2027-01-12 Tue  BACK ON after being canceled
+      2027-02-09 Tue  BACK ON after being canceled
+
+    Canceled:
+      all meetings with usual dates from 2027-03-01 on
+
+    Stranded: none
+
+    """
+
+  expect section("Series", ended + ["extend until 2026-12-31"]) == []
+  expect refusal(ended + ["extend until 2026-12-30"]) == "the series already runs until 2026-12-31"
+  expect refusal(ended + [to_last_thursday]) == "the whole series has been canceled"
+  expect refusal(ended + ["cancel all", "extend until 2027-06-30"])
+    == "the whole series has been canceled"
+}
+
+test "a meeting on the calendar's first day returns after an early end" {
+  lines = [
+    "from 0000-01-01 until 0000-01-31 every week on Saturday",
+    "cancel 0000-01-01 and later",
+    "extend until 0000-01-01",
+  ]
+
+  expect section("Meetings", lines) == ["0000-01-01 Sat  BACK ON after being canceled"]
+}
