@@ -70,6 +70,9 @@ pub spec fn Part.names(self, day: Day) -> Bool {
     and @pattern.rule.names(date(day))
 }
 
+// Whether the part would have a meeting on this day, if it ran that far.
+pub spec fn Part.leads_to(self, day: Day) -> Bool { Part { ..self, last: day }.names(day) }
+
 // Whether the day is inside this part, in a week or month that its interval doesn't skip.
 pub fn Part.covers(self, day: Day) -> Bool {
   unit = @pattern.rule.unit()

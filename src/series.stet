@@ -124,6 +124,19 @@ spec fn Series.has_canceled(self, day: Day) -> Bool {
   @ever_canceled.has(day) or @span.end <= day < @canceled_end
 }
 
+// Whether the series has a meeting on this day, or would if it were extended that far.
+spec fn Series.leads_to(self, day: Day) -> Bool {
+  if day < @span.end { return @meetings.has(day) }
+  @parts.last() is some(part) and part.leads_to(day)
+}
+
+// Whether extensions would add just the meetings that this part would have if it ran on.
+spec fn Series.goes_on_as(self, part: Part) -> Bool {
+  every day: Day {
+    if day >= @span.end { @leads_to(day) == part.leads_to(day) }
+  }
+}
+
 spec fn has_months_of(grids: [Grid], part: Part) -> Bool {
   every day: Day {
     if part.first <= day <= part.last { has_month_of(grids, day) }
@@ -207,6 +220,24 @@ pub fn Series.apply(edit self, request: Edit) {
 
   claim if request is :extend(last) and last == old @span.end - 1 { identical(self, old self) }
   claim @furthest_end == max(old @furthest_end, @span.end)
+
+  // **An extension that reaches the meeting that an early end named has it again.** The latest
+  // change or early end decides what extensions add, and no other edit does.
+  claim if succeeds and request is :end(:from(named)) {
+    @leads_to(named) and every part in old @parts {
+      if part.names(named) { @goes_on_as(part) }
+    }
+  }
+
+  claim if succeeds and request is :change(_, _) and @parts.last() is some(part) {
+    @goes_on_as(part)
+  }
+
+  claim request is :change(_, _) | :end(_)
+    or every day: Day { @leads_to(day) == (old self).leads_to(day) }
+  claim if (fails Refusal) and request is :extend(last) {
+    every day: Day { day < @span.end or day > last or not @leads_to(day) }
+  }
 
   // **Extending never changes or removes a meeting,** or its mark, and adds none among them.
   claim if request is :extend(_) { @keeps_days_of(old self) }

@@ -243,6 +243,32 @@ test "a meeting that an early end canceled is announced if it returns, on any da
   }
 }
 
+test "extensions after an early end go on as the named meeting's part would have" (
+  rhythm: Rhythm,
+  offset: u8,
+  steps: List<Step>,
+  between: List<Step>,
+) {
+  before = after_steps(rhythm, offset, steps)
+  last = before.span.end + 100
+  for part in before.parts {
+    dates = model.entries_of(part.pattern, part.first, last).map(entry => entry.day)
+    for named in dates.filter(day => day <= part.last).first_items(2) {
+      var series = copy before
+      series.apply(:end(:from(named))) catch Refusal(_) { continue }
+      for request in between.first_items(3).map(step => edit_for(step, series)) {
+        if request is :change(_, _) | :end(_) { continue }
+        series.apply(request) catch _ {}
+      }
+
+      series.apply(:extend(max(last, series.span.end)))
+      expect series.meetings.keys().filter(day => named <= day <= last)
+        == dates.filter(day => day >= named)
+      expect series.parts.last()?.pattern == part.pattern
+    }
+  }
+}
+
 fn held_days(series: Series) -> List<Day> {
   series.meetings.values().filter(each => not each.is_canceled()).map(each => each.actual_day())
 }
