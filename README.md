@@ -56,7 +56,9 @@ Patterns look like `every week on Tuesday`, `every 2 weeks on Friday`, `every mo
 
 When a pattern changes, each exception goes to its meeting's *counterpart*. That's the meeting on the same date, if there still is one. Otherwise it's the new meeting in the same month, or in the same week (Monday to Sunday) if either pattern is weekly. A moved meeting keeps the date that it was moved to. An exception with no counterpart is stranded, and has no effect. If a date that was once canceled has its meeting again, it's marked `BACK ON`, and the mark follows that meeting when a change gives it a new date. NOTES.md has the finer points.
 
-`extend until DATE` lets the series' last part run on to that day, with its own pattern and the rhythm of its interval. Meetings are added from the day after the old last day, and only edits below the line can name them. The present last day changes nothing, and an earlier date is a mistake. If an added meeting is a stranded cancellation's counterpart, it's canceled. Otherwise, if `cancel DATE and later` had cut it off, it's marked `BACK ON`. A series with no part left, as after `cancel all`, can't be extended.
+`extend until DATE` lets the series' last part run on to that day, with its own pattern and the rhythm of its interval. Meetings are added from the day after the old last day, and only edits below the line can name them. The present last day changes nothing, and an earlier date is a mistake. If an added meeting is a stranded cancellation's counterpart, it's canceled. Otherwise, if `cancel DATE and later` had cut it off, it's marked `BACK ON`.
+
+After `cancel DATE and later`, an extension goes on with the pattern and rhythm that DATE's meeting had, even if that was the series' first meeting. If its part was cut off whole, the first extension that adds a day starts a new part with that pattern. Parts after that meeting's own stay dropped, so any change that began later has to be made again. If a change or another early end comes in between, the latest decides the pattern. After `cancel all`, a series can't be extended.
 
 It exits with 0 even if something is stranded, 1 for a mistake in the plan, 2 for a wrong option or an unreadable file, and 3 if Python's grids are wrong or output is lost.
 
@@ -86,7 +88,8 @@ A *part* is a stretch of the series with one pattern, and has a line under Serie
 **Dates**
 - The meetings' usual dates are all the dates that the series' parts name, and no others. That's by the calendar, intervals included, so none comes from a grid's padding or a month that lacks the day. The parts are in order, with no gaps or overlaps.
 - An edit to later meetings begins with the named meeting's week or month, but after the previous meeting's usual date. A change puts the new pattern in force from there, or from the first day for `change all`, to the end of the series. An early end cuts the series off there, and only an extension lengthens it.
-- An extension makes its date the last day of the series and of its last part, and changes no other part. It's refused just if that date is before the last day, or no part is left. Extending to the last day changes nothing.
+- An extension makes its date the last day of the series. It lengthens the last part, or adds a new one if the latest early end cut off the named meeting's whole part and no change or extension has come since. It changes no other part. It's refused just if its date is before the last day, or after `cancel all`. Extending to the last day changes nothing.
+- After `cancel DATE and later`, extensions add just the dates that the part of DATE's meeting would have had if it ran on, so one that reaches DATE has a meeting there. After a change, they add those of the new part. No other edit alters which dates they'll add.
 - An extension leaves every meeting that the series had as it was, with its exception and its mark, and adds none among them.
 - A series that's only extended has the one part that a first line with the final date gives it, and so the same meetings, with nothing moved, canceled, marked or stranded. That the two reports are the same text is only tested.
 - An edit to later meetings leaves each meeting with an earlier usual date as it was, and adds none among them. Nor does it undo a move to a date that's ahead of both the named meeting's usual date and any that it was moved to.
@@ -121,7 +124,7 @@ Nothing is proved of the Python. Each of its grids is checked on every run, and 
 ## What's only tested
 - Reading the plan, passing each of its lines on in order, the messages and the exit codes.
 - The rest of the report's text: the words that describe a part, the weekdays, the "moved from", "shifted from" and "carried over" notes, the words for each reason, and the order of the lines.
-- That a split, a change or an early end leaves the patterns of the parts that it keeps as they were. The proofs cover their meetings, but it's the last part's pattern that decides what a later extension adds.
+- That a split, a change or an early end leaves the patterns of the parts that it keeps as they were. The proofs cover their meetings, and the dates that the next extensions add.
 - Just when a change or an early end is refused for a meeting that was moved ahead. It's proved that one which would strand that meeting is refused, and that any refusal needs such a move, a date with no meeting, or a series with no part left.
 - That the program always finishes, without a panic. The proofs are about runs that end normally.
 

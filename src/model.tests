@@ -20,6 +20,7 @@ pub data Model {
   furthest: Day,       // The latest last day that it has had.
   last_canceled: Day,  // The last day that an early end has canceled, or one before the series.
   ever_canceled: Set<Day> = Set(),
+  cut_off_pattern: Pattern? = none,  // That of the meeting that an early end named, if it's gone.
 }
 
 pub data Refused {}
@@ -106,10 +107,13 @@ fn Model.pattern_on(self, day: Day) -> (Day, Pattern) {
 }
 
 fn Model.extended(self, last: Day) -> Model {
-  (begins, pattern) = @pattern_on(@last)
-  if last < @last { fail Refused {} }
-  added = entries_of(pattern, begins, last).filter(entry => entry.day > @last)
-  var next = Model { ..self, last, furthest: max(@furthest, last), entries: @entries + added }
+  if last < @last or (@patterns.is_empty() and @cut_off_pattern is none) { fail Refused {} }
+  if last == @last { return self }
+
+  var next = Model { ..self, last, furthest: max(@furthest, last), cut_off_pattern: none }
+  if @cut_off_pattern is some(resumed) { next.patterns.push((@last + 1, resumed)) }
+  (begins, pattern) = next.pattern_on(last)
+  next.entries.append(entries_of(pattern, begins, last).filter(entry => entry.day > @last))
   next.stranded = next.retry(self, @last + 1, pattern)
   for day in @last + 1..=last {
     if day <= @last_canceled { next.ever_canceled.add(day) }
@@ -134,11 +138,16 @@ fn Model.replaced(self, scope: Scope, pattern: Pattern?) -> Model {
 
   var next = Model { ..self, entries: @entries.filter(entry => entry.day < start), stranded: [] }
   next.patterns.retain(((begins, _)) => begins < start)
+  next.cut_off_pattern = none
   if pattern is some(new) {
     next.patterns.push((start, new))
     next.entries.append(entries_of(new, start, @last))
   } else {
     next.last = start - 1
+    if scope is :from(day) and not next.patterns.has(@pattern_on(day)) {
+      next.cut_off_pattern = @pattern_on(day).1
+    }
+
     for entry in @entries.filter(each => each.day >= start) {
       for day in entry.day..entry.day + 31 {
         if together(entry.day, day, entry.is_monthly) or together(entry.day, day, false) {

@@ -124,8 +124,18 @@ fn Part.days_in(self, grid: Grid) -> List<Day> {
   found
 }
 
-// Splits the part in two, so that the second starts on `day`. That one counts its interval afresh,
-// which only keeps the rhythm because `day` isn't in a week or month that the interval skips.
+// Returns the part from `day` on. That counts its interval afresh, which only keeps the rhythm
+// because `day` isn't in a week or month that the interval skips.
+pub fn Part.rest_from(self, day: Day) -> Part {
+  require @covers(day)
+  claim every other: Day {
+    result.leads_to(other) == (@leads_to(other) and other >= day)
+  }
+
+  Part { ..self, first: day }
+}
+
+// Splits the part in two, so that the second starts on `day`.
 pub fn Part.split(self, day: Day) -> (Part, Part) {
   require @covers(day) and @first < day
   claim result.0.pattern == @pattern and result.1.pattern == @pattern
@@ -139,5 +149,21 @@ pub fn Part.split(self, day: Day) -> (Part, Part) {
       and result.1.names(other) == (@names(other) and other >= day)
   }
 
-  (Part { ..self, last: day - 1 }, Part { ..self, first: day })
+  (Part { ..self, last: day - 1 }, @rest_from(day))
+}
+
+// A part has the same meetings if it starts sooner in the week or month of its first one.
+pub proof fn may_start_on(first: Day) {
+  claim every part: Part, named: Day, day: Day {
+    if first <= part.first
+        and part.names(named)
+        and part.pattern.rule.unit().holds_both(named, first) {
+      Part { ..part, first }.leads_to(day) == part.leads_to(day)
+    }
+  } by {
+    days.place_in_month(date(named).year_month(), first)
+    days.place_in_month(date(named).year_month(), part.first)
+    days.place_in_month(date(named).year_month(), named)
+    days.place_in_month(date(named).year_month(), day)
+  }
 }

@@ -23,6 +23,11 @@ pub type Series {
   // Early ends have canceled the days from the span's end up to this one. Each of them joins
   // `ever_canceled` when an extension takes it in.
   canceled_end: Int,
+
+  // An early end may cut off the whole part of the meeting that it names. The next extension then
+  // starts a new part with this, its pattern. The span ends within that meeting's week or month, so
+  // an interval keeps its rhythm.
+  resumes_with: Pattern? = none,
 }
   claim @span.start <= @span.end <= @furthest_end and @span.start < @furthest_end
   claim every day, meeting in @meetings { meeting.day == day and @span.has(day) }
@@ -117,6 +122,7 @@ spec fn Series.is_unedited(self, part: Part) -> Bool {
     and @stranded.is_empty()
     and (every day: Day { not @has_canceled(day) })
     and not @is_cut_short()
+    and @resumes_with is none
 }
 
 // Whether the day is on record as canceled, or will be as soon as it's inside the series again.
@@ -127,8 +133,16 @@ spec fn Series.has_canceled(self, day: Day) -> Bool {
 // Whether the series has a meeting on this day, or would if it were extended that far.
 spec fn Series.leads_to(self, day: Day) -> Bool {
   if day < @span.end { return @meetings.has(day) }
-  @parts.last() is some(part) and part.leads_to(day)
+  @last_part_until(day) is some(part) and part.names(day)
 }
+
+// The last part that an extension to this day would leave, or none if there's nothing to extend.
+spec fn Series.last_part_until(self, last: Day) -> Part? {
+  pattern = @resumes_with else return Part { ..try @parts.last(), last }
+  Part { pattern, first: try Day.of(@span.end), last }
+}
+
+spec fn Series.is_all_canceled(self) -> Bool { @span.start == @span.end and @resumes_with is none }
 
 // Whether extensions would add just the meetings that this part would have if it ran on.
 spec fn Series.goes_on_as(self, part: Part) -> Bool {
@@ -211,12 +225,14 @@ pub fn Series.apply(edit self, request: Edit) {
     (request is :change(_, _) and @span.start == @span.end) or may_refuse(@meetings, scope)
   }
 
-  // An extension lets the last part run on to its date. It's refused just if that would shorten the
-  // series, or no part is left.
+  // An extension lets the last part run on to its date, or resumes one that was cut off whole. It's
+  // refused just if that would shorten the series, or the series was ended by `cancel all`.
   claim if request is :extend(last) {
-    (fails Refusal) == (old @span.start == old @span.end or last < old @span.end - 1)
-      and if succeeds { @is_extension_of(old self, last) }
+    (fails Refusal) == ((old self).is_all_canceled() or last < old @span.end - 1)
+      and if succeeds and last >= old @span.end { @is_extension_of(old self, last) }
   }
+
+  claim @is_all_canceled() == ((old self).is_all_canceled() or request is :end(:all))
 
   claim if request is :extend(last) and last == old @span.end - 1 { identical(self, old self) }
   claim @furthest_end == max(old @furthest_end, @span.end)
@@ -224,15 +240,14 @@ pub fn Series.apply(edit self, request: Edit) {
   // **An extension that reaches the meeting that an early end named has it again.** The latest
   // change or early end decides what extensions add, and no other edit does.
   claim if succeeds and request is :end(:from(named)) {
-    @leads_to(named) and every part in old @parts {
-      if part.names(named) { @goes_on_as(part) }
-    }
+    @leads_to(named) and @follows_part_of(old self, named)
   }
 
   claim if succeeds and request is :change(_, _) and @parts.last() is some(part) {
-    @goes_on_as(part)
+    @goes_on_as(part) and @resumes_with is none
   }
 
+  claim request is :change(_, _) | :end(_) | :extend(_) or @resumes_with == old @resumes_with
   claim request is :change(_, _) | :end(_)
     or every day: Day { @leads_to(day) == (old self).leads_to(day) }
   claim if (fails Refusal) and request is :extend(last) {
@@ -385,9 +400,23 @@ spec fn Series.ends(self, scope: Scope, end: Int) -> Bool {
 }
 
 spec fn Series.is_extension_of(self, before: Series, last: Day) -> Bool {
-  final = before.parts.last() else return false
+  final = before.last_part_until(last) else return false
+  kept = before.parts.size - Int(before.resumes_with is none)
   @span == Span { start: before.span.start, end: last + 1 }
-    and @parts == before.parts[..before.parts.size - 1] + [Part { ..final, last }]
+    and @parts == before.parts[..kept] + [final]
+    and @resumes_with is none
+}
+
+// Whether extensions would go on as the part that had this meeting, and in a new part just if that
+// one is gone.
+spec fn Series.follows_part_of(self, before: Series, named: Day) -> Bool {
+  every part in before.parts {
+    if part.names(named) {
+      @goes_on_as(part)
+        and @last_part_until(named)?.pattern == part.pattern
+        and (@resumes_with is none) == (part.first < @span.end)
+    }
+  }
 }
 
 spec fn Series.keeps_days_of(self, before: Series) -> Bool {
@@ -529,6 +558,7 @@ fn Series.change(edit self, scope: Scope, pattern: Pattern) {
     @parts.last() is some(part)
       and part.pattern == pattern
       and part.last == @span.end - 1
+      and @resumes_with is none
       and (old self).begins(scope, pattern.rule.unit(), part.first)
       and is_carried_over(old @meetings, @meetings, part, old @stranded, @stranded)
       and none_returns_unannounced(old @meetings, @meetings, part, old @stranded, @stranded)
@@ -560,6 +590,7 @@ fn Series.change(edit self, scope: Scope, pattern: Pattern) {
   proof order_survives_change(@parts, @span, part)
   @meetings = after
   @parts = parts_before(@parts, part.first) + [part]
+  @resumes_with = none
 }
 
 // Cancels meetings by ending the series before them, so that no later pattern can use their dates.
@@ -567,6 +598,8 @@ fn Series.change(edit self, scope: Scope, pattern: Pattern) {
 fn Series.end(edit self, scope: Scope) {
   claim if fails { identical(self, old self) and may_refuse(@meetings, scope) }
   claim if succeeds { @is_cut_short() and (old self).ends(scope, @span.end) }
+  claim if succeeds { @is_all_canceled() == (scope is :all) }
+  claim if succeeds and scope is :from(named) { @follows_part_of(old self, named) }
   claim if succeeds {
     lists_the_rest(old @meetings, @span.end, old @stranded, @stranded)
   }
@@ -594,16 +627,37 @@ fn Series.end(edit self, scope: Scope) {
   cut_off = @meetings_from(start)
   newly_stranded = carry.strand_all(cut_off)
   @protect_earlier(scope, newly_stranded)
+  @resumes_with = @pattern_cut_off(scope, start)
   @stranded = carry.merge(@stranded, newly_stranded)
 
   // These keep the proofs quick.
   proof end_lists_the_rest(@meetings, cut_off, start, old @stranded, newly_stranded, @stranded)
   proof names_survive_end(@meetings, @parts, @meetings_before(start), start)
   proof order_survives_end(@parts, @span, start)
+  proof last_part_survives_end(@parts, @span, start)
+  proof pattern.may_start_on(start)
   @meetings = @meetings_before(start)
   @parts = parts_before(@parts, start)
   @span.end = start
   @canceled_end = end_of_periods(cut_off, at_least: @canceled_end)
+}
+
+// Returns the pattern of the scope's first meeting, if ending at `end` leaves none of its part.
+fn Series.pattern_cut_off(self, scope: Scope, end: Day) -> Pattern? {
+  proved require scope is not :from(_) or (scope is :from(named) and @meetings.has(named))
+  claim if scope is :from(named) {
+    every part in @parts {
+      if part.names(named) {
+        result == if part.first >= end { part.pattern } else { none }
+      }
+    }
+  } else {
+    result is none
+  }
+
+  :from(day) = scope else return none
+  part = @parts[@find_part(day)]
+  if part.first >= end { part.pattern } else { none }
 }
 
 // Returns where the meetings' weeks and months are all over, so that no later day could be a
@@ -626,13 +680,14 @@ fn end_of_periods(meetings: [Meeting], at_least: Int) -> Int {
   end
 }
 
-// Lets the last part run on until `last`.
+// Lets the last part run on until `last`, or else resumes the one that an early end cut off.
 fn Series.extend(edit self, last: Day) {
   claim if fails or last == old @span.end - 1 { identical(self, old self) }
-  claim (fails Refusal) == (old @span.start == old @span.end or last < old @span.end - 1)
-  claim if succeeds { @is_extension_of(old self, last) }
+  claim (fails Refusal) == ((old self).is_all_canceled() or last < old @span.end - 1)
+  claim if succeeds and last >= old @span.end { @is_extension_of(old self, last) }
   claim @furthest_end == max(old @furthest_end, @span.end)
   claim @keeps_days_of(old self)
+  claim every day: Day { @leads_to(day) == (old self).leads_to(day) }
   claim @revives_since(old self)
   claim every each: Exception { @times_kept(each) == (old self).times_kept(each) }
   claim if (old @stranded).is_empty() {
@@ -647,15 +702,20 @@ fn Series.extend(edit self, last: Day) {
         or (@meetings.get(day) is some(now) and now.is_canceled()))
   }
 
-  final = @parts.last() else fail Refusal.all_canceled
-  if last < final.last { fail Refusal.runs_longer(final.last) }
-  if last == final.last { return }
+  if @parts.is_empty() and @resumes_with is none { fail Refusal.all_canceled }
+  if last < @span.end - 1 { fail Refusal.runs_longer(@span.end - 1) }
+  if last == @span.end - 1 { return }
 
-  start: Day = final.last + 1
+  start: Day = @span.end
   first_month = days.date(start).year_month()
   grids = grid.load(first_month, days.date(last).year_month())
-  longer = Part { ..final, last }
-  @stranded = run_on(edit @meetings, @stranded, longer, start, grids)
+  final = match @resumes_with.take() {
+    some(pattern) => Part { pattern, first: start, last }
+    none => Part { ..@parts.remove(@parts.size - 1), last }
+  }
+
+  @parts.push(final)
+  @stranded = run_on(edit @meetings, @stranded, final, start, grids)
   for day in start..last + 1 {
     invariant every other: Day {
       @ever_canceled.has(other)
@@ -670,7 +730,6 @@ fn Series.extend(edit self, last: Day) {
   }
 
   grid.replace_from(edit @grids, first_month, grids)
-  @parts[@parts.size - 1] = longer
   @span.end = last + 1
   @furthest_end = max(@furthest_end, @span.end)
 }
@@ -684,7 +743,7 @@ fn run_on(
   start: Day,
   grids: [Grid],
 ) -> List<Stranded> {
-  proved require part.first < start and every day, _ in meetings { day < start }
+  proved require part.first <= start and every day, _ in meetings { day < start }
   proved require are_in_order(grids) and has_months_of(grids, Part { ..part, first: start })
   proved require carry.are_by_day(stranded)
   claim every day: Day {
@@ -710,9 +769,7 @@ fn run_on(
   }
 
   first = part.days(grids).first_where(day => day >= start) else return stranded
-
-  // Starting at a meeting keeps the interval's rhythm.
-  (_, rest) = part.split(first)
+  rest = part.rest_from(first)
   add_meetings(edit meetings, rest, grids)
   spec added = meetings
 
@@ -741,17 +798,21 @@ fn Series.split(edit self, day: Day) {
   }
 
   claim identical(self, Series { ..old self, parts: @parts })
+  claim every other: Day { @leads_to(other) == (old self).leads_to(other) }
   claim every other: Day, rule: Rule {
     follows(@parts, other, rule) == follows(old @parts, other, rule)
   }
 
   _ = @meeting_on(day)
-  at = @parts.partition_point(part => part.first <= day) - 1
+  at = @find_part(day)
   if @parts[at].first == day { return }
   (earlier, later) = @parts[at].split(day)
   @parts[at] = earlier
   @parts.insert(at + 1, later)
 }
+
+// Returns the position of the part that one of the series' days is in.
+fn Series.find_part(self, day: Day) -> Int { @parts.partition_point(part => part.first <= day) - 1 }
 
 spec fn follows(parts: [Part], day: Day, rule: Rule) -> Bool {
   any part in parts { part.pattern.rule == rule and part.covers(day) }
@@ -888,6 +949,15 @@ proof fn order_survives_end(parts: [Part], span: Span, end: Day) {
   require lie_within(parts, span) and fill(parts, span) and end <= span.end
   claim if parts_before(parts, end) returns kept { fill(kept, Span { ..span, end }) }
   claim if parts_before(parts, end) returns kept { lie_within(kept, Span { ..span, end }) }
+}
+
+proof fn last_part_survives_end(parts: [Part], span: Span, end: Day) {
+  require lie_within(parts, span)
+  claim if parts_before(parts, end) returns kept {
+    every part in parts {
+      if part.first < end <= part.last { kept.last() == Part { ..part, last: end - 1 } }
+    }
+  }
 }
 
 proof fn order_survives_change(parts: [Part], span: Span, part: Part) {

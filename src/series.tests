@@ -71,6 +71,7 @@ fn as_model(series: Series) -> Model {
     furthest: series.furthest_end - 1,
     last_canceled: series.canceled_end - 1,
     ever_canceled: series.ever_canceled,
+    cut_off_pattern: series.resumes_with,
   }
 }
 
