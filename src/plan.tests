@@ -955,3 +955,50 @@ test "a meeting on the calendar's first day returns after an early end" {
 
   expect section("Meetings", lines) == ["0000-01-01 Sat  BACK ON after being canceled"]
 }
+
+// This leaves the cancellation of 9 March stranded, and 18 March back on.
+const restored_in_march: List<Str> = [
+  "from 2027-03-01 until 2027-03-31 every month on the second Tuesday",
+  "cancel 2027-03-09",
+  "change all to every 2 weeks on Thursday",
+  "cancel 2027-03-18",
+  "change all to every month on the third Thursday",
+  "restore 2027-03-18",
+]
+
+test "an old cancellation doesn't overrule a later restore" {
+  expect report.write(run((restored_in_march + [to_last_thursday]).join("\n"))) == """
+    Series:
+      from 2027-03-01 until 2027-03-31 every month on the last Thursday
+
+    Meetings:
+      2027-03-25 Thu  BACK ON after being canceled
+
+    Canceled: none
+
+    Stranded:
+      cancel 2027-03-09: its counterpart belonged to another meeting
+
+    """
+}
+
+test "a meeting that's back on stays so through more changes, even onto the canceled date" {
+  back = "change all to every month on the second Tuesday"
+  lines = restored_in_march + [to_last_thursday, back]
+  expect section("Meetings", lines) == ["2027-03-09 Tue  BACK ON after being canceled"]
+  expect section("Stranded", lines)
+    == ["cancel 2027-03-09: its counterpart belonged to another meeting"]
+}
+
+test "a cancellation that's in effect still carries over to a meeting that's back on" {
+  lines = [
+    "from 2027-03-01 until 2027-03-31 every week on Monday",
+    "change 2027-03-08 and later to every month on the last Thursday",
+    "cancel 2027-03-01",
+    "restore 2027-03-01",
+    "cancel 2027-03-25",
+    "change all to every month on the first Friday",
+  ]
+
+  expect section("Canceled", lines) == ["2027-03-05 Fri  carried over from 2027-03-25"]
+}
