@@ -79,7 +79,27 @@ pub spec fn none_returns_unannounced(
   }
 }
 
-// An extension keeps both of those rules, with the days that it adds as the new part.
+// The opposite harm. If a meeting was back on and a change leaves it canceled, on its old date or a
+// new one, that's by a cancellation that was in effect, and never by one that was stranded.
+pub spec fn spares_back_on(
+  before: Meetings,
+  after: Meetings,
+  part: Part,
+  ever_canceled: Set<Day>,
+) -> Bool {
+  opaque
+
+  every from in ever_canceled {
+    every to, now in after {
+      keeps_date = from == to and before.get(from) is some(was) and not was.is_canceled()
+      if now.is_canceled() and (keeps_date or is_rescheduled(before, after, part, from, to)) {
+        any other: Day { is_handed(before, after, part, other, to) }
+      }
+    }
+  }
+}
+
+// An extension keeps the first two of those rules, with the days that it adds as the new part.
 pub spec fn is_extended(
   before: Meetings,
   after: Meetings,

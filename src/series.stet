@@ -319,6 +319,11 @@ pub fn Series.apply(edit self, request: Edit) {
     }
   }
 
+  // **A change never lets a stranded cancellation cancel a meeting that's back on.**
+  claim if succeeds and request is :change(_, _) and @parts.last() is some(part) {
+    carry.spares_back_on(old @meetings, @meetings, part, old @ever_canceled)
+  }
+
   claim if succeeds and request is :end(:from(named)) { @span.end <= named }
   claim if succeeds and request is :end(:all) { @span.end == @span.start }
 
@@ -563,6 +568,10 @@ fn Series.change(edit self, scope: Scope, pattern: Pattern) {
       and is_carried_over(old @meetings, @meetings, part, old @stranded, @stranded)
       and none_returns_unannounced(old @meetings, @meetings, part, old @stranded, @stranded)
       and carry.is_recorded(old @meetings, @meetings, part, old @ever_canceled, @ever_canceled)
+  }
+
+  claim if succeeds and @parts.last() is some(part) {
+    carry.spares_back_on(old @meetings, @meetings, part, old @ever_canceled)
   }
 
   claim keeps_earlier(old @meetings, @meetings, scope)
