@@ -12,6 +12,7 @@
 9. Extending never changes or removes a meeting that the series has at that point.
 10. A series whose only edits are extensions prints just what it would if its first line had the final date.
 11. After `cancel DATE and later`, with no change or early end since, an extension that reaches DATE gives the series a meeting on DATE again.
+12. A change never lets a stranded cancellation cancel a meeting that's marked `BACK ON`.
 
 ## Other rules
 - In a change to "this meeting and later", the named meeting takes the new pattern too, even if that's earlier in its month or week. Changing 29 April and later to the second Tuesday gives 13 April. The new pattern never begins on or before the date of the previous meeting.
@@ -26,7 +27,7 @@
 - A change to later meetings replaces every later part, and a change to all leaves one part. No edit gives a meeting a usual date outside the series' dates, so a counterpart that would fall there is missing.
 - A meeting whose date survives a change never takes another meeting's exception. If two exceptions have the same new counterpart, the earlier meeting's gets it, and the other is stranded.
 - A stranded exception's reason is the one from the edit that stranded it. But if a later change or extension gives a stranded cancellation a counterpart that belongs to another meeting, its reason changes to say so. Only the new pattern's meetings, or those that the extension adds, count as counterparts, and not earlier ones in the same month or week.
-- A stranded cancellation takes effect again if a later change or extension adds a meeting in its month or week, and no exception that was in effect goes there. A stranded move stays stranded.
+- A stranded cancellation takes effect again if a later change or extension adds a meeting in its month or week, and no exception that was in effect goes there. If that's the new date of a meeting marked `BACK ON`, the cancellation stays listed, as its counterpart belongs to another meeting. An exception that's in effect still carries over to such a date. A stranded move stays stranded.
 - An extension puts a stranded cancellation back in effect even on a date that the series never had. In a series that ends on 15 May, canceling 11 May and changing to the last Thursday strands the cancellation. Extending then adds 27 May as canceled.
 - Canceling later meetings ends the series before the named meeting's week or month, but not before the previous meeting. Their exceptions are listed as stranded. Only an extension brings them back, and it counts from the last day that the early end left. Once none of the series' days is left, a change is refused, until an extension adds some.
 - A series that was ended early can be extended, and the meetings that return are marked. After `cancel 2027-04-13 and later` in a series of second Tuesdays that ran to 31 May, extending to 30 June gives 13 April and 11 May marked `BACK ON`, and 8 June with no mark.

@@ -54,7 +54,7 @@ An edit names a meeting by its *usual date*, the one that its pattern gives it a
 
 Patterns look like `every week on Tuesday`, `every 2 weeks on Friday`, `every month on the second Tuesday` (first to fifth, or last), `every 3 months on day 31` and `every month on the last day`. A month that lacks the day is skipped.
 
-When a pattern changes, each exception goes to its meeting's *counterpart*. That's the meeting on the same date, if there still is one. Otherwise it's the new meeting in the same month, or in the same week (Monday to Sunday) if either pattern is weekly. A moved meeting keeps the date that it was moved to. An exception with no counterpart is stranded, and has no effect. If a date that was once canceled has its meeting again, it's marked `BACK ON`, and the mark follows that meeting when a change gives it a new date. NOTES.md has the finer points.
+When a pattern changes, each exception goes to its meeting's *counterpart*. That's the meeting on the same date, if there still is one. Otherwise it's the new meeting in the same month, or in the same week (Monday to Sunday) if either pattern is weekly. A moved meeting keeps the date that it was moved to. An exception with no counterpart is stranded, and has no effect. If a date that was once canceled has its meeting again, it's marked `BACK ON`, and the mark follows that meeting when a change gives it a new date. No stranded cancellation takes effect on that date. NOTES.md has the finer points.
 
 `extend until DATE` lets the series' last part run on to that day, with its own pattern and the rhythm of its interval. Meetings are added from the day after the old last day, and only edits below the line can name them. The present last day changes nothing, and an earlier date is a mistake. If an added meeting is a stranded cancellation's counterpart, it's canceled. Otherwise, if `cancel DATE and later` had cut it off, it's marked `BACK ON`.
 
@@ -100,7 +100,8 @@ A *part* is a stretch of the series with one pattern, and has a line under Serie
 - After a change of pattern, a split, an early end or an extension, each exception is either on a meeting or in the stranded list. None is lost, copied or made up.
 - A meeting that keeps its date keeps its exception. Any other exception goes to its meeting's counterpart, of which there's at most one, or is stranded.
 - A change strands an exception only if its counterpart is missing, was already a meeting, or went to an earlier meeting's exception, and it records the right reason. An early end strands just the exceptions that it cuts off.
-- A stranded cancellation takes effect again when a change or an extension adds its counterpart, and no exception that was in effect goes there. If several could, the earliest meeting's does. If the counterpart belongs to another meeting, the cancellation's reason says so. Nothing else leaves the stranded list.
+- A stranded cancellation takes effect again when a change or an extension adds its counterpart, unless an exception that was in effect goes there, or it's the new date of a meeting marked `BACK ON`. If several could, the earliest meeting's does. If the counterpart belongs to another meeting, the cancellation's reason says so. Nothing else leaves the stranded list.
+- A change never lets a stranded cancellation cancel a meeting that's marked `BACK ON`. Only one that was in effect on another meeting can be carried over to it.
 - A canceled date that still has a meeting after an edit is still canceled, unless the edit is a restore. If it loses its date, then its counterpart is canceled or the cancellation is in the stranded list. That's for meetings canceled one at a time.
 - After an early end, no meeting has a usual date from the end on, until an extension. If one is then held, it's marked `BACK ON` whenever its usual date is in the week of a meeting that was cut off, or in the month of a monthly one.
 
@@ -128,4 +129,4 @@ Nothing is proved of the Python. Each of its grids is checked on every run, and 
 - Just when a change or an early end is refused for a meeting that was moved ahead. It's proved that one which would strand that meeting is refused, and that any refusal needs such a move, a date with no meeting, or a series with no part left.
 - That the program always finishes, without a panic. The proofs are about runs that end normally.
 
-After each of many generated edits, the series and its report are compared with a plain model that walks the calendar day by day. So is each case of a small month with two patterns, where exceptions compete for one counterpart. The model is also given generated closed days, and each closed range of up to eight days either side of a meeting. Scripts run a weekly series of 10,000 years with 520,000 exceptions, with 100,000 `close` lines, with every day closed, and as 104,000 extensions. Each takes a few seconds.
+After each of many generated edits, the series and its report are compared with a plain model that walks the calendar day by day. So is each case of a small month with two patterns, where exceptions compete for one counterpart, and of one with a restored meeting and an older exception. The model is also given generated closed days, and each closed range of up to eight days either side of a meeting. Scripts run a weekly series of 10,000 years with 520,000 exceptions, with 100,000 `close` lines, with every day closed, and as 104,000 extensions. Each takes a few seconds.

@@ -80,7 +80,7 @@ pub fn carry_over(
 
   proved require every day, meeting in after { before.has(day) or meeting.exception is none }
 
-  claim is_carried_over(before, after, part, [], result)
+  claim is_carried_over(before, after, part, Set(), [], result)
   claim every each in result { each.came_from(before) and each.day >= part.first }
 
   // A meeting whose day survives the change keeps its own exception.
@@ -187,12 +187,14 @@ pub fn merge(listed: [Stranded], newly: [Stranded]) -> List<Stranded> {
 }
 
 // Gives the cancellations that earlier edits stranded another try, so that a month or a week that
-// was canceled stays so when it has a meeting again. Returns all that's still stranded.
+// was canceled stays so when it has a meeting again. None of them may take the dates in `back_on`.
+// Returns all that's still stranded.
 pub fn retry_cancellations(
   stranded: [Stranded],
   before: Meetings,
   edit after: Meetings,
   part: Part,
+  back_on: Set<Day>,
 ) -> List<Stranded> {
   proved require are_by_day(stranded) and ends_with_part(after, part)
   claim only_gains_exceptions(old after, after) and after.keys() == (old after).keys()
@@ -206,7 +208,7 @@ pub fn retry_cancellations(
     each.change is :canceled or times_attached(after, each) == times_attached(old after, each)
   }
 
-  claim is_retried(before, old after, after, part, stranded, result)
+  claim is_retried(before, old after, after, part, back_on, stranded, result)
   claim are_by_day(result) and result.size <= stranded.size
 
   var left = List<Stranded>()
@@ -219,7 +221,7 @@ pub fn retry_cancellations(
 
     invariant every other in left {
       any was in stranded {
-        other == was.restated(old after, part) and was.must_wait(before, after, part)
+        other == was.restated(old after, part) and was.is_kept_off(before, after, part, back_on)
       }
     }
 
@@ -228,7 +230,8 @@ pub fn retry_cancellations(
         or any to: Day { stranded[i].is_revived(before, after, part, to) }
     }
 
-    invariant every i in 0..at { stranded[i].must_wait(before, after, part) }
+    invariant every i in 0..at { stranded[i].is_kept_off(before, after, part, back_on) }
+    invariant every to in back_on { after.get(to) == (old after).get(to) }
     invariant every to: Day {
       after.get(to) == (old after).get(to) or any i in 0..at {
         stranded[i].is_revived(before, after, part, to)
@@ -236,50 +239,85 @@ pub fn retry_cancellations(
       }
     }
 
-    Stranded { exception, day, unit, .. } = each
-    if exception.change is not :canceled {
-      left.push(each)
-      continue
-    }
-
-    found = attach_nearby(before, edit after, part, day, unit, exception)
-    reason = found else continue
-
-    // The list is the only notice that its week or month meets again, so it has to say so.
-    restated = if reason is :taken { Stranded { ..each, reason } } else { each }
-    prove restated == each.restated(old after, part)
-
-    left.push(restated)
+    if retry(each, before, edit after, part, back_on) is some(still) { left.push(still) }
   }
 
   proof gains_undo_nothing(before, old after, after, part)
   left
 }
 
-// Adds the days that a change leaves canceled. It also adds the new date of each meeting that's
-// back on, so that the report still announces it.
-pub fn record_canceled(
-  edit ever_canceled: Set<Day>,
+// Returns how the exception is listed now, or none if it's in effect again.
+fn retry(
+  stranded: Stranded,
+  before: Meetings,
+  edit after: Meetings,
+  part: Part,
+  back_on: Set<Day>,
+) -> Stranded? {
+  proved require ends_with_part(after, part)
+  claim only_gains_exceptions(old after, after) and after.keys() == (old after).keys()
+  claim stranded.is_kept_off(before, after, part, back_on)
+  claim every each: Exception {
+    times_attached(after, each)
+      == times_attached(old after, each) + Int(result is none and each == stranded.exception)
+  }
+
+  claim if result is some(still) {
+    identical(after, old after) and still == stranded.restated(after, part)
+  } else {
+    any to: Day {
+      stranded.is_revived(before, after, part, to)
+        and not back_on.has(to)
+        and (old after).get(to)?.exception is none
+        and every other: Day { other == to or after.get(other) == (old after).get(other) }
+    }
+  }
+
+  Stranded { exception, day, unit, .. } = stranded
+  if exception.change is not :canceled { return stranded }
+  to = find_counterpart(after, part, day, unit) else return stranded
+  if not before.has(to) and not back_on.has(to) and attach(edit after, to, exception) {
+    return none
+  }
+
+  // The list is the only notice that its week or month meets again, so it has to say so.
+  Stranded { ..stranded, reason: :taken }
+}
+
+// Returns the new dates that a change gives to the meetings that are back on.
+pub fn find_back_on(
+  ever_canceled: Set<Day>,
   before: Meetings,
   after: Meetings,
   part: Part,
-) {
+) -> Set<Day> {
   proved require ends_with_part(after, part)
-  claim is_recorded(before, after, part, old ever_canceled, ever_canceled)
+  claim every day: Day {
+    result.has(day) == is_back_on(before, after, part, ever_canceled, day)
+  }
 
-  had = ever_canceled.keys()
-  for at, from in had {
-    invariant every day: Day {
-      ever_canceled.has(day)
-        == (had.has(day) or any i in 0..at { is_rescheduled(before, after, part, had[i], day) })
-    }
-
+  var found = Set<Day>()
+  for from in ever_canceled {
     was = before.get(from) else continue
     if was.is_canceled() or after.has(from) { continue }
     to = find_counterpart(after, part, from, was.unit) else continue
-    if not before.has(to) { ever_canceled.add(to) }
+    if not before.has(to) { found.add(to) }
   }
 
+  found
+}
+
+// Adds the days that a change leaves canceled. It also adds the new date of each meeting that's
+// back on, so that the report still announces it.
+pub fn record_canceled(edit ever_canceled: Set<Day>, back_on: Set<Day>, after: Meetings) {
+  claim every day: Day {
+    ever_canceled.has(day)
+      == ((old ever_canceled).has(day)
+        or back_on.has(day)
+        or (after.get(day) is some(now) and now.is_canceled()))
+  }
+
+  ever_canceled.add_all(back_on)
   for day, meeting in after {
     if meeting.is_canceled() { ever_canceled.add(day) }
   }
@@ -309,7 +347,12 @@ fn attach_nearby(
       == times_attached(old after, each) + Int(result is none and each == exception)
   }
 
-  claim has_no_room(before, after, part, day, old_unit)
+  claim if result is not none {
+    every to, now in after {
+      if is_near(day, old_unit, part, to) and not before.has(to) { now.exception is not none }
+    }
+  }
+
   claim if result is some(reason) {
     identical(after, old after) and is_right_reason(reason, after, part, day, old_unit)
   } else {

@@ -2,11 +2,13 @@
 // `before` and `after` are the series' meetings, and `part` is the new part, which runs to its end.
 part of carry
 
-// The whole rule. `listed` is what had been stranded before the change, and `stranded` is after it.
+// The whole rule. `ever_canceled` and `listed` are the days on record and what had been stranded
+// before the change, and `stranded` is after it.
 pub spec fn is_carried_over(
   before: Meetings,
   after: Meetings,
   part: Part,
+  ever_canceled: Set<Day>,
   listed: [Stranded],
   stranded: [Stranded],
 ) -> Bool {
@@ -37,7 +39,7 @@ pub spec fn is_carried_over(
   // Nothing is stranded that could have been carried over.
   none_is_left_out = every each in stranded {
     each.is_justified(before, after, part) or any was in listed {
-      each == was.restated(after, part) and was.must_wait(before, after, part)
+      each == was.restated(after, part) and was.must_wait(before, after, part, ever_canceled)
     }
   }
 
@@ -99,7 +101,8 @@ pub spec fn spares_back_on(
   }
 }
 
-// An extension keeps the first two of those rules, with the days that it adds as the new part.
+// An extension keeps the first two of those rules, with the days that it adds as the new part. It
+// gives no meeting a new date, so it doesn't matter which are back on.
 pub spec fn is_extended(
   before: Meetings,
   after: Meetings,
@@ -107,7 +110,7 @@ pub spec fn is_extended(
   listed: [Stranded],
   stranded: [Stranded],
 ) -> Bool {
-  is_carried_over(before, after, part, listed, stranded)
+  is_carried_over(before, after, part, Set(), listed, stranded)
     and none_returns_unannounced(before, after, part, listed, stranded)
 }
 
@@ -148,6 +151,17 @@ pub spec fn is_rescheduled(
     and is_near(from, was.unit, part, to)
 }
 
+// Whether `to` is the new date of a meeting that was back on.
+pub spec fn is_back_on(
+  before: Meetings,
+  after: Meetings,
+  part: Part,
+  ever_canceled: Set<Day>,
+  to: Day,
+) -> Bool {
+  any from in ever_canceled { is_rescheduled(before, after, part, from, to) }
+}
+
 // Whether the days that were ever canceled have gained just those that are canceled now, and the
 // new dates of meetings that are back on.
 pub spec fn is_recorded(
@@ -161,7 +175,7 @@ pub spec fn is_recorded(
     recorded.has(day)
       == (had.has(day)
         or (after.get(day) is some(now) and now.is_canceled())
-        or any from in had { is_rescheduled(before, after, part, from, day) })
+        or is_back_on(before, after, part, had, day))
   }
 }
 
@@ -197,16 +211,35 @@ spec fn is_right_reason(reason: Reason, after: Meetings, part: Part, day: Day, u
   }
 }
 
-// Whether every new meeting near `day` has an exception.
-spec fn has_no_room(before: Meetings, after: Meetings, part: Part, day: Day, unit: Unit) -> Bool {
-  every to, now in after {
-    if is_near(day, unit, part, to) and not before.has(to) { now.exception is not none }
+// Whether an exception that was already stranded has to stay so. A cancellation does if each new
+// meeting near it has an exception, or is back on.
+spec fn Stranded.must_wait(
+  self,
+  before: Meetings,
+  after: Meetings,
+  part: Part,
+  ever_canceled: Set<Day>,
+) -> Bool {
+  @exception.change is not :canceled or every to, now in after {
+    if is_near(@day, @unit, part, to) and not before.has(to) {
+      now.exception is not none or is_back_on(before, after, part, ever_canceled, to)
+    }
   }
 }
 
-// Whether an exception that was already stranded has to stay so.
-spec fn Stranded.must_wait(self, before: Meetings, after: Meetings, part: Part) -> Bool {
-  @exception.change is not :canceled or has_no_room(before, after, part, @day, @unit)
+// The same, given the dates of the meetings that are back on.
+spec fn Stranded.is_kept_off(
+  self,
+  before: Meetings,
+  after: Meetings,
+  part: Part,
+  back_on: Set<Day>,
+) -> Bool {
+  @exception.change is not :canceled or every to, now in after {
+    if is_near(@day, @unit, part, to) and not before.has(to) {
+      now.exception is not none or back_on.has(to)
+    }
+  }
 }
 
 // Whether no earlier meeting's cancellation is waiting for the meeting on `to`.
@@ -234,14 +267,16 @@ pub spec fn is_retried(
   carried: Meetings,
   after: Meetings,
   part: Part,
+  back_on: Set<Day>,
   listed: [Stranded],
   left: [Stranded],
 ) -> Bool {
   (every each in left {
     any was in listed {
-      each == was.restated(after, part) and was.must_wait(before, after, part)
+      each == was.restated(after, part) and was.is_kept_off(before, after, part, back_on)
     }
   })
+    and (every to in back_on { after.get(to) == carried.get(to) })
     and (every each in listed {
       left.has(each.restated(after, part))
         or any to: Day { each.is_revived(before, after, part, to) }
@@ -258,16 +293,47 @@ pub proof fn retry_completes_carry(
   carried: Meetings,
   after: Meetings,
   part: Part,
+  ever_canceled: Set<Day>,
+  back_on: Set<Day>,
   listed: [Stranded],
   left: [Stranded],
   newly: [Stranded],
   stranded: [Stranded],
 ) {
-  require is_carried_over(before, carried, part, [], newly)
-  require is_retried(before, carried, after, part, listed, left)
+  require is_carried_over(before, carried, part, Set(), [], newly)
+  require every day: Day {
+    back_on.has(day) == is_back_on(before, carried, part, ever_canceled, day)
+  }
+
+  require is_retried(before, carried, after, part, back_on, listed, left)
   require only_gains_exceptions(carried, after)
   require every each: Stranded { stranded.has(each) == (left.has(each) or newly.has(each)) }
-  claim is_carried_over(before, after, part, listed, stranded)
+  claim is_carried_over(before, after, part, ever_canceled, listed, stranded)
+
+  gains_undo_nothing(before, carried, after, part)
+  prove every each: Stranded {
+    each.is_kept_off(before, after, part, back_on)
+      == each.must_wait(before, after, part, ever_canceled)
+  }
+}
+
+pub proof fn retry_spares_back_on(
+  before: Meetings,
+  carried: Meetings,
+  after: Meetings,
+  part: Part,
+  ever_canceled: Set<Day>,
+  newly: [Stranded],
+) {
+  require is_carried_over(before, carried, part, Set(), [], newly)
+  require only_gains_exceptions(carried, after)
+  require every day: Day {
+    if before.has(day) or is_back_on(before, carried, part, ever_canceled, day) {
+      after.get(day) == carried.get(day)
+    }
+  }
+
+  claim spares_back_on(before, after, part, ever_canceled)
 
   gains_undo_nothing(before, carried, after, part)
 }
@@ -289,11 +355,11 @@ pub proof fn retry_completes_extension(
     before.has(day) or (day >= part.first and now.exception is none)
   }
 
-  require is_retried(empty, added, after, part, listed, left)
+  require is_retried(empty, added, after, part, Set(), listed, left)
   require only_gains_exceptions(added, after) and ends_with_part(after, part)
   claim is_extended(before, after, Part { ..part, first: start }, listed, left)
 
-  carry_prevents_returns(before, after, part, listed, left)
+  carry_prevents_returns(before, after, part, Set(), listed, left)
   prove every each: Stranded {
     each.restated(after, part) == each.restated(after, Part { ..part, first: start })
   }
@@ -304,6 +370,10 @@ proof fn gains_undo_nothing(before: Meetings, so_far: Meetings, after: Meetings,
   require only_gains_exceptions(so_far, after)
   claim every from: Day, to: Day {
     if is_handed(before, so_far, part, from, to) { is_handed(before, after, part, from, to) }
+  }
+
+  claim every from: Day, to: Day {
+    is_rescheduled(before, so_far, part, from, to) == is_rescheduled(before, after, part, from, to)
   }
 
   claim every each: Stranded, to: Day {
@@ -320,10 +390,11 @@ pub proof fn carry_prevents_returns(
   before: Meetings,
   after: Meetings,
   part: Part,
+  ever_canceled: Set<Day>,
   listed: [Stranded],
   stranded: [Stranded],
 ) {
-  require is_carried_over(before, after, part, listed, stranded)
+  require is_carried_over(before, after, part, ever_canceled, listed, stranded)
   require ends_with_part(after, part)
   claim none_returns_unannounced(before, after, part, listed, stranded)
 

@@ -96,6 +96,7 @@ pub fn Model.after(self, request: Edit) -> Model {
   next
 }
 
+fn Model.days(self) -> List<Day> { @entries.map(entry => entry.day) }
 fn Model.has(self, day: Day) -> Bool { @entries.any(entry => entry.day == day) }
 
 fn Model.find(self, day: Day) -> Int {
@@ -114,7 +115,7 @@ fn Model.extended(self, last: Day) -> Model {
   if @cut_off_pattern is some(resumed) { next.patterns.push((@last + 1, resumed)) }
   (begins, pattern) = next.pattern_on(last)
   next.entries.append(entries_of(pattern, begins, last).filter(entry => entry.day > @last))
-  next.stranded = next.retry(self, @last + 1, pattern)
+  next.stranded = next.retry(self, @days(), @last + 1, pattern)
   for day in @last + 1..=last {
     if day <= @last_canceled { next.ever_canceled.add(day) }
   }
@@ -160,29 +161,37 @@ fn Model.replaced(self, scope: Scope, pattern: Pattern?) -> Model {
   for entry in @entries.filter(each => each.day >= start and each.exception is not none) {
     if next.entries.find_where(each => each.day == entry.day) is some(at) {
       next.entries[at].exception = entry.exception
-    } else if not next.place(entry, @entries) {
+    } else if not next.place(entry, @days()) {
       if entry.moved_to() is some(to) and to < protected_before { fail Refused {} }
       next.stranded.push(Loose { entry, reason: next.why_stranded(entry, start, pattern) })
     }
   }
 
   back_on = @entries.filter(each => @ever_canceled.has(each.day) and not each.is_canceled())
+  var spoken_for = @days()
   for entry in back_on.filter(each => not next.has(each.day)) {
     for added in next.entries.filter(each => not @has(each.day)) {
       if together(added.day, entry.day, added.is_monthly and entry.is_monthly) {
         next.ever_canceled.add(added.day)
+        spoken_for.push(added.day)
       }
     }
   }
 
-  still = next.retry(self, start, pattern)
+  still = next.retry(self, spoken_for, start, pattern)
   Model { ..next, stranded: (still + next.stranded).sorted_by(each => each.entry.day) }
 }
 
 // Tries what was stranded before an edit on the meetings that it added, and returns what's left.
-fn Model.retry(edit self, before: Model, start: Day, pattern: Pattern?) -> List<Loose> {
+fn Model.retry(
+  edit self,
+  before: Model,
+  spoken_for: [Day],
+  start: Day,
+  pattern: Pattern?,
+) -> List<Loose> {
   var still = before.stranded.filter(
-    each => not (each.entry.is_canceled() and @place(each.entry, before.entries))
+    each => not (each.entry.is_canceled() and @place(each.entry, spoken_for))
   )
   for edit each in still {
     if each.entry.is_canceled() and @why_stranded(each.entry, start, pattern) is :taken {
@@ -193,12 +202,12 @@ fn Model.retry(edit self, before: Model, start: Day, pattern: Pattern?) -> List<
   still
 }
 
-// Gives the entry's exception to a new meeting in its month or week, if there's one that's free.
-fn Model.place(edit self, loose: Entry, before: [Entry]) -> Bool {
+// Gives the entry's exception to a meeting in its month or week, if there's one that's free.
+fn Model.place(edit self, loose: Entry, spoken_for: [Day]) -> Bool {
   for edit entry in @entries {
     if entry.exception is none
         and together(entry.day, loose.day, entry.is_monthly and loose.is_monthly)
-        and not before.any(each => each.day == entry.day) {
+        and not spoken_for.has(entry.day) {
       entry.exception = loose.exception
       return true
     }

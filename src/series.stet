@@ -272,7 +272,7 @@ pub fn Series.apply(edit self, request: Edit) {
   // It goes to its meeting's counterpart and nowhere else, and is only stranded if that's missing
   // or taken.
   claim if succeeds and request is :change(_, _) and @parts.last() is some(part) {
-    is_carried_over(old @meetings, @meetings, part, old @stranded, @stranded)
+    is_carried_over(old @meetings, @meetings, part, old @ever_canceled, old @stranded, @stranded)
   }
 
   claim if succeeds and request is :end(_) {
@@ -565,7 +565,14 @@ fn Series.change(edit self, scope: Scope, pattern: Pattern) {
       and part.last == @span.end - 1
       and @resumes_with is none
       and (old self).begins(scope, pattern.rule.unit(), part.first)
-      and is_carried_over(old @meetings, @meetings, part, old @stranded, @stranded)
+      and is_carried_over(
+        old @meetings,
+        @meetings,
+        part,
+        old @ever_canceled,
+        old @stranded,
+        @stranded,
+      )
       and none_returns_unannounced(old @meetings, @meetings, part, old @stranded, @stranded)
       and carry.is_recorded(old @meetings, @meetings, part, old @ever_canceled, @ever_canceled)
   }
@@ -586,14 +593,17 @@ fn Series.change(edit self, scope: Scope, pattern: Pattern) {
   newly_stranded = carry.carry_over(@meetings_from(part.first), @meetings, edit after, part)
   @protect_earlier(scope, newly_stranded)
   spec carried = after
-  left = carry.retry_cancellations(@stranded, @meetings, edit after, part)
+  back_on = carry.find_back_on(@ever_canceled, @meetings, after, part)
+  left = carry.retry_cancellations(@stranded, @meetings, edit after, part, back_on)
   stranded = carry.merge(left, newly_stranded)
   proof carry.retry_completes_carry(
-    @meetings, carried, after, part, @stranded, left, newly_stranded, stranded,
+    @meetings, carried, after, part, @ever_canceled, back_on, @stranded, left, newly_stranded,
+    stranded,
   )
-  proof carry.carry_prevents_returns(@meetings, after, part, @stranded, stranded)
+  proof carry.retry_spares_back_on(@meetings, carried, after, part, @ever_canceled, newly_stranded)
+  proof carry.carry_prevents_returns(@meetings, after, part, @ever_canceled, @stranded, stranded)
   @stranded = stranded
-  carry.record_canceled(edit @ever_canceled, @meetings, after, part)
+  carry.record_canceled(edit @ever_canceled, back_on, after)
 
   proof names_survive_change(@meetings, @parts, after, part)
   proof order_survives_change(@parts, @span, part)
@@ -784,7 +794,7 @@ fn run_on(
 
   // All of the rest's meetings are new, so there are no old ones to keep cancellations off.
   old_ones: Meetings = Map()
-  left = carry.retry_cancellations(stranded, old_ones, edit meetings, rest)
+  left = carry.retry_cancellations(stranded, old_ones, edit meetings, rest, back_on: Set())
   prove every day, _ in meetings { day < start or day >= first }
   proof carry.retry_completes_extension(
     old meetings,

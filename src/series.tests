@@ -158,6 +158,39 @@ test "exceptions in a month with two patterns agree with the plain model" {
   }
 }
 
+// Generated edits seldom leave a month with both a stranded exception and a meeting that's back on.
+test "a month with a restored meeting and an older exception agrees with the plain model" {
+  rhythms: List<Rhythm> = [
+    Rhythm { rule: :weekly(:thursday), interval: 2 },
+    Rhythm { rule: :nth_weekday(2, :tuesday), interval: 1 },
+    Rhythm { rule: :nth_weekday(3, :thursday), interval: 1 },
+    Rhythm { rule: :nth_weekday(5, :friday), interval: 1 },
+    Rhythm { rule: :last_weekday(:thursday), interval: 1 },
+  ]
+
+  march = 20_878  // This is Monday 1 March 2027.
+  part = Part { pattern: rhythms[1].pattern(), first: march, last: march + 30 }
+  month = days.date(march).year_month()
+  series = Series.new(part, grid.load(month, month))
+  older: Step = each(:cancel(0), :move(0, 2))
+  for first in rhythms {
+    for second in rhythms {
+      for third in rhythms {
+        expect_model_agrees(series, [
+          older,
+          :change_all(first),
+          :cancel(1),
+          :change_all(second),
+          :restore(0),
+          :change_all(third),
+          :change_later(0, first),
+          :change_all(second),
+        ])
+      }
+    }
+  }
+}
+
 fn after_steps(rhythm: Rhythm, offset: u8, steps: [Step]) -> Series {
   var series = new_series(rhythm, offset)
   for step in steps {
