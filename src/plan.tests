@@ -448,9 +448,9 @@ test "a move to a closed day is listed after what edits stranded from the same d
 
   expect section("Meetings", lines) == ["2027-03-09 Tue", "2027-04-13 Tue", "2027-05-11 Tue"]
   expect section("Stranded", lines) == [
-    "move 2027-04-13 to 2027-04-20: the new pattern had no meeting that month",
+    "move 2027-04-13 to 2027-04-20: its meeting came back without it",
     "move 2027-04-13 to 2027-04-14: that day is closed",
-    "move 2027-05-11 to 2027-05-12: the new pattern had no meeting that month",
+    "move 2027-05-11 to 2027-05-12: its meeting came back without it",
   ]
 }
 
@@ -782,7 +782,7 @@ test "an extension puts a stranded cancellation back in effect, but not a strand
   moved = [short, "move 2027-05-11 to 2027-05-12", to_last_thursday, "extend until 2027-06-30"]
   expect section("Meetings", moved) == ["2027-05-27 Thu", "2027-06-24 Thu"]
   expect section("Stranded", moved)
-    == ["move 2027-05-11 to 2027-05-12: the new pattern had no meeting that month"]
+    == ["move 2027-05-11 to 2027-05-12: its meeting came back without it"]
 }
 
 const end_in_april = "cancel 2027-04-13 and later"
@@ -820,7 +820,7 @@ test "a meeting that was canceled by itself stays so through an early end and an
     == ["2027-03-09 Tue", "2027-04-13 Tue  BACK ON after being canceled"]
   expect section("Canceled", lines) == ["2027-05-11 Tue"]
   expect section("Stranded", lines)
-    == ["move 2027-04-13 to 2027-04-14: the series was ended before it"]
+    == ["move 2027-04-13 to 2027-04-14: its meeting came back without it"]
 }
 
 test "a returning meeting is announced even on a date that the series never reached" {
@@ -1001,4 +1001,101 @@ test "a cancellation that's in effect still carries over to a meeting that's bac
   ]
 
   expect section("Canceled", lines) == ["2027-03-05 Fri  carried over from 2027-03-25"]
+}
+
+test "a stranded move doesn't say that its meeting is missing once an extension adds it" {
+  plan = """
+    from 2027-04-01 until 2027-05-15 every month on the second Tuesday
+    move 2027-05-11 to 2027-05-13
+    change all to every month on the last Thursday
+    extend until 2027-05-31
+    """
+
+  expect report.write(run(plan)) == """
+    Series:
+      from 2027-04-01 until 2027-05-31 every month on the last Thursday
+
+    Meetings:
+      2027-04-29 Thu
+      2027-05-27 Thu
+
+    Canceled: none
+
+    Stranded:
+      move 2027-05-11 to 2027-05-13: its meeting came back without it
+
+    """
+}
+
+test "only the moves whose meetings have come back say so" {
+  plan = """
+    from 2027-01-01 until 2027-05-31 every month on the second Tuesday
+    move 2027-02-09 to 2027-02-11
+    change all to every 2 months on the second Tuesday
+    change all to every month on the second Tuesday
+    move 2027-04-13 to 2027-04-15
+    move 2027-05-11 to 2027-05-13
+    cancel 2027-04-13 and later
+    extend until 2027-05-10
+    """
+
+  expect report.write(run(plan)) == """
+    Series:
+      from 2027-01-01 until 2027-05-10 every month on the second Tuesday
+
+    Meetings:
+      2027-01-12 Tue
+      2027-02-09 Tue
+      2027-03-09 Tue
+      2027-04-13 Tue  BACK ON after being canceled
+
+    Canceled:
+      all meetings with usual dates from 2027-05-11 on
+
+    Stranded:
+      move 2027-02-09 to 2027-02-11: its meeting came back without it
+      move 2027-04-13 to 2027-04-15: its meeting came back without it
+      move 2027-05-11 to 2027-05-13: the series was ended before it
+
+    """
+}
+
+test "a move's meeting comes back in its week, and the reason then stays" {
+  lines: List<Str> = [
+    "from 2027-03-01 until 2027-03-14 every week on Monday",
+    "move 2027-03-08 to 2027-03-09",
+    "change all to every 2 weeks on Monday",
+    "change all to every week on Friday",
+  ]
+
+  came_back: List<Text> = ["move 2027-03-08 to 2027-03-09: its meeting came back without it"]
+  expect section("Stranded", lines) == came_back
+  expect section("Stranded", lines + ["change all to every 2 weeks on Monday"]) == came_back
+}
+
+test "a move whose counterpart belonged to another meeting keeps that reason" {
+  lines = [
+    "from 2027-03-01 until 2027-03-31 every week on Monday",
+    "change 2027-03-08 and later to every month on the last Thursday",
+    "move 2027-03-25 to 2027-03-26",
+    "change all to every month on the first Monday",
+    to_last_thursday,
+  ]
+
+  expect section("Stranded", lines)
+    == ["move 2027-03-25 to 2027-03-26: its counterpart belonged to another meeting"]
+}
+
+test "a meeting that was already there hasn't come back" {
+  // 27 May arrives as a weekly meeting, in another week, and then stays on as May's monthly one.
+  lines = [
+    spring,
+    "move 2027-05-11 to 2027-05-13",
+    to_fifth_tuesday,
+    "change all to every 4 weeks on Thursday",
+    to_last_thursday,
+  ]
+
+  expect section("Stranded", lines)
+    == ["move 2027-05-11 to 2027-05-13: the new pattern had no meeting that month"]
 }
