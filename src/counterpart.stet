@@ -101,8 +101,27 @@ pub spec fn spares_back_on(
   }
 }
 
-// An extension keeps the first two of those rules, with the days that it adds as the new part. It
-// gives no meeting a new date, so it doesn't matter which are back on.
+// A reader takes the stranded list at its word. So nothing in it, whether a move or a cancellation,
+// may say that it has no meeting if the edit has added its counterpart.
+pub spec fn none_is_called_missing(
+  before: Meetings,
+  after: Meetings,
+  part: Part,
+  stranded: [Stranded],
+) -> Bool {
+  opaque
+
+  every each in stranded {
+    every to, _ in after {
+      if not before.has(to) and is_near(each.day, each.unit, part, to) {
+        each.reason is not :no_counterpart(_) | :series_ended
+      }
+    }
+  }
+}
+
+// An extension keeps those rules, with the days that it adds as the new part. It gives no meeting a
+// new date, so it doesn't matter which are back on.
 pub spec fn is_extended(
   before: Meetings,
   after: Meetings,
@@ -112,6 +131,7 @@ pub spec fn is_extended(
 ) -> Bool {
   is_carried_over(before, after, part, Set(), listed, stranded)
     and none_returns_unannounced(before, after, part, listed, stranded)
+    and none_is_called_missing(before, after, part, stranded)
 }
 
 // The period in which a meeting that repeated by `unit` looks for its counterpart in the new part.
@@ -360,6 +380,7 @@ pub proof fn retry_completes_extension(
   claim is_extended(before, after, Part { ..part, first: start }, listed, left)
 
   carry_prevents_returns(before, after, part, Set(), listed, left)
+  carry_updates_reasons(before, after, part, Set(), listed, left)
   prove every each: Stranded {
     each.restated(after, part) == each.restated(after, Part { ..part, first: start })
   }
@@ -399,6 +420,18 @@ pub proof fn carry_prevents_returns(
   claim none_returns_unannounced(before, after, part, listed, stranded)
 
   has_one_counterpart(after, part)
+}
+
+pub proof fn carry_updates_reasons(
+  before: Meetings,
+  after: Meetings,
+  part: Part,
+  ever_canceled: Set<Day>,
+  listed: [Stranded],
+  stranded: [Stranded],
+) {
+  require is_carried_over(before, after, part, ever_canceled, listed, stranded)
+  claim none_is_called_missing(before, after, part, stranded)
 }
 
 // Whether the part names every meeting from its first day on.

@@ -290,6 +290,11 @@ pub fn Series.apply(edit self, request: Edit) {
     none_returns_unannounced(old @meetings, @meetings, part, old @stranded, @stranded)
   }
 
+  // **Once an edit adds an exception's counterpart, the list no longer says that it's missing.**
+  claim if succeeds and request is :change(_, _) and @parts.last() is some(part) {
+    carry.none_is_called_missing(old @meetings, @meetings, part, @stranded)
+  }
+
   // An extension treats what's stranded as a change does, for the days that it adds.
   claim if request is :extend(_) { @revives_since(old self) }
 
@@ -579,6 +584,7 @@ fn Series.change(edit self, scope: Scope, pattern: Pattern) {
 
   claim if succeeds and @parts.last() is some(part) {
     carry.spares_back_on(old @meetings, @meetings, part, old @ever_canceled)
+      and carry.none_is_called_missing(old @meetings, @meetings, part, @stranded)
   }
 
   claim keeps_earlier(old @meetings, @meetings, scope)
@@ -602,6 +608,7 @@ fn Series.change(edit self, scope: Scope, pattern: Pattern) {
   )
   proof carry.retry_spares_back_on(@meetings, carried, after, part, @ever_canceled, newly_stranded)
   proof carry.carry_prevents_returns(@meetings, after, part, @ever_canceled, @stranded, stranded)
+  proof carry.carry_updates_reasons(@meetings, after, part, @ever_canceled, @stranded, stranded)
   @stranded = stranded
   carry.record_canceled(edit @ever_canceled, back_on, after)
 
