@@ -54,7 +54,7 @@ An edit names a meeting by its *usual date*, the one that its pattern gives it a
 
 Patterns look like `every week on Tuesday`, `every 2 weeks on Friday`, `every month on the second Tuesday` (first to fifth, or last), `every 3 months on day 31` and `every month on the last day`. A month that lacks the day is skipped.
 
-When a pattern changes, each exception goes to its meeting's *counterpart*. That's the meeting on the same date, if there still is one. Otherwise it's the new meeting in the same month, or in the same week (Monday to Sunday) if either pattern is weekly. A moved meeting keeps the date that it was moved to. An exception with no counterpart is stranded, and has no effect. If a date that was once canceled has its meeting again, it's marked `BACK ON`, and the mark follows that meeting when a change gives it a new date. No stranded cancellation takes effect on that date. NOTES.md has the finer points.
+When a pattern changes, each exception goes to its meeting's *counterpart*. That's the meeting on the same date, if there still is one. Otherwise it's the new meeting in the same month, or in the same week (Monday to Sunday) if either pattern is weekly. A moved meeting keeps the date that it was moved to. An exception with no counterpart is stranded, and has no effect. If a later change or extension adds a stranded move's counterpart, the move stays stranded, and a reason that said that the meeting was missing becomes `its meeting came back without it`. If a date that was once canceled has its meeting again, it's marked `BACK ON`, and the mark follows that meeting when a change gives it a new date. No stranded cancellation takes effect on that date. NOTES.md has the finer points.
 
 `extend until DATE` lets the series' last part run on to that day, with its own pattern and the rhythm of its interval. Meetings are added from the day after the old last day, and only edits below the line can name them. The present last day changes nothing, and an earlier date is a mistake. If an added meeting is a stranded cancellation's counterpart, it's canceled. Otherwise, if `cancel DATE and later` had cut it off, it's marked `BACK ON`.
 
@@ -101,6 +101,7 @@ A *part* is a stretch of the series with one pattern, and has a line under Serie
 - A meeting that keeps its date keeps its exception. Any other exception goes to its meeting's counterpart, of which there's at most one, or is stranded.
 - A change strands an exception only if its counterpart is missing, was already a meeting, or went to an earlier meeting's exception, and it records the right reason. An early end strands just the exceptions that it cuts off.
 - A stranded cancellation takes effect again when a change or an extension adds its counterpart, unless an exception that was in effect goes there, or it's the new date of a meeting marked `BACK ON`. If several could, the earliest meeting's does. If the counterpart belongs to another meeting, the cancellation's reason says so. Nothing else leaves the stranded list.
+- When a change or an extension adds a stranded exception's counterpart, its reason no longer says that there was no meeting or that the series was ended. A move stays stranded, and then says that its meeting came back. No other reason of a move is ever replaced.
 - A change never lets a stranded cancellation cancel a meeting that's marked `BACK ON`. Only one that was in effect on another meeting can be carried over to it.
 - A canceled date that still has a meeting after an edit is still canceled, unless the edit is a restore. If it loses its date, then its counterpart is canceled or the cancellation is in the stranded list. That's for meetings canceled one at a time.
 - After an early end, no meeting has a usual date from the end on, until an extension. If one is then held, it's marked `BACK ON` whenever its usual date is in the week of a meeting that was cut off, or in the month of a monthly one.

@@ -11,7 +11,8 @@ pub type Reason =
   | no_counterpart(Unit)  // The new pattern has no meeting in the same week or month.
   | taken                 // It has one, but that's the counterpart of another meeting.
   | series_ended
-  | closed  // It moves its meeting to a closed day. No edit gives this reason.
+  | came_back  // It's a move whose meeting was missing, until a later edit added its counterpart.
+  | closed     // It moves its meeting to a closed day. No edit gives this reason.
 
 // An exception that's no longer in effect, with the day and unit of the last meeting that had it.
 pub data Stranded { exception: Exception, day: Day, unit: Unit, reason: Reason }
@@ -188,8 +189,8 @@ pub fn merge(listed: [Stranded], newly: [Stranded]) -> List<Stranded> {
 
 // Gives the cancellations that earlier edits stranded another try, so that a month or a week that
 // was canceled stays so when it has a meeting again. None of them may take the dates in `back_on`.
-// Returns all that's still stranded.
-pub fn retry_cancellations(
+// Returns all that's still stranded, with the reasons brought up to date.
+pub fn retry_stranded(
   stranded: [Stranded],
   before: Meetings,
   edit after: Meetings,
@@ -221,12 +222,13 @@ pub fn retry_cancellations(
 
     invariant every other in left {
       any was in stranded {
-        other == was.restated(old after, part) and was.is_kept_off(before, after, part, back_on)
+        other == was.restated(before, old after, part)
+          and was.is_kept_off(before, after, part, back_on)
       }
     }
 
     invariant every i in 0..at {
-      left.has(stranded[i].restated(old after, part))
+      left.has(stranded[i].restated(before, old after, part))
         or any to: Day { stranded[i].is_revived(before, after, part, to) }
     }
 
@@ -263,7 +265,7 @@ fn retry(
   }
 
   claim if result is some(still) {
-    identical(after, old after) and still == stranded.restated(after, part)
+    identical(after, old after) and still == stranded.restated(before, after, part)
   } else {
     any to: Day {
       stranded.is_revived(before, after, part, to)
@@ -274,8 +276,14 @@ fn retry(
   }
 
   Stranded { exception, day, unit, .. } = stranded
-  if exception.change is not :canceled { return stranded }
   to = find_counterpart(after, part, day, unit) else return stranded
+
+  // A move stays stranded, for a person to decide, who has to know that there's a meeting to move.
+  if exception.change is :moved_to(_) {
+    has_come_back = stranded.reason is :no_counterpart(_) | :series_ended and not before.has(to)
+    return if has_come_back { Stranded { ..stranded, reason: :came_back } } else { stranded }
+  }
+
   if not before.has(to) and not back_on.has(to) and attach(edit after, to, exception) {
     return none
   }

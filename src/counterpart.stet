@@ -39,13 +39,14 @@ pub spec fn is_carried_over(
   // Nothing is stranded that could have been carried over.
   none_is_left_out = every each in stranded {
     each.is_justified(before, after, part) or any was in listed {
-      each == was.restated(after, part) and was.must_wait(before, after, part, ever_canceled)
+      each == was.restated(before, after, part)
+        and was.must_wait(before, after, part, ever_canceled)
     }
   }
 
   // Nothing leaves the list, unless it's a cancellation that takes effect again.
   none_is_dropped = every each in listed {
-    stranded.has(each.restated(after, part))
+    stranded.has(each.restated(before, after, part))
       or any to: Day { each.is_revived(before, after, part, to) }
   }
 
@@ -272,16 +273,20 @@ spec fn Stranded.is_first_for(self, listed: [Stranded], part: Part, to: Day) -> 
 }
 
 // How one that stays stranded is listed. A cancellation has to say if it now has a counterpart.
-spec fn Stranded.restated(self, after: Meetings, part: Part) -> Stranded {
+// A move that said that its meeting was missing has to say if a counterpart has been added.
+spec fn Stranded.restated(self, before: Meetings, after: Meetings, part: Part) -> Stranded {
   has_counterpart = any to, _ in after { is_near(@day, @unit, part, to) }
+  gains_counterpart = any to, _ in after { is_near(@day, @unit, part, to) and not before.has(to) }
   if @exception.change is :canceled and has_counterpart {
     Stranded { ..self, reason: :taken }
+  } else if @reason is :no_counterpart(_) | :series_ended and gains_counterpart {
+    Stranded { ..self, reason: :came_back }
   } else {
     self
   }
 }
 
-// What the second try for stranded cancellations does to `carried`, the meetings of the first.
+// What the second try for stranded exceptions does to `carried`, the meetings of the first.
 pub spec fn is_retried(
   before: Meetings,
   carried: Meetings,
@@ -293,12 +298,12 @@ pub spec fn is_retried(
 ) -> Bool {
   (every each in left {
     any was in listed {
-      each == was.restated(after, part) and was.is_kept_off(before, after, part, back_on)
+      each == was.restated(before, after, part) and was.is_kept_off(before, after, part, back_on)
     }
   })
     and (every to in back_on { after.get(to) == carried.get(to) })
     and (every each in listed {
-      left.has(each.restated(after, part))
+      left.has(each.restated(before, after, part))
         or any to: Day { each.is_revived(before, after, part, to) }
     })
     and every to: Day {
@@ -382,7 +387,12 @@ pub proof fn retry_completes_extension(
   carry_prevents_returns(before, after, part, Set(), listed, left)
   carry_updates_reasons(before, after, part, Set(), listed, left)
   prove every each: Stranded {
-    each.restated(after, part) == each.restated(after, Part { ..part, first: start })
+    each.restated(empty, after, part) == each.restated(before, after, part)
+  }
+
+  prove every each: Stranded {
+    each.restated(before, after, part)
+      == each.restated(before, after, Part { ..part, first: start })
   }
 }
 
@@ -401,7 +411,10 @@ proof fn gains_undo_nothing(before: Meetings, so_far: Meetings, after: Meetings,
     if each.is_revived(before, so_far, part, to) { each.is_revived(before, after, part, to) }
   }
 
-  claim every each: Stranded { each.restated(so_far, part) == each.restated(after, part) }
+  claim every each: Stranded {
+    each.restated(before, so_far, part) == each.restated(before, after, part)
+  }
+
   claim every each: Stranded {
     if each.is_justified(before, so_far, part) { each.is_justified(before, after, part) }
   }

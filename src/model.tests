@@ -197,6 +197,13 @@ fn Model.retry(
     if each.entry.is_canceled() and @why_stranded(each.entry, start, pattern) is :taken {
       each.reason = :taken
     }
+
+    if each.entry.is_canceled() or each.reason is :taken { continue }
+    for added in @entries.filter(entry => not before.has(entry.day)) {
+      if together(added.day, each.entry.day, added.is_monthly and each.entry.is_monthly) {
+        each.reason = :came_back
+      }
+    }
   }
 
   still
@@ -328,6 +335,7 @@ fn Loose.line(self) -> Text {
     :no_counterpart(:month) => ": the new pattern had no meeting that month"
     :taken => ": its counterpart belonged to another meeting"
     :series_ended => ": the series was ended before it"
+    :came_back => ": its meeting came back without it"
     :closed => ": that day is closed"
   }
 }

@@ -182,6 +182,7 @@ fn stranded_line(stranded: Stranded) -> Text {
     :no_counterpart(unit) => "the new pattern had no meeting that {unit.name}"
     :taken => "its counterpart belonged to another meeting"
     :series_ended => "the series was ended before it"
+    :came_back => "its meeting came back without it"
     :closed => "that day is closed"
   }
 

@@ -600,7 +600,7 @@ fn Series.change(edit self, scope: Scope, pattern: Pattern) {
   @protect_earlier(scope, newly_stranded)
   spec carried = after
   back_on = carry.find_back_on(@ever_canceled, @meetings, after, part)
-  left = carry.retry_cancellations(@stranded, @meetings, edit after, part, back_on)
+  left = carry.retry_stranded(@stranded, @meetings, edit after, part, back_on)
   stranded = carry.merge(left, newly_stranded)
   proof carry.retry_completes_carry(
     @meetings, carried, after, part, @ever_canceled, back_on, @stranded, left, newly_stranded,
@@ -801,7 +801,7 @@ fn run_on(
 
   // All of the rest's meetings are new, so there are no old ones to keep cancellations off.
   old_ones: Meetings = Map()
-  left = carry.retry_cancellations(stranded, old_ones, edit meetings, rest, back_on: Set())
+  left = carry.retry_stranded(stranded, old_ones, edit meetings, rest, back_on: Set())
   prove every day, _ in meetings { day < start or day >= first }
   proof carry.retry_completes_extension(
     old meetings,
