@@ -918,6 +918,9 @@ test "the latest change or early end decides the pattern of an extension" {
 
   expect section("Series", ended + ["cancel 2027-03-09 and later", extend])
     == ["from 2027-01-01 until 2027-04-30 every month on the second Tuesday"]
+  unchanged = "change 2027-03-09 and later to every month on the second Tuesday"
+  expect section("Series", ended + [unchanged, extend]).last()
+    == "from 2027-03-01 until 2027-04-30 every month on the second Tuesday"
   expect section("Series", ended + ["split at 2027-03-09", extend]).last()
     == "from 2027-04-01 until 2027-04-30 every month on the last Thursday"
 }

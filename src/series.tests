@@ -210,7 +210,10 @@ test "changing later meetings to the pattern that they have changes no date" (
   for day in part.days(before.grids) {
     var series = copy before
     series.apply(:change(:from(day), part.pattern))
-    expect Model { ..as_model(series), patterns: [] } == Model { ..as_model(before), patterns: [] }
+
+    // Like any change, it also decides the pattern of the next extension.
+    expect Model { ..as_model(series), patterns: [] }
+      == Model { ..as_model(before), patterns: [], cut_off_pattern: none }
   }
 }
 
