@@ -384,16 +384,21 @@ pub proof fn retry_completes_extension(
   require only_gains_exceptions(added, after) and ends_with_part(after, part)
   claim is_extended(before, after, Part { ..part, first: start }, listed, left)
 
-  carry_prevents_returns(before, after, part, Set(), listed, left)
-  carry_updates_reasons(before, after, part, Set(), listed, left)
-  prove every each: Stranded {
-    each.restated(empty, after, part) == each.restated(before, after, part)
+  spec extension = Part { ..part, first: start }
+  prove every day: Day, unit: Unit, to: Day {
+    if after.has(to) {
+      is_near(day, unit, part, to) == is_near(day, unit, extension, to)
+    }
   }
 
   prove every each: Stranded {
-    each.restated(before, after, part)
-      == each.restated(before, after, Part { ..part, first: start })
+    each.restated(empty, after, part) == each.restated(before, after, extension)
   }
+
+  prove is_carried_over(before, after, extension, Set(), listed, left)
+  prove is_carried_over(before, after, part, Set(), listed, left)
+  carry_prevents_returns(before, after, part, Set(), listed, left)
+  carry_updates_reasons(before, after, extension, Set(), listed, left)
 }
 
 // Attaching more exceptions leaves the reasons for the earlier decisions as they were.
