@@ -130,4 +130,4 @@ Nothing is proved of the Python. Each of its grids is checked on every run, and 
 - Just when a change or an early end is refused for a meeting that was moved ahead. It's proved that one which would strand that meeting is refused, and that any refusal needs such a move, a date with no meeting, or a series with no part left.
 - That the program always finishes, without a panic. The proofs are about runs that end normally.
 
-After each of many generated edits, the series and its report are compared with a plain model that walks the calendar day by day. So is each case of a small month with two patterns, where exceptions compete for one counterpart, and of one with a restored meeting and an older exception. The model is also given generated closed days, and each closed range of up to eight days either side of a meeting. Scripts run a weekly series of 10,000 years with 520,000 exceptions, with 100,000 `close` lines, with every day closed, and as 104,000 extensions. Each takes a few seconds.
+After each of many generated edits, the series and its report are compared with a plain model that walks the calendar day by day. So is each case of a small month with two patterns, where exceptions compete for one counterpart, and of one with a restored meeting and an older exception. The model is also given generated closed days, and each closed range of up to eight days either side of a meeting. Scripts run a weekly series of 10,000 years with 520,000 exceptions, with 100,000 `close` lines, with every day closed, as 104,000 extensions, and brought back after an early end that stranded 520,000 moves. Each takes a few seconds.

@@ -5,6 +5,8 @@ import ./days { Day, Unit }
 import ./meeting { Exception, Meeting }
 import ./pattern { Part }
 
+const longest_month = 31
+
 pub type Meetings = Map<Day, Meeting>
 
 pub type Reason =
@@ -385,6 +387,10 @@ fn find_counterpart(after: Meetings, part: Part, day: Day, old_unit: Unit) -> Da
   }
 
   proof has_one_counterpart(after, part)
+
+  // Each extension asks about all that's stranded, and most of it is nowhere near the days it adds.
+  if day <= part.first - longest_month or day >= part.last + longest_month { return none }
+
   period = shared_unit(old_unit, part).around(day)
   for number in period.start..period.end {
     nearby = Day.of(number) else continue  // The calendar's first and last weeks aren't whole.

@@ -27,3 +27,20 @@ END
 
 test "$(grep -c 'BACK ON' out)" = 521774
 grep -q '^Canceled: none' out
+
+# The whole series is cut off with a move on almost every meeting, and then resumed in steps.
+python3 - > plan <<'END'
+from datetime import date, timedelta
+
+print("from 0000-01-01 until 9999-12-31 every week on Tuesday")
+for week in range(520_000):
+    day = date(1, 1, 2) + timedelta(weeks=week)
+    print(f"move {day} to {day + timedelta(days=1)}")
+print("cancel 0000-01-04 and later")
+for year in range(99, 10_000, 100):
+    print(f"extend until {year:04}-12-31")
+END
+
+"$PROGRAM" plan > out
+test "$(grep -c 'BACK ON' out)" = 521775
+test "$(grep -c 'its meeting came back without it' out)" = 520000
