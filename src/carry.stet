@@ -217,10 +217,6 @@ pub fn retry_stranded(
   var left = List<Stranded>()
   for at, each in stranded {
     invariant only_gains_exceptions(old after, after) and after.keys() == (old after).keys()
-    invariant are_by_day(left)
-    invariant every other in left {
-      every i in at..stranded.size { other.day <= stranded[i].day }
-    }
 
     invariant every other in left {
       any was in stranded {
@@ -235,7 +231,6 @@ pub fn retry_stranded(
     }
 
     invariant every i in 0..at { stranded[i].is_kept_off(before, after, part, back_on) }
-    invariant every to in back_on { after.get(to) == (old after).get(to) }
     invariant every to: Day {
       after.get(to) == (old after).get(to) or any i in 0..at {
         stranded[i].is_revived(before, after, part, to)

@@ -162,8 +162,6 @@ pub proof fn may_start_on(first: Day) {
     }
   } by {
     days.place_in_month(date(named).year_month(), first)
-    days.place_in_month(date(named).year_month(), part.first)
     days.place_in_month(date(named).year_month(), named)
-    days.place_in_month(date(named).year_month(), day)
   }
 }

@@ -802,7 +802,6 @@ fn run_on(
   // All of the rest's meetings are new, so there are no old ones to keep cancellations off.
   old_ones: Meetings = Map()
   left = carry.retry_stranded(stranded, old_ones, edit meetings, rest, back_on: Set())
-  prove every day, _ in meetings { day < start or day >= first }
   proof carry.retry_completes_extension(
     old meetings,
     old_ones,
