@@ -217,7 +217,6 @@ pub fn retry_stranded(
   var left = List<Stranded>()
   for at, each in stranded {
     invariant only_gains_exceptions(old after, after) and after.keys() == (old after).keys()
-
     invariant every other in left {
       any was in stranded {
         other == was.restated(before, old after, part)
@@ -352,10 +351,8 @@ fn attach_nearby(
       == times_attached(old after, each) + Int(result is none and each == exception)
   }
 
-  claim if result is not none {
-    every to, now in after {
-      if is_near(day, old_unit, part, to) and not before.has(to) { now.exception is not none }
-    }
+  claim every to, now in after {
+    if is_near(day, old_unit, part, to) and not before.has(to) { now.exception is not none }
   }
 
   claim if result is some(reason) {
