@@ -1,8 +1,5 @@
 # Notes
 
-## Open questions
-- **Should a stranded move's reason change when its counterpart is a meeting that was already there?** It doesn't, since the rule is for a counterpart that an edit adds. Move the second Tuesday, 11 May, and change to the fifth Tuesday, to every 4 weeks on Thursday and then to the last Thursday. The weekly pattern adds 27 May, in another week, and the last change keeps it. The move still says that there was no meeting that month. The alternative is the reason that a cancellation gets there, that its counterpart belonged to another meeting.
-
 ## Rules that must always hold
 1. An edit to later meetings never changes an earlier one.
 2. A canceled meeting never comes back unannounced.
@@ -30,7 +27,7 @@
 - An interval such as "every 2 weeks" is counted from the week or month that its part starts in, even if that one's meeting would fall before the start. A change to later meetings counts from the named meeting's week or month, and a change to all from the series' first date.
 - A change to later meetings replaces every later part, and a change to all leaves one part. No edit gives a meeting a usual date outside the series' dates, so a counterpart that would fall there is missing.
 - A meeting whose date survives a change never takes another meeting's exception. If two exceptions have the same new counterpart, the earlier meeting's gets it, and the other is stranded.
-- A stranded exception's reason is the one from the edit that stranded it. But if a later change or extension gives a stranded cancellation a counterpart that belongs to another meeting, its reason changes to say so. And if one adds the counterpart of a stranded move that had no meeting that week or month, or whose series was ended, the reason becomes `its meeting came back without it`. That's so even if the meeting is canceled or has another move, and the reason stays if the meeting goes again. Only the new pattern's meetings, or those that the extension adds, count as counterparts, and not earlier ones in the same month or week.
+- A stranded exception's reason is the one from the edit that stranded it. But if a later change or extension gives a stranded cancellation a counterpart that belongs to another meeting, its reason changes to say so. And if one adds the counterpart of a stranded move that had no meeting that week or month, or whose series was ended, the reason becomes `its meeting came back without it`. That's so even if the meeting is canceled or has another move, and the reason stays if the meeting goes again. Only the new pattern's meetings, or those that the extension adds, count as counterparts, and not earlier ones in the same month or week. A stranded move keeps its reason if its counterpart was already a meeting.
 - A stranded cancellation takes effect again if a later change or extension adds a meeting in its month or week, and no exception that was in effect goes there. If that's the new date of a meeting marked `BACK ON`, the cancellation stays listed, as its counterpart belongs to another meeting. An exception that's in effect still carries over to such a date. A stranded move stays stranded.
 - An extension puts a stranded cancellation back in effect even on a date that the series never had. In a series that ends on 15 May, canceling 11 May and changing to the last Thursday strands the cancellation. Extending then adds 27 May as canceled.
 - Canceling later meetings ends the series before the named meeting's week or month, but not before the previous meeting. Their exceptions are listed as stranded. Only an extension brings them back, and it counts from the last day that the early end left. Once none of the series' days is left, a change is refused, until an extension adds some.
