@@ -1099,6 +1099,180 @@ test "a meeting that was already there hasn't come back" {
     to_last_thursday,
   ]
 
-  expect section("Stranded", lines)
-    == ["move 2027-05-11 to 2027-05-13: the new pattern had no meeting that month"]
+  expect report.write(run(lines.join("\n"))) == """
+    Series:
+      from 2027-03-01 until 2027-05-31 every month on the last Thursday
+
+    Meetings:
+      2027-03-25 Thu
+      2027-04-29 Thu
+      2027-05-27 Thu
+
+    Canceled: none
+
+    Stranded:
+      move 2027-05-11 to 2027-05-13: the new pattern had no meeting that month
+
+    """
+}
+
+test "an interval counts from the week that the series starts in" {
+  plan = """
+    # The team's meetings
+    from 2027-01-01 until 2027-02-10 every 2 weeks on Tuesday
+
+    move 2027-01-26 to 2027-01-27
+    restore 2027-01-26
+    """
+
+  expect report.write(run(plan)) == """
+    Series:
+      from 2027-01-01 until 2027-02-10 every 2 weeks on Tuesday
+
+    Meetings:
+      2027-01-12 Tue
+      2027-01-26 Tue
+      2027-02-09 Tue
+
+    Canceled: none
+
+    Stranded: none
+
+    """
+}
+
+test "a month that lacks the day strands its exceptions, and only the cancellation returns" {
+  plan = """
+    from 2028-01-01 until 2028-04-30 every month on the first Monday
+    cancel 2028-02-07
+    move 2028-03-06 to 2028-03-08
+    move 2028-04-03 to 2028-04-04
+    change all to every month on day 31
+    change all to every month on the last day
+    """
+
+  expect report.write(run(plan)) == """
+    Series:
+      from 2028-01-01 until 2028-04-30 every month on the last day
+
+    Meetings:
+      2028-01-31 Mon
+      2028-03-08 Wed  moved from 2028-03-31; carried over from 2028-03-06
+      2028-04-30 Sun
+
+    Canceled:
+      2028-02-29 Tue  carried over from 2028-02-07
+
+    Stranded:
+      move 2028-04-03 to 2028-04-04: its meeting came back without it
+
+    """
+}
+
+test "a weekly meeting's exception finds a monthly counterpart only in its own week" {
+  plan = """
+    from 2028-02-21 until 2028-03-12 every week on Tuesday
+    cancel 2028-02-29
+    move 2028-03-07 to 2028-03-08
+    change all to every month on the first Friday
+    """
+
+  expect report.write(run(plan)) == """
+    Series:
+      from 2028-02-21 until 2028-03-12 every month on the first Friday
+
+    Meetings: none
+
+    Canceled:
+      2028-03-03 Fri  carried over from 2028-02-29
+
+    Stranded:
+      move 2028-03-07 to 2028-03-08: the new pattern had no meeting that week
+
+    """
+}
+
+test "a weekly meeting's move gets the counterpart before a later monthly one's cancellation" {
+  plan = """
+    from 2028-05-01 until 2028-05-31 every week on Monday
+    change 2028-05-08 and later to every month on the last Thursday
+    cancel 2028-05-25
+    move 2028-05-01 to 2028-05-02
+    change all to every month on the first Friday
+    """
+
+  expect report.write(run(plan)) == """
+    Series:
+      from 2028-05-01 until 2028-05-31 every month on the first Friday
+
+    Meetings:
+      2028-05-02 Tue  moved from 2028-05-05; carried over from 2028-05-01
+
+    Canceled: none
+
+    Stranded:
+      cancel 2028-05-25: its counterpart belonged to another meeting
+
+    """
+}
+
+test "an early end can't strand a meeting that was moved ahead of it" {
+  lines = [
+    "from 2028-04-01 until 2028-06-30 every month on the second Tuesday",
+    "move 2028-06-13 to 2028-04-20",
+    "cancel 2028-05-09 and later",
+  ]
+
+  expect refusal(lines)
+    == "this would strand the meeting of 2028-06-13, which was moved ahead to 2028-04-20"
+}
+
+test "canceling all strands the exceptions of every part" {
+  plan = """
+    from 2028-04-01 until 2028-06-30 every month on the second Tuesday
+    cancel 2028-04-11
+    move 2028-05-09 to 2028-05-10
+    change 2028-05-09 and later to every month on the last Thursday
+    cancel all
+    """
+
+  expect report.write(run(plan)) == """
+    Series: none
+
+    Meetings: none
+
+    Canceled:
+      all meetings with usual dates from 2028-04-01 on
+
+    Stranded:
+      cancel 2028-04-11: the series was ended before it
+      move 2028-05-09 to 2028-05-10 (carried over to 2028-05-25): the series was ended before it
+
+    """
+}
+
+test "an extension after an early end also revives what an earlier change stranded" {
+  plan = """
+    from 2028-04-01 until 2028-06-15 every month on the second Tuesday
+    cancel 2028-06-13
+    change all to every month on the last Thursday
+    cancel 2028-05-25 and later
+    extend until 2028-07-31
+    """
+
+  expect report.write(run(plan)) == """
+    Series:
+      from 2028-04-01 until 2028-07-31 every month on the last Thursday
+
+    Meetings:
+      2028-04-27 Thu
+      2028-05-25 Thu  BACK ON after being canceled
+      2028-07-27 Thu
+
+    Canceled:
+      2028-06-29 Thu  carried over from 2028-06-13
+
+    Stranded: none
+
+    """
 }
