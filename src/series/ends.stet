@@ -1,0 +1,198 @@
+// The edits that move the series' last day, which are early ends and extensions.
+part of series
+
+// Cancels meetings by ending the series before them, so that no later pattern can use their dates.
+// That takes the rest of the first one's week or month too, whichever its own pattern repeats by.
+fn Series.end(edit self, scope: Scope) {
+  claim if fails { identical(self, old self) and may_refuse(@meetings, scope) }
+  claim if succeeds { @is_cut_short() and (old self).ends(scope, @span.end) }
+  claim if succeeds { @is_all_canceled() == (scope is :all) }
+  claim if succeeds and scope is :from(named) { @follows_part_of(old self, named) }
+  claim if succeeds {
+    lists_the_rest(old @meetings, @span.end, old @stranded, @stranded)
+  }
+
+  claim @canceled_end >= old @canceled_end
+  claim @canceled_end == old @canceled_end
+    or any _, was in old @meetings { was.day >= @span.end and is_period_end(was, @canceled_end) }
+
+  claim every _, was in old @meetings {
+    every day: Day {
+      if was.day >= @span.end and shares_period(was, day) { day < @canceled_end }
+    }
+  }
+
+  claim keeps_earlier(old @meetings, @meetings, scope)
+  claim keeps_moved_ahead(old @meetings, @meetings, scope)
+  claim every each: Exception { @times_kept(each) == (old self).times_kept(each) }
+  claim stays_canceled(old @meetings, @meetings)
+
+  start = match scope {
+    :all => @span.start
+    :from(day) => @start_of(scope, @meeting_on(day).unit)
+  }
+
+  cut_off = @meetings_from(start)
+  newly_stranded = carry.strand_all(cut_off)
+  @protect_earlier(scope, newly_stranded)
+  @resumes_with = @pattern_cut_off(scope, start)
+  @stranded = carry.merge(@stranded, newly_stranded)
+
+  // These keep the proofs quick.
+  proof end_lists_the_rest(@meetings, cut_off, start, old @stranded, newly_stranded, @stranded)
+  proof names_survive_end(@meetings, @parts, @meetings_before(start), start)
+  proof order_survives_end(@parts, @span, start)
+  proof last_part_survives_end(@parts, @span, start)
+  proof pattern.may_start_on(start)
+  @meetings = @meetings_before(start)
+  @parts = parts_before(@parts, start)
+  @span.end = start
+  @canceled_end = end_of_periods(cut_off, at_least: @canceled_end)
+}
+
+// Returns the pattern of the scope's first meeting, if ending at `end` leaves none of its part.
+fn Series.pattern_cut_off(self, scope: Scope, end: Day) -> Pattern? {
+  proved require scope is not :from(_) or (scope is :from(named) and @meetings.has(named))
+  claim if scope is :from(named) {
+    every part in @parts {
+      if part.names(named) {
+        result == if part.first >= end { part.pattern } else { none }
+      }
+    }
+  } else {
+    result is none
+  }
+
+  :from(day) = scope else return none
+  part = @parts[@find_part(day)]
+  if part.first >= end { part.pattern } else { none }
+}
+
+// Returns where the meetings' weeks and months are all over, so that no later day could be a
+// counterpart of theirs. A monthly meeting's week counts too, as the pattern may become weekly.
+fn end_of_periods(meetings: [Meeting], at_least: Int) -> Int {
+  claim result >= at_least
+  claim result == at_least or any meeting in meetings { is_period_end(meeting, result) }
+  claim every meeting in meetings {
+    every day: Day {
+      if shares_period(meeting, day) { day < result }
+    }
+  }
+
+  var end = at_least
+  for meeting in meetings {
+    end = max(end, meeting.unit.around(meeting.day).end)
+    end = max(end, Unit.week.around(meeting.day).end)
+  }
+
+  end
+}
+
+// Lets the last part run on until `last`, or else resumes the one that an early end cut off.
+fn Series.extend(edit self, last: Day) {
+  claim if fails or last == old @span.end - 1 { identical(self, old self) }
+  claim (fails Refusal) == ((old self).is_all_canceled() or last < old @span.end - 1)
+  claim if succeeds and last >= old @span.end { @is_extension_of(old self, last) }
+  claim @furthest_end == max(old @furthest_end, @span.end)
+  claim @keeps_days_of(old self)
+  claim every day: Day { @leads_to(day) == (old self).leads_to(day) }
+  claim @revives_since(old self)
+  claim every each: Exception { @times_kept(each) == (old self).times_kept(each) }
+  claim if (old @stranded).is_empty() {
+    @stranded.is_empty()
+      and every day, now in @meetings { day < old @span.end or now.exception is none }
+  }
+
+  claim every day: Day {
+    @ever_canceled.has(day)
+      == ((old @ever_canceled).has(day)
+        or (day < @span.end and (old self).has_canceled(day))
+        or (@meetings.get(day) is some(now) and now.is_canceled()))
+  }
+
+  if @parts.is_empty() and @resumes_with is none { fail Refusal.all_canceled }
+  if last < @span.end - 1 { fail Refusal.runs_longer(@span.end - 1) }
+  if last == @span.end - 1 { return }
+
+  start: Day = @span.end
+  first_month = days.date(start).year_month()
+  grids = grid.load(first_month, days.date(last).year_month())
+  final = match @resumes_with.take() {
+    some(pattern) => Part { pattern, first: start, last }
+    none => Part { ..@parts.remove(@parts.size - 1), last }
+  }
+
+  @parts.push(final)
+  @stranded = run_on(edit @meetings, @stranded, final, start, grids)
+  for day in start..last + 1 {
+    invariant every other: Day {
+      @ever_canceled.has(other)
+        == ((old @ever_canceled).has(other)
+          or (start <= other < day
+            and (other < @canceled_end or @meetings.get(other)?.exception?.change == :canceled)))
+    }
+
+    if day < @canceled_end or (@meetings.get(day) is some(added) and added.is_canceled()) {
+      @ever_canceled.add(day)
+    }
+  }
+
+  grid.replace_from(edit @grids, first_month, grids)
+  @span.end = last + 1
+  @furthest_end = max(@furthest_end, @span.end)
+}
+
+// Adds the part's meetings from `start` on, and gives them the stranded cancellations of their
+// weeks or months. Returns all that's still stranded.
+fn run_on(
+  edit meetings: Meetings,
+  stranded: [Stranded],
+  part: Part,
+  start: Day,
+  grids: [Grid],
+) -> List<Stranded> {
+  proved require part.first <= start and every day, _ in meetings { day < start }
+  proved require are_in_order(grids) and has_months_of(grids, Part { ..part, first: start })
+  proved require carry.are_by_day(stranded)
+  claim every day: Day {
+    if day < start {
+      meetings.get(day) == (old meetings).get(day)
+    } else if meetings.get(day) is some(now) {
+      part.names(day) and now.day == day and now.unit == part.pattern.rule.unit()
+    } else {
+      not part.names(day)
+    }
+  }
+
+  claim if is_ascending((old meetings).keys()) { is_ascending(meetings.keys()) }
+  claim carry.are_by_day(result)
+  claim carry.is_extended(old meetings, meetings, Part { ..part, first: start }, stranded, result)
+  claim every each: Exception {
+    times_attached(meetings, each) + times_listed(result, each)
+      == times_attached(old meetings, each) + times_listed(stranded, each)
+  }
+
+  claim if stranded.is_empty() {
+    result.is_empty() and every day, now in meetings { day < start or now.exception is none }
+  }
+
+  first = part.days(grids).first_where(day => day >= start) else return stranded
+  rest = part.rest_from(first)
+  add_meetings(edit meetings, rest, grids)
+  spec added = meetings
+
+  // All of the rest's meetings are new, so there are no old ones to keep cancellations off.
+  old_ones: Meetings = Map()
+  left = carry.retry_stranded(stranded, old_ones, edit meetings, rest, back_on: Set())
+  proof carry.retry_completes_extension(
+    old meetings,
+    old_ones,
+    added,
+    meetings,
+    rest,
+    start,
+    stranded,
+    left,
+  )
+  left
+}
