@@ -89,151 +89,40 @@ pub fn Series.new(part: Part, take grids: List<Grid>) -> Series {
 // Whether an edit canceled all that came after the span.
 pub fn Series.is_cut_short(self) -> Bool { @span.end < @furthest_end }
 
+// Makes the edit. The claims about several kinds of edit come first, and then those about each
+// kind.
 pub fn Series.apply(edit self, request: Edit) {
+  // ---- Any edit ----
   claim if fails { identical(self, old self) }
 
-  // **An edit to later meetings never changes an earlier one.**
-  claim if request is :change(scope, _) | :end(scope) {
-    keeps_earlier(old @meetings, @meetings, scope)
-      and keeps_moved_ahead(old @meetings, @meetings, scope)
-  }
-
-  // The new pattern runs from where the scope begins to the end of the series.
-  claim if succeeds and request is :change(scope, pattern) {
-    @parts.last() is some(part)
-      and part.pattern == pattern
-      and part.last == @span.end - 1
-      and (old self).begins(scope, pattern.rule.unit(), part.first)
-  }
-
-  // Canceling later meetings ends the series where the scope begins, and only that or an extension
-  // moves its ends.
+  // Only an early end or an extension moves the series' ends, and only a change or an early end
+  // decides what extensions will add.
   claim request is :end(_) | :extend(_)
     or (@span == old @span and @is_cut_short() == (old self).is_cut_short())
-  claim if succeeds and request is :end(scope) {
-    @is_cut_short() and @span.start == old @span.start and (old self).ends(scope, @span.end)
-  }
-
-  // Neither edit is refused without cause.
-  claim if fails and request is :change(scope, _) | :end(scope) {
-    (request is :change(_, _) and @span.start == @span.end) or may_refuse(@meetings, scope)
-  }
-
-  // An extension lets the last part run on to its date, or resumes one that was cut off whole. It's
-  // refused just if that would shorten the series, or the series was ended by `cancel all`.
-  claim if request is :extend(last) {
-    (fails Refusal) == ((old self).is_all_canceled() or last < old @span.end - 1)
-      and if succeeds and last >= old @span.end { @is_extension_of(old self, last) }
-  }
-
-  claim @is_all_canceled() == ((old self).is_all_canceled() or request is :end(:all))
-
-  claim if request is :extend(last) and last == old @span.end - 1 { identical(self, old self) }
   claim @furthest_end == max(old @furthest_end, @span.end)
-
-  // **An extension that reaches the meeting that an early end named has it again.** The latest
-  // change or early end decides what extensions add, and no other edit does.
-  claim if succeeds and request is :end(:from(named)) {
-    @leads_to(named) and @follows_part_of(old self, named)
-  }
-
-  claim if succeeds and request is :change(_, _) and @parts.last() is some(part) {
-    @goes_on_as(part) and @resumes_with is none
-  }
-
+  claim @is_all_canceled() == ((old self).is_all_canceled() or request is :end(:all))
   claim request is :change(_, _) | :end(_) | :extend(_) or @resumes_with == old @resumes_with
   claim request is :change(_, _) | :end(_)
     or every day: Day { @leads_to(day) == (old self).leads_to(day) }
-  claim if (fails Refusal) and request is :extend(last) {
-    every day: Day { day < @span.end or day > last or not @leads_to(day) }
-  }
-
-  // **Extending never changes or removes a meeting,** or its mark, and adds none among them.
-  claim if request is :extend(_) { @keeps_days_of(old self) }
-
-  // **A series that's only extended is as if its first line had the final date.**
-  claim if succeeds and request is :extend(last) {
-    every part: Part {
-      if (old self).is_unedited(part) { @is_unedited(Part { ..part, last }) }
-    }
-  }
 
   // **Every exception is carried over or listed as stranded,** and none is copied or made up.
   claim if request is :change(_, _) | :split(_) | :end(_) | :extend(_) {
     every each: Exception { @times_kept(each) == (old self).times_kept(each) }
   }
 
-  // It goes to its meeting's counterpart and nowhere else, and is only stranded if that's missing
-  // or taken.
-  claim if succeeds and request is :change(_, _) and @parts.last() is some(part) {
-    is_carried_over(old @meetings, @meetings, part, old @ever_canceled, old @stranded, @stranded)
-  }
-
-  claim if succeeds and request is :end(_) {
-    lists_the_rest(old @meetings, @span.end, old @stranded, @stranded)
-  }
-
   // **A canceled meeting never comes back unannounced.** No canceled day is forgotten, one that
   // still has a meeting stays canceled until it's restored, and only an extension adds days.
   claim every day in old @ever_canceled { @ever_canceled.has(day) }
-  claim request is :restore(_) or stays_canceled(old @meetings, @meetings)
-  claim request is :extend(_) or @span.end <= old @span.end
-
-  // Nor does it come back on its counterpart's date, unless its cancellation is listed as stranded.
-  claim if succeeds and request is :change(_, _) and @parts.last() is some(part) {
-    none_returns_unannounced(old @meetings, @meetings, part, old @stranded, @stranded)
-  }
-
-  // **Once an edit adds an exception's counterpart, the list no longer says that it's missing.**
-  claim if succeeds and request is :change(_, _) and @parts.last() is some(part) {
-    carry.none_is_called_missing(old @meetings, @meetings, part, @stranded)
-  }
-
-  // An extension treats what's stranded as a change does, for the days that it adds.
-  claim if request is :extend(_) { @revives_since(old self) }
-
-  // Once an early end has canceled a meeting, its date and any that a counterpart could be given by
-  // an extension are announced for good.
-  claim if request is :end(_) {
-    every _, was in old @meetings {
-      every day: Day {
-        if was.day >= @span.end and day >= @span.end and shares_period(was, day) {
-          @has_canceled(day)
-        }
-      }
-    }
-  }
-
   claim every day: Day {
     if (old self).has_canceled(day) { @has_canceled(day) }
   }
 
-  // A meeting that's back on is still announced when a change gives it another date.
-  claim if succeeds and request is :change(_, _) and @parts.last() is some(part) {
-    every from: Day, to: Day {
-      if (old @ever_canceled).has(from)
-          and is_rescheduled(old @meetings, @meetings, part, from, to) {
-        @ever_canceled.has(to)
-      }
-    }
-  }
-
-  // **A change never lets a stranded cancellation cancel a meeting that's back on.**
-  claim if succeeds and request is :change(_, _) and @parts.last() is some(part) {
-    carry.spares_back_on(old @meetings, @meetings, part, old @ever_canceled)
-  }
-
-  claim if succeeds and request is :end(:from(named)) { @span.end <= named }
-  claim if succeeds and request is :end(:all) { @span.end == @span.start }
+  claim request is :restore(_) or stays_canceled(old @meetings, @meetings)
+  claim request is :extend(_) or @span.end <= old @span.end
 
   // No day goes on record as canceled unless its meeting is, or was under its last date, or an
   // early end canceled it. That reaches no further than the week or month of a meeting that it cuts
   // off.
-  claim @canceled_end == old @canceled_end
-    or (request is :end(_) and any _, was in old @meetings {
-      was.day >= @span.end and is_period_end(was, @canceled_end)
-    })
-
   claim every day in @ever_canceled {
     (old @ever_canceled).has(day)
       or (request is :extend(_) and (old self).has_canceled(day))
@@ -245,21 +134,13 @@ pub fn Series.apply(edit self, request: Edit) {
         })
   }
 
-  // **A split changes no date.** Only the parts change, and each day is under the same rule as it
-  // was.
-  claim if request is :split(named) {
-    succeeds == (old @meetings).has(named)
-      and identical(self, Series { ..old self, parts: @parts })
-      and every day: Day, rule: Rule {
-        follows(@parts, day, rule) == follows(old @parts, day, rule)
-      }
-  }
+  claim @canceled_end == old @canceled_end
+    or (request is :end(_) and any _, was in old @meetings {
+      was.day >= @span.end and is_period_end(was, @canceled_end)
+    })
 
-  claim if succeeds and request is :split(named) {
-    any part in @parts { part.first == named }
-  }
-
-  // An edit to one meeting is refused just when it makes no sense, and otherwise does as it says.
+  // ---- An edit to one meeting ----
+  // It's refused just when it makes no sense, and otherwise does as it says.
   claim if request is :cancel(named) | :move(named, _) | :restore(named) {
     succeeds == ((old @meetings).get(named) is some(was) and allows(was, request))
       and if succeeds {
@@ -274,12 +155,96 @@ pub fn Series.apply(edit self, request: Edit) {
     }
   }
 
+  // ---- A split ----
+  // **A split changes no date.** Only the parts change, and each day is under the same rule as it
+  // was.
+  claim if request is :split(named) {
+    succeeds == (old @meetings).has(named)
+      and identical(self, Series { ..old self, parts: @parts })
+      and every day: Day, rule: Rule {
+        follows(@parts, day, rule) == follows(old @parts, day, rule)
+      }
+  }
+
+  claim if succeeds and request is :split(named) {
+    any part in @parts { part.first == named }
+  }
+
+  // ---- A change or an early end ----
+  // **An edit to later meetings never changes an earlier one.**
+  claim if request is :change(scope, _) | :end(scope) {
+    keeps_earlier(old @meetings, @meetings, scope)
+      and keeps_moved_ahead(old @meetings, @meetings, scope)
+  }
+
+  // Neither edit is refused without cause.
+  claim if fails and request is :change(scope, _) | :end(scope) {
+    (request is :change(_, _) and @span.start == @span.end) or may_refuse(@meetings, scope)
+  }
+
+  // ---- A change ----
+  // It puts its pattern in force, and **each exception goes to its meeting's counterpart or is
+  // listed.** No canceled meeting returns unannounced, and none that's back on is canceled again.
+  claim if succeeds and request is :change(scope, pattern) {
+    @is_change_of(old self, scope, pattern)
+  }
+
+  // ---- An early end ----
+  // It ends the series where the scope begins, and lists the exceptions that it cuts off.
+  claim if succeeds and request is :end(scope) {
+    @is_cut_short()
+      and @span.start == old @span.start
+      and (old self).ends(scope, @span.end)
+      and lists_the_rest(old @meetings, @span.end, old @stranded, @stranded)
+  }
+
+  // Once it has canceled a meeting, its date and any that a counterpart could be given by an
+  // extension are announced for good.
+  claim if request is :end(_) {
+    every _, was in old @meetings {
+      every day: Day {
+        if was.day >= @span.end and day >= @span.end and shares_period(was, day) {
+          @has_canceled(day)
+        }
+      }
+    }
+  }
+
+  // **An extension that reaches the meeting that it named has it again.**
+  claim if succeeds and request is :end(:from(named)) {
+    @leads_to(named) and @follows_part_of(old self, named)
+  }
+
+  // ---- An extension ----
+  // It lets the last part run on to its date, or resumes one that was cut off whole. It's refused
+  // just if that would shorten the series, or the series was ended by `cancel all`.
+  claim if request is :extend(last) {
+    (fails Refusal) == ((old self).is_all_canceled() or last < old @span.end - 1)
+      and if succeeds and last >= old @span.end { @is_extension_of(old self, last) }
+  }
+
+  claim if request is :extend(last) and last == old @span.end - 1 { identical(self, old self) }
+  claim if (fails Refusal) and request is :extend(last) {
+    every day: Day { day < @span.end or day > last or not @leads_to(day) }
+  }
+
+  // **Extending never changes or removes a meeting,** or its mark, and adds none among them. For
+  // the days that it adds, it treats what's stranded as a change does.
+  claim if request is :extend(_) { @keeps_days_of(old self) and @revives_since(old self) }
+
+  // **A series that's only extended is as if its first line had the final date.**
+  claim if succeeds and request is :extend(last) {
+    every part: Part {
+      if (old self).is_unedited(part) { @is_unedited(Part { ..part, last }) }
+    }
+  }
+
   match request {
     :cancel(day) => @cancel(day)
     :move(day, to) => @move(day, to)
     :restore(day) => @restore(day)
-    :change(scope, pattern) => @change(scope, pattern)
     :split(day) => @split(day)
+    :change(scope, pattern) => @change(scope, pattern)
     :end(scope) => @end(scope)
     :extend(last) => @extend(last)
   }

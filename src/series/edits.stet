@@ -47,27 +47,9 @@ fn Series.split(edit self, day: Day) {
 fn Series.change(edit self, scope: Scope, pattern: Pattern) {
   claim if fails { identical(self, old self) }
   claim if fails { @span.start == @span.end or may_refuse(@meetings, scope) }
-  claim if succeeds {
-    @parts.last() is some(part)
-      and part.pattern == pattern
-      and part.last == @span.end - 1
-      and @resumes_with is none
-      and (old self).begins(scope, pattern.rule.unit(), part.first)
-      and is_carried_over(
-        old @meetings,
-        @meetings,
-        part,
-        old @ever_canceled,
-        old @stranded,
-        @stranded,
-      )
-      and none_returns_unannounced(old @meetings, @meetings, part, old @stranded, @stranded)
-      and carry.is_recorded(old @meetings, @meetings, part, old @ever_canceled, @ever_canceled)
-  }
-
+  claim if succeeds { @is_change_of(old self, scope, pattern) }
   claim if succeeds and @parts.last() is some(part) {
-    carry.spares_back_on(old @meetings, @meetings, part, old @ever_canceled)
-      and carry.none_is_called_missing(old @meetings, @meetings, part, @stranded)
+    carry.is_recorded(old @meetings, @meetings, part, old @ever_canceled, @ever_canceled)
   }
 
   claim keeps_earlier(old @meetings, @meetings, scope)

@@ -87,6 +87,39 @@ spec fn follows(parts: [Part], day: Day, rule: Rule) -> Bool {
   any part in parts { part.pattern.rule == rule and part.covers(day) }
 }
 
+// All that a change promises about its new part.
+spec fn Series.is_change_of(self, before: Series, scope: Scope, pattern: Pattern) -> Bool {
+  part = @parts.last() else return false
+  (was, listed, on_record) = (before.meetings, before.stranded, before.ever_canceled)
+
+  // The new pattern runs from where the scope begins to the end of the series, and extensions go on
+  // with it.
+  is_in_force = part.pattern == pattern
+    and before.begins(scope, pattern.rule.unit(), part.first)
+    and part.last == @span.end - 1
+    and @goes_on_as(part)
+    and @resumes_with is none
+
+  // An exception goes to its meeting's counterpart and nowhere else, and is only stranded if that's
+  // missing or taken. Once its counterpart is added, the list no longer says that it's missing.
+  places_exceptions = is_carried_over(was, @meetings, part, on_record, listed, @stranded)
+    and carry.none_is_called_missing(was, @meetings, part, @stranded)
+
+  // A canceled meeting doesn't come back on its counterpart's date, unless its cancellation is
+  // listed as stranded.
+  announces_returns = none_returns_unannounced(was, @meetings, part, listed, @stranded)
+
+  // A meeting that's back on keeps its mark on a new date, and no stranded cancellation cancels it.
+  keeps_back_on = carry.spares_back_on(was, @meetings, part, on_record)
+    and every from: Day, to: Day {
+      if on_record.has(from) and is_rescheduled(was, @meetings, part, from, to) {
+        @ever_canceled.has(to)
+      }
+    }
+
+  is_in_force and places_exceptions and announces_returns and keeps_back_on
+}
+
 // Whether `start` is the first day that an edit with this scope replaces. That's as far back in the
 // named meeting's week or month as it can be without reaching another meeting.
 spec fn Series.begins(self, scope: Scope, unit: Unit, start: Int) -> Bool {
