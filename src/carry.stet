@@ -1,7 +1,8 @@
 // Decides what becomes of exceptions when a pattern changes.
 part counterpart
 
-import ./days { Day, Unit }
+import ./canceled_days { CanceledDays }
+import ./days { Day, Unit, is_ascending }
 import ./meeting { Exception, Meeting }
 import ./pattern { Part }
 
@@ -83,7 +84,7 @@ pub fn carry_over(
 
   proved require every day, meeting in after { before.has(day) or meeting.exception is none }
 
-  claim is_carried_over(before, after, part, Set(), [], result)
+  claim is_carried_over(before, after, part, CanceledDays.new(), [], result)
   claim every each in result { each.came_from(before) and each.day >= part.first }
 
   // A meeting whose day survives the change keeps its own exception.
@@ -290,7 +291,7 @@ fn retry(
 
 // Returns the new dates that a change gives to the meetings that are back on.
 pub fn find_back_on(
-  ever_canceled: Set<Day>,
+  ever_canceled: CanceledDays,
   before: Meetings,
   after: Meetings,
   part: Part,
@@ -301,9 +302,8 @@ pub fn find_back_on(
   }
 
   var found = Set<Day>()
-  for from in ever_canceled {
-    was = before.get(from) else continue
-    if was.is_canceled() or after.has(from) { continue }
+  for from, was in before {
+    if was.is_canceled() or not ever_canceled.has(from) or after.has(from) { continue }
     to = find_counterpart(after, part, from, was.unit) else continue
     if not before.has(to) { found.add(to) }
   }
@@ -311,19 +311,20 @@ pub fn find_back_on(
   found
 }
 
-// Adds the days that a change leaves canceled. It also adds the new date of each meeting that's
-// back on, so that the report still announces it.
-pub fn record_canceled(edit ever_canceled: Set<Day>, back_on: Set<Day>, after: Meetings) {
+// Records the days of the canceled meetings from `first` on, without going through earlier ones.
+pub fn record_canceled(edit ever_canceled: CanceledDays, meetings: Meetings, first: Day) {
+  proved require is_ascending(meetings.keys())
   claim every day: Day {
-    ever_canceled.has(day)
-      == ((old ever_canceled).has(day)
-        or back_on.has(day)
-        or (after.get(day) is some(now) and now.is_canceled()))
+    ever_canceled.reaches(day) == (old ever_canceled).reaches(day)
+      and ever_canceled.includes(day)
+        == ((old ever_canceled).includes(day)
+          or (day >= first and meetings.get(day) is some(now) and now.is_canceled()))
   }
 
-  ever_canceled.add_all(back_on)
-  for day, meeting in after {
-    if meeting.is_canceled() { ever_canceled.add(day) }
+  for at in reverse 0..meetings.size {
+    day = meetings.key_at(at)
+    if day < first { return }
+    if meetings.value_at(at).is_canceled() { ever_canceled.add(day) }
   }
 }
 

@@ -8,7 +8,7 @@ pub spec fn is_carried_over(
   before: Meetings,
   after: Meetings,
   part: Part,
-  ever_canceled: Set<Day>,
+  ever_canceled: CanceledDays,
   listed: [Stranded],
   stranded: [Stranded],
 ) -> Bool {
@@ -88,14 +88,16 @@ pub spec fn spares_back_on(
   before: Meetings,
   after: Meetings,
   part: Part,
-  ever_canceled: Set<Day>,
+  ever_canceled: CanceledDays,
 ) -> Bool {
   opaque
 
-  every from in ever_canceled {
+  every from: Day {
     every to, now in after {
       keeps_date = from == to and before.get(from) is some(was) and not was.is_canceled()
-      if now.is_canceled() and (keeps_date or is_rescheduled(before, after, part, from, to)) {
+      if ever_canceled.includes(from)
+          and now.is_canceled()
+          and (keeps_date or is_rescheduled(before, after, part, from, to)) {
         any other: Day { is_handed(before, after, part, other, to) }
       }
     }
@@ -130,7 +132,7 @@ pub spec fn is_extended(
   listed: [Stranded],
   stranded: [Stranded],
 ) -> Bool {
-  is_carried_over(before, after, part, Set(), listed, stranded)
+  is_carried_over(before, after, part, CanceledDays.new(), listed, stranded)
     and none_returns_unannounced(before, after, part, listed, stranded)
     and none_is_called_missing(before, after, part, stranded)
 }
@@ -177,10 +179,12 @@ pub spec fn is_back_on(
   before: Meetings,
   after: Meetings,
   part: Part,
-  ever_canceled: Set<Day>,
+  ever_canceled: CanceledDays,
   to: Day,
 ) -> Bool {
-  any from in ever_canceled { is_rescheduled(before, after, part, from, to) }
+  any from: Day {
+    ever_canceled.includes(from) and is_rescheduled(before, after, part, from, to)
+  }
 }
 
 // Whether the days that were ever canceled have gained just those that are canceled now, and the
@@ -189,14 +193,15 @@ pub spec fn is_recorded(
   before: Meetings,
   after: Meetings,
   part: Part,
-  had: Set<Day>,
-  recorded: Set<Day>,
+  had: CanceledDays,
+  recorded: CanceledDays,
 ) -> Bool {
   every day: Day {
-    recorded.has(day)
-      == (had.has(day)
-        or (after.get(day) is some(now) and now.is_canceled())
-        or is_back_on(before, after, part, had, day))
+    recorded.reaches(day) == had.reaches(day)
+      and recorded.includes(day)
+        == (had.includes(day)
+          or (after.get(day) is some(now) and now.is_canceled())
+          or is_back_on(before, after, part, had, day))
   }
 }
 
@@ -239,7 +244,7 @@ spec fn Stranded.must_wait(
   before: Meetings,
   after: Meetings,
   part: Part,
-  ever_canceled: Set<Day>,
+  ever_canceled: CanceledDays,
 ) -> Bool {
   @exception.change is not :canceled or every to, now in after {
     if is_near(@day, @unit, part, to) and not before.has(to) {
@@ -318,14 +323,14 @@ pub proof fn retry_completes_carry(
   carried: Meetings,
   after: Meetings,
   part: Part,
-  ever_canceled: Set<Day>,
+  ever_canceled: CanceledDays,
   back_on: Set<Day>,
   listed: [Stranded],
   left: [Stranded],
   newly: [Stranded],
   stranded: [Stranded],
 ) {
-  require is_carried_over(before, carried, part, Set(), [], newly)
+  require is_carried_over(before, carried, part, CanceledDays.new(), [], newly)
   require every day: Day {
     back_on.has(day) == is_back_on(before, carried, part, ever_canceled, day)
   }
@@ -347,10 +352,10 @@ pub proof fn retry_spares_back_on(
   carried: Meetings,
   after: Meetings,
   part: Part,
-  ever_canceled: Set<Day>,
+  ever_canceled: CanceledDays,
   newly: [Stranded],
 ) {
-  require is_carried_over(before, carried, part, Set(), [], newly)
+  require is_carried_over(before, carried, part, CanceledDays.new(), [], newly)
   require only_gains_exceptions(carried, after)
   require every day: Day {
     if before.has(day) or is_back_on(before, carried, part, ever_canceled, day) {
@@ -395,10 +400,10 @@ pub proof fn retry_completes_extension(
     each.restated(empty, after, part) == each.restated(before, after, extension)
   }
 
-  prove is_carried_over(before, after, extension, Set(), listed, left)
-  prove is_carried_over(before, after, part, Set(), listed, left)
-  carry_prevents_returns(before, after, part, Set(), listed, left)
-  carry_updates_reasons(before, after, extension, Set(), listed, left)
+  prove is_carried_over(before, after, extension, CanceledDays.new(), listed, left)
+  prove is_carried_over(before, after, part, CanceledDays.new(), listed, left)
+  carry_prevents_returns(before, after, part, CanceledDays.new(), listed, left)
+  carry_updates_reasons(before, after, extension, CanceledDays.new(), listed, left)
 }
 
 // Attaching more exceptions leaves the reasons for the earlier decisions as they were.
@@ -429,7 +434,7 @@ pub proof fn carry_prevents_returns(
   before: Meetings,
   after: Meetings,
   part: Part,
-  ever_canceled: Set<Day>,
+  ever_canceled: CanceledDays,
   listed: [Stranded],
   stranded: [Stranded],
 ) {
@@ -444,7 +449,7 @@ pub proof fn carry_updates_reasons(
   before: Meetings,
   after: Meetings,
   part: Part,
-  ever_canceled: Set<Day>,
+  ever_canceled: CanceledDays,
   listed: [Stranded],
   stranded: [Stranded],
 ) {

@@ -17,8 +17,8 @@ pub data Model {
   patterns: List<(Day, Pattern)>,  // Each one that's in force, after the day that it begins.
   entries: List<Entry>,
   stranded: List<Loose> = [],
-  furthest: Day,       // The latest last day that it has had.
-  last_canceled: Day,  // The last day that an early end has canceled, or one before the series.
+  furthest: Day,               // The latest last day that it has had.
+  last_canceled: Day? = none,  // The last day that an early end has canceled.
   ever_canceled: Set<Day> = Set(),
   cut_off_pattern: Pattern? = none,  // That of the meeting that an early end named, if it's gone.
 }
@@ -116,9 +116,6 @@ fn Model.extended(self, last: Day) -> Model {
   (begins, pattern) = next.pattern_on(last)
   next.entries.append(entries_of(pattern, begins, last).filter(entry => entry.day > @last))
   next.stranded = next.retry(self, @days(), @last + 1, pattern)
-  for day in @last + 1..=last {
-    if day <= @last_canceled { next.ever_canceled.add(day) }
-  }
 
   next
 }
@@ -152,9 +149,13 @@ fn Model.replaced(self, scope: Scope, pattern: Pattern?) -> Model {
     for entry in @entries.filter(each => each.day >= start) {
       for day in entry.day..entry.day + 31 {
         if together(entry.day, day, entry.is_monthly) or together(entry.day, day, false) {
-          next.last_canceled = max(next.last_canceled, day)
+          next.last_canceled = max(next.last_canceled else day, day)
         }
       }
+    }
+
+    if next.last_canceled is some(until) {
+      for day in start..=until { next.ever_canceled.add(day) }
     }
   }
 

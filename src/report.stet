@@ -142,7 +142,7 @@ fn meeting_line(series: Series, listing: Listing) -> Text {
   // record.
   claim result.starts_with("{date(listing.day())} ") and result.size >= 14
   claim result.bytes[14..].starts_with("  BACK ON")
-    == (series.ever_canceled.has(listing.meeting.day) and listing.outcome is :held(_))
+    == (series.ever_canceled.includes(listing.meeting.day) and listing.outcome is :held(_))
 
   // A skipped meeting has no notes.
   claim if listing.outcome is :skipped { result.size == 14 }

@@ -2,6 +2,7 @@
 // code is in series/edits and series/ends. The terms of the claims are defined in series/rules.
 part series/edits, series/ends, series/rules, series/lemmas
 
+import ./canceled_days { CanceledDays }
 import ./carry {
   Meetings, Stranded, is_carried_over, is_rescheduled, none_returns_unannounced, times_attached,
   times_in, times_listed,
@@ -19,13 +20,9 @@ pub type Series {
   pub readonly meetings: Meetings,
   pub readonly stranded: List<Stranded> = [],
 
-  // Each usual day whose meeting has been canceled at some point, perhaps under an earlier date.
-  // If such a day has a meeting again, by whatever chain of edits, the report announces it.
-  pub readonly ever_canceled: Set<Day> = Set(),
-
-  // Early ends have canceled the days from the span's end up to this one. Each of them joins
-  // `ever_canceled` when an extension takes it in.
-  canceled_end: Int,
+  // The usual days of the meetings that were canceled, the dates that changes have given to those
+  // that were back on, and all the days that early ends canceled, even past the span.
+  pub readonly ever_canceled: CanceledDays = CanceledDays.new(),
 
   // An early end may cut off the whole part of the meeting that it names. The next extension then
   // starts a new part with this, its pattern. The span ends within that meeting's week or month, so
@@ -35,7 +32,7 @@ pub type Series {
   claim @span.start <= @span.end <= @furthest_end and @span.start < @furthest_end
   claim every day, meeting in @meetings { meeting.day == day and @span.has(day) }
   claim every day, meeting in @meetings {
-    if meeting.is_canceled() { @ever_canceled.has(day) }
+    if meeting.is_canceled() { @ever_canceled.includes(day) }
   }
 
   // **The meetings are on all the days that the parts name, and on no others.**
@@ -75,15 +72,12 @@ pub type Refusal =
 pub fn Series.new(part: Part, take grids: List<Grid>) -> Series {
   require part.first <= part.last
   proved require are_in_order(grids) and has_months_of(grids, part)
-  claim result.parts == [part] and result.span == Span { start: part.first, end: part.last + 1 }
-  claim every _, meeting in result.meetings { meeting.exception is none }
-  claim result.stranded.is_empty() and result.ever_canceled.is_empty() and not result.is_cut_short()
   claim result.is_unedited(part)
 
   var meetings: Meetings = Map()
   add_meetings(edit meetings, part, grids)
   span = Span { start: part.first, end: part.last + 1 }
-  Series { grids, span, furthest_end: span.end, parts: [part], meetings, canceled_end: span.start }
+  Series { grids, span, furthest_end: span.end, parts: [part], meetings }
 }
 
 // Whether an edit canceled all that came after the span.
@@ -112,9 +106,8 @@ pub fn Series.apply(edit self, request: Edit) {
 
   // **A canceled meeting never comes back unannounced.** No canceled day is forgotten, one that
   // still has a meeting stays canceled until it's restored, and only an extension adds days.
-  claim every day in old @ever_canceled { @ever_canceled.has(day) }
   claim every day: Day {
-    if (old self).has_canceled(day) { @has_canceled(day) }
+    if (old @ever_canceled).includes(day) { @ever_canceled.includes(day) }
   }
 
   claim request is :restore(_) or stays_canceled(old @meetings, @meetings)
@@ -123,21 +116,23 @@ pub fn Series.apply(edit self, request: Edit) {
   // No day goes on record as canceled unless its meeting is, or was under its last date, or an
   // early end canceled it. That reaches no further than the week or month of a meeting that it cuts
   // off.
-  claim every day in @ever_canceled {
-    (old @ever_canceled).has(day)
-      or (request is :extend(_) and (old self).has_canceled(day))
-      or (@meetings.get(day) is some(now) and now.is_canceled())
-      or (request is :change(_, _)
-        and @parts.last() is some(part)
-        and any from in old @ever_canceled {
-          is_rescheduled(old @meetings, @meetings, part, from, day)
-        })
+  claim every day: Day {
+    if @ever_canceled.includes(day) and not (old @ever_canceled).includes(day) {
+      (@meetings.get(day) is some(now) and now.is_canceled())
+        or (request is :change(_, _)
+          and @parts.last() is some(part)
+          and carry.is_back_on(old @meetings, @meetings, part, old @ever_canceled, day))
+        or (request is :end(_) and day >= @span.end and @ever_canceled.reaches(day))
+    }
   }
 
-  claim @canceled_end == old @canceled_end
-    or (request is :end(_) and any _, was in old @meetings {
-      was.day >= @span.end and is_period_end(was, @canceled_end)
-    })
+  claim every day: Day {
+    if day >= @span.start and @ever_canceled.reaches(day) != (old @ever_canceled).reaches(day) {
+      request is :end(_)
+        and @ever_canceled.reaches(day)
+        and any _, was in old @meetings { was.day >= @span.end and is_by_period_end(was, day) }
+    }
+  }
 
   // ---- An edit to one meeting ----
   // It's refused just when it makes no sense, and otherwise does as it says.
@@ -204,7 +199,7 @@ pub fn Series.apply(edit self, request: Edit) {
     every _, was in old @meetings {
       every day: Day {
         if was.day >= @span.end and day >= @span.end and shares_period(was, day) {
-          @has_canceled(day)
+          @ever_canceled.includes(day)
         }
       }
     }

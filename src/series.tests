@@ -1,6 +1,7 @@
 // Makes generated edits to a series, and after each one tries the rules and compares with the
 // model.
 import time
+import ./canceled_days
 import ./closures { IfClosed, Notice }
 import ./grid { Nth, Weekday }
 import ./model { Entry, Loose, Model }
@@ -69,8 +70,8 @@ fn as_model(series: Series) -> Model {
       reason: each.reason,
     }),
     furthest: series.furthest_end - 1,
-    last_canceled: series.canceled_end - 1,
-    ever_canceled: series.ever_canceled,
+    last_canceled: canceled_days.last_of_stretches(series.ever_canceled),
+    ever_canceled: canceled_days.days_of(series.ever_canceled),
     cut_off_pattern: series.resumes_with,
   }
 }
@@ -83,7 +84,6 @@ fn expect_model_agrees(take start: Series, steps: [Step], notices: [Notice] = []
     first,
     last,
     furthest: last,
-    last_canceled: first - 1,
     patterns: [(first, pattern)],
     entries: model.entries_of(pattern, first, last),
   }

@@ -75,7 +75,8 @@ fn Series.change(edit self, scope: Scope, pattern: Pattern) {
   proof carry.carry_prevents_returns(@meetings, after, part, @ever_canceled, @stranded, stranded)
   proof carry.carry_updates_reasons(@meetings, after, part, @ever_canceled, @stranded, stranded)
   @stranded = stranded
-  carry.record_canceled(edit @ever_canceled, back_on, after)
+  for day in back_on { @ever_canceled.add(day) }
+  carry.record_canceled(edit @ever_canceled, after, part.first)
 
   proof names_survive_change(@meetings, @parts, after, part)
   proof order_survives_change(@parts, @span, part)

@@ -12,13 +12,20 @@ fn Series.end(edit self, scope: Scope) {
     lists_the_rest(old @meetings, @span.end, old @stranded, @stranded)
   }
 
-  claim @canceled_end >= old @canceled_end
-  claim @canceled_end == old @canceled_end
-    or any _, was in old @meetings { was.day >= @span.end and is_period_end(was, @canceled_end) }
-
-  claim every _, was in old @meetings {
+  claim if succeeds {
     every day: Day {
-      if was.day >= @span.end and shares_period(was, day) { day < @canceled_end }
+      @ever_canceled.includes(day)
+        == ((old @ever_canceled).includes(day)
+          or (day >= @span.end and @ever_canceled.reaches(day)))
+    }
+  }
+
+  claim if succeeds {
+    every day: Day {
+      @ever_canceled.reaches(day)
+        == ((old @ever_canceled).reaches(day)
+          or day < @span.end
+          or any _, was in old @meetings { was.day >= @span.end and is_by_period_end(was, day) })
     }
   }
 
@@ -47,7 +54,7 @@ fn Series.end(edit self, scope: Scope) {
   @meetings = @meetings_before(start)
   @parts = parts_before(@parts, start)
   @span.end = start
-  @canceled_end = end_of_periods(cut_off, at_least: @canceled_end)
+  @ever_canceled.add_stretch(Span { start, end: end_of_periods(cut_off, at_least: start) })
 }
 
 // Returns the pattern of the scope's first meeting, if ending at `end` leaves none of its part.
@@ -71,8 +78,10 @@ fn Series.pattern_cut_off(self, scope: Scope, end: Day) -> Pattern? {
 // Returns where the meetings' weeks and months are all over, so that no later day could be a
 // counterpart of theirs. A monthly meeting's week counts too, as the pattern may become weekly.
 fn end_of_periods(meetings: [Meeting], at_least: Int) -> Int {
-  claim result >= at_least
-  claim result == at_least or any meeting in meetings { is_period_end(meeting, result) }
+  claim every day: Day {
+    (day < result) == (day < at_least or any meeting in meetings { is_by_period_end(meeting, day) })
+  }
+
   claim every meeting in meetings {
     every day: Day {
       if shares_period(meeting, day) { day < result }
@@ -104,10 +113,10 @@ fn Series.extend(edit self, last: Day) {
   }
 
   claim every day: Day {
-    @ever_canceled.has(day)
-      == ((old @ever_canceled).has(day)
-        or (day < @span.end and (old self).has_canceled(day))
-        or (@meetings.get(day) is some(now) and now.is_canceled()))
+    @ever_canceled.reaches(day) == (old @ever_canceled).reaches(day)
+      and @ever_canceled.includes(day)
+        == ((old @ever_canceled).includes(day)
+          or (@meetings.get(day) is some(now) and now.is_canceled()))
   }
 
   if @parts.is_empty() and @resumes_with is none { fail Refusal.all_canceled }
@@ -124,19 +133,7 @@ fn Series.extend(edit self, last: Day) {
 
   @parts.push(final)
   @stranded = run_on(edit @meetings, @stranded, final, start, grids)
-  for day in start..last + 1 {
-    invariant every other: Day {
-      @ever_canceled.has(other)
-        == ((old @ever_canceled).has(other)
-          or (start <= other < day
-            and (other < @canceled_end or @meetings.get(other)?.exception?.change == :canceled)))
-    }
-
-    if day < @canceled_end or (@meetings.get(day) is some(added) and added.is_canceled()) {
-      @ever_canceled.add(day)
-    }
-  }
-
+  carry.record_canceled(edit @ever_canceled, @meetings, start)
   grid.replace_from(edit @grids, first_month, grids)
   @span.end = last + 1
   @furthest_end = max(@furthest_end, @span.end)

@@ -41,14 +41,11 @@ spec fn Series.is_unedited(self, part: Part) -> Bool {
     and @span == Span { start: part.first, end: part.last + 1 }
     and (every _, meeting in @meetings { meeting.exception is none })
     and @stranded.is_empty()
-    and (every day: Day { not @has_canceled(day) })
+    and (every day: Day {
+      not @ever_canceled.includes(day) and not @ever_canceled.reaches(day)
+    })
     and not @is_cut_short()
     and @resumes_with is none
-}
-
-// Whether the day is on record as canceled, or will be as soon as it's inside the series again.
-spec fn Series.has_canceled(self, day: Day) -> Bool {
-  @ever_canceled.has(day) or @span.end <= day < @canceled_end
 }
 
 spec fn Series.is_all_canceled(self) -> Bool { @span.start == @span.end and @resumes_with is none }
@@ -112,8 +109,8 @@ spec fn Series.is_change_of(self, before: Series, scope: Scope, pattern: Pattern
   // A meeting that's back on keeps its mark on a new date, and no stranded cancellation cancels it.
   keeps_back_on = carry.spares_back_on(was, @meetings, part, on_record)
     and every from: Day, to: Day {
-      if on_record.has(from) and is_rescheduled(was, @meetings, part, from, to) {
-        @ever_canceled.has(to)
+      if on_record.includes(from) and is_rescheduled(was, @meetings, part, from, to) {
+        @ever_canceled.includes(to)
       }
     }
 
@@ -193,8 +190,9 @@ spec fn shares_period(meeting: Meeting, day: Day) -> Bool {
   meeting.unit.holds_both(meeting.day, day) or Unit.week.holds_both(meeting.day, day)
 }
 
-spec fn is_period_end(meeting: Meeting, end: Int) -> Bool {
-  end == meeting.unit.around(meeting.day).end or end == Unit.week.around(meeting.day).end
+// Whether the day comes before the meeting's week or month is over.
+spec fn is_by_period_end(meeting: Meeting, day: Day) -> Bool {
+  day < meeting.unit.around(meeting.day).end or day < Unit.week.around(meeting.day).end
 }
 
 // Whether extensions would go on as the part that had this meeting, and in a new part just if that
@@ -240,7 +238,7 @@ spec fn Series.keeps_days_of(self, before: Series) -> Bool {
   every day: Day {
     if day < before.span.end {
       @meetings.get(day) == before.meetings.get(day)
-        and @ever_canceled.has(day) == before.ever_canceled.has(day)
+        and @ever_canceled.includes(day) == before.ever_canceled.includes(day)
     }
   }
 }

@@ -1,0 +1,58 @@
+// The record of the days that were ever canceled. If one of them has a meeting again, by whatever
+// chain of edits, the report announces it. A day may be on record and have no meeting.
+import ./days { Day, Span }
+
+pub type CanceledDays {
+  singles: Set<Day> = Set(),
+
+  // An early end may cancel thousands of years, so its days aren't stored one by one.
+  stretches: List<Span> = [],
+}
+  claim every j in 0..@stretches.size {
+    every i in 0..j {
+      @stretches[i].start < @stretches[j].start and @stretches[i].end <= @stretches[j].end
+    }
+  }
+
+pub spec fn CanceledDays.includes(self, day: Day) -> Bool {
+  @singles.has(day) or any stretch in @stretches { stretch.start <= day < stretch.end }
+}
+
+// Whether a stretch runs as far as this day.
+pub spec fn CanceledDays.reaches(self, day: Day) -> Bool {
+  any stretch in @stretches { day < stretch.end }
+}
+
+pub fn CanceledDays.new() -> CanceledDays {
+  claim every day: Day { not result.includes(day) and not result.reaches(day) }
+
+  CanceledDays {}
+}
+
+pub fn CanceledDays.has(self, day: Day) -> Bool {
+  claim result == @includes(day)
+
+  started = @stretches.partition_point(stretch => stretch.start <= day)
+  (started > 0 and day < @stretches[started - 1].end) or @singles.has(day)
+}
+
+pub fn CanceledDays.add(edit self, day: Day) {
+  claim every other: Day {
+    @includes(other) == ((old self).includes(other) or other == day)
+      and @reaches(other) == (old self).reaches(other)
+  }
+
+  @singles.add(day)
+}
+
+// Adds the span's days, and those after it as far as any earlier stretch ran.
+pub fn CanceledDays.add_stretch(edit self, span: Span) {
+  claim every day: Day {
+    @reaches(day) == ((old self).reaches(day) or day < span.end)
+      and @includes(day) == ((old self).includes(day) or (day >= span.start and @reaches(day)))
+  }
+
+  end = max(span.end, @stretches.last()?.end else span.end)
+  @stretches.truncate(@stretches.partition_point(stretch => stretch.start < span.start))
+  @stretches.push(Span { ..span, end })
+}
