@@ -15,7 +15,7 @@ import ./pattern { Part, Pattern, Rule }
 pub type Series {
   grids: List<Grid>,
   pub readonly span: Span,
-  furthest_end: Int,  // The latest that the span has ever ended.
+  cutoff: Cutoff? = none,  // It's there just while early ends leave the span shorter than it was.
   pub readonly parts: List<Part>,
   pub readonly meetings: Meetings,
   pub readonly stranded: List<Stranded> = [],
@@ -23,13 +23,9 @@ pub type Series {
   // The usual days of the meetings that were canceled, the dates that changes have given to those
   // that were back on, and all the days that early ends canceled, even past the span.
   pub readonly ever_canceled: CanceledDays = CanceledDays.new(),
-
-  // An early end may cut off the whole part of the meeting that it names. The next extension then
-  // starts a new part with this, its pattern. The span ends within that meeting's week or month, so
-  // an interval keeps its rhythm.
-  resumes_with: Pattern? = none,
 }
-  claim @span.start <= @span.end <= @furthest_end and @span.start < @furthest_end
+  claim @span.start <= @span.end and @span.start < @furthest_end()
+  claim if @cutoff is some(cutoff) { @span.end < cutoff.furthest_end }
   claim every day, meeting in @meetings { meeting.day == day and @span.has(day) }
   claim every day, meeting in @meetings {
     if meeting.is_canceled() { @ever_canceled.includes(day) }
@@ -77,11 +73,15 @@ pub fn Series.new(part: Part, take grids: List<Grid>) -> Series {
   var meetings: Meetings = Map()
   add_meetings(edit meetings, part, grids)
   span = Span { start: part.first, end: part.last + 1 }
-  Series { grids, span, furthest_end: span.end, parts: [part], meetings }
+  Series { grids, span, parts: [part], meetings }
 }
 
 // Whether an edit canceled all that came after the span.
-pub fn Series.is_cut_short(self) -> Bool { @span.end < @furthest_end }
+pub fn Series.is_cut_short(self) -> Bool {
+  claim result == (@span.end < @furthest_end())
+
+  @cutoff is not none
+}
 
 // Makes the edit. The claims about several kinds of edit come first, and then those about each
 // kind.
@@ -93,9 +93,9 @@ pub fn Series.apply(edit self, request: Edit) {
   // decides what extensions will add.
   claim request is :end(_) | :extend(_)
     or (@span == old @span and @is_cut_short() == (old self).is_cut_short())
-  claim @furthest_end == max(old @furthest_end, @span.end)
+  claim @furthest_end() == max((old self).furthest_end(), @span.end)
   claim @is_all_canceled() == ((old self).is_all_canceled() or request is :end(:all))
-  claim request is :change(_, _) | :end(_) | :extend(_) or @resumes_with == old @resumes_with
+  claim request is :change(_, _) | :end(_) | :extend(_) or @cutoff == old @cutoff
   claim request is :change(_, _) | :end(_)
     or every day: Day { @leads_to(day) == (old self).leads_to(day) }
 

@@ -69,10 +69,10 @@ fn as_model(series: Series) -> Model {
       entry: Entry { day: each.day, is_monthly: each.unit is :month, exception: each.exception },
       reason: each.reason,
     }),
-    furthest: series.furthest_end - 1,
+    furthest: (series.cutoff?.furthest_end else series.span.end) - 1,
     last_canceled: canceled_days.last_of_stretches(series.ever_canceled),
     ever_canceled: canceled_days.days_of(series.ever_canceled),
-    cut_off_pattern: series.resumes_with,
+    cut_off_pattern: series.cutoff?.resumes_with,
   }
 }
 

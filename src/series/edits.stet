@@ -82,7 +82,7 @@ fn Series.change(edit self, scope: Scope, pattern: Pattern) {
   proof order_survives_change(@parts, @span, part)
   @meetings = after
   @parts = parts_before(@parts, part.first) + [part]
-  @resumes_with = none
+  if edit @cutoff is some(cutoff) { cutoff.resumes_with = none }
 }
 
 fn Series.meeting_on(self, day: Day) -> Meeting {
@@ -174,6 +174,10 @@ fn parts_before(parts: [Part], start: Day) -> List<Part> {
   parts
     .filter(part => part.first < start)
     .map(part => Part { ..part, last: min(part.last, start - 1) })
+}
+
+fn load_grids(first: Day, last: Day) -> List<Grid> {
+  grid.load(days.date(first).year_month(), days.date(last).year_month())
 }
 
 fn add_meetings(edit meetings: Meetings, part: Part, grids: [Grid]) {

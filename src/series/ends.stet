@@ -1,8 +1,20 @@
 // The edits that move the series' last day, which are early ends and extensions.
 part of series
 
-// Cancels meetings by ending the series before them, so that no later pattern can use their dates.
-// That takes the rest of the first one's week or month too, whichever its own pattern repeats by.
+// What a series remembers of the days that early ends took off it. Those days are also on record in
+// `ever_canceled`, which keeps them after an extension has brought them back.
+type Cutoff {
+  furthest_end: Int,  // The latest that the span has ever ended.
+
+  // An early end may cut off the whole part of the meeting that it names. The next extension then
+  // starts a new part with this, its pattern, unless a change comes first. The span ends within
+  // that meeting's week or month, so an interval keeps its rhythm.
+  resumes_with: Pattern? = none,
+}
+
+// Cancels meetings by ending the series before them. That takes the rest of the first one's week or
+// month too, whichever its own pattern repeats by. Only an extension can bring those days back, and
+// they go on record so that it announces their meetings.
 fn Series.end(edit self, scope: Scope) {
   claim if fails { identical(self, old self) and may_refuse(@meetings, scope) }
   claim if succeeds { @is_cut_short() and (old self).ends(scope, @span.end) }
@@ -42,7 +54,11 @@ fn Series.end(edit self, scope: Scope) {
   cut_off = @meetings_from(start)
   newly_stranded = carry.strand_all(cut_off)
   @protect_earlier(scope, newly_stranded)
-  @resumes_with = @pattern_cut_off(scope, start)
+  @cutoff = Cutoff {
+    furthest_end: @cutoff?.furthest_end else @span.end,
+    resumes_with: @pattern_cut_off(scope, start),
+  }
+
   @stranded = carry.merge(@stranded, newly_stranded)
 
   // These keep the proofs quick.
@@ -102,7 +118,7 @@ fn Series.extend(edit self, last: Day) {
   claim if fails or last == old @span.end - 1 { identical(self, old self) }
   claim (fails Refusal) == ((old self).is_all_canceled() or last < old @span.end - 1)
   claim if succeeds and last >= old @span.end { @is_extension_of(old self, last) }
-  claim @furthest_end == max(old @furthest_end, @span.end)
+  claim @furthest_end() == max((old self).furthest_end(), @span.end)
   claim @keeps_days_of(old self)
   claim every day: Day { @leads_to(day) == (old self).leads_to(day) }
   claim @revives_since(old self)
@@ -119,24 +135,39 @@ fn Series.extend(edit self, last: Day) {
           or (@meetings.get(day) is some(now) and now.is_canceled()))
   }
 
-  if @parts.is_empty() and @resumes_with is none { fail Refusal.all_canceled }
-  if last < @span.end - 1 { fail Refusal.runs_longer(@span.end - 1) }
+  if @refusal_to_extend(last) is some(refusal) { fail refusal }
   if last == @span.end - 1 { return }
 
   start: Day = @span.end
-  first_month = days.date(start).year_month()
-  grids = grid.load(first_month, days.date(last).year_month())
-  final = match @resumes_with.take() {
-    some(pattern) => Part { pattern, first: start, last }
-    none => Part { ..@parts.remove(@parts.size - 1), last }
-  }
-
-  @parts.push(final)
+  grids = load_grids(start, last)
+  final = lengthen(edit @parts, @cutoff?.resumes_with, start, last)
   @stranded = run_on(edit @meetings, @stranded, final, start, grids)
   carry.record_canceled(edit @ever_canceled, @meetings, start)
-  grid.replace_from(edit @grids, first_month, grids)
+  grid.replace_from(edit @grids, days.date(start).year_month(), grids)
   @span.end = last + 1
-  @furthest_end = max(@furthest_end, @span.end)
+  @cutoff = @cutoff?.left_by_extension(last)
+}
+
+fn Series.refusal_to_extend(self, last: Day) -> Refusal? {
+  if @parts.is_empty() and @cutoff?.resumes_with is none { return :all_canceled }
+  if last < @span.end - 1 { :runs_longer(@span.end - 1) } else { none }
+}
+
+// Gives the days from `start` to `last` to the last part, or to a new one if there's a pattern to
+// resume. Returns that part.
+fn lengthen(edit parts: List<Part>, resumes_with: Pattern?, start: Day, last: Day) -> Part {
+  final = match resumes_with {
+    some(pattern) => Part { pattern, first: start, last }
+    none => Part { ..parts.remove(parts.size - 1), last }
+  }
+
+  parts.push(final)
+  final
+}
+
+// Returns what's still cut off once the series has been extended until `last`.
+fn Cutoff.left_by_extension(self, last: Day) -> Cutoff? {
+  if last + 1 < @furthest_end { Cutoff { furthest_end: @furthest_end } } else { none }
 }
 
 // Adds the part's meetings from `start` on, and gives them the stranded cancellations of their

@@ -35,6 +35,12 @@ spec fn has_months_of(grids: [Grid], part: Part) -> Bool {
   }
 }
 
+// The latest that the span has ever ended.
+spec fn Series.furthest_end(self) -> Int { @cutoff?.furthest_end else @span.end }
+
+// The pattern of the new part that the next extension starts, if it starts one.
+spec fn Series.resumes_with(self) -> Pattern? { @cutoff?.resumes_with }
+
 // Whether the series is as a plan's first line leaves it, if that describes this part.
 spec fn Series.is_unedited(self, part: Part) -> Bool {
   @parts == [part]
@@ -45,10 +51,12 @@ spec fn Series.is_unedited(self, part: Part) -> Bool {
       not @ever_canceled.includes(day) and not @ever_canceled.reaches(day)
     })
     and not @is_cut_short()
-    and @resumes_with is none
+    and @resumes_with() is none
 }
 
-spec fn Series.is_all_canceled(self) -> Bool { @span.start == @span.end and @resumes_with is none }
+spec fn Series.is_all_canceled(self) -> Bool {
+  @span.start == @span.end and @resumes_with() is none
+}
 
 spec fn Series.times_kept(self, exception: Exception) -> Int {
   times_attached(@meetings, exception) + times_listed(@stranded, exception)
@@ -95,7 +103,7 @@ spec fn Series.is_change_of(self, before: Series, scope: Scope, pattern: Pattern
     and before.begins(scope, pattern.rule.unit(), part.first)
     and part.last == @span.end - 1
     and @goes_on_as(part)
-    and @resumes_with is none
+    and @resumes_with() is none
 
   // An exception goes to its meeting's counterpart and nowhere else, and is only stranded if that's
   // missing or taken. Once its counterpart is added, the list no longer says that it's missing.
@@ -202,7 +210,7 @@ spec fn Series.follows_part_of(self, before: Series, named: Day) -> Bool {
     if part.names(named) {
       @goes_on_as(part)
         and @last_part_until(named)?.pattern == part.pattern
-        and (@resumes_with is none) == (part.first < @span.end)
+        and (@resumes_with() is none) == (part.first < @span.end)
     }
   }
 }
@@ -215,7 +223,7 @@ spec fn Series.leads_to(self, day: Day) -> Bool {
 
 // The last part that an extension to this day would leave, or none if there's nothing to extend.
 spec fn Series.last_part_until(self, last: Day) -> Part? {
-  pattern = @resumes_with else return Part { ..try @parts.last(), last }
+  pattern = @resumes_with() else return Part { ..try @parts.last(), last }
   Part { pattern, first: try Day.of(@span.end), last }
 }
 
@@ -228,10 +236,10 @@ spec fn Series.goes_on_as(self, part: Part) -> Bool {
 
 spec fn Series.is_extension_of(self, before: Series, last: Day) -> Bool {
   final = before.last_part_until(last) else return false
-  kept = before.parts.size - Int(before.resumes_with is none)
+  kept = before.parts.size - Int(before.resumes_with() is none)
   @span == Span { start: before.span.start, end: last + 1 }
     and @parts == before.parts[..kept] + [final]
-    and @resumes_with is none
+    and @resumes_with() is none
 }
 
 spec fn Series.keeps_days_of(self, before: Series) -> Bool {
