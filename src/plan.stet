@@ -42,7 +42,7 @@ fn run_line(edit so_far: Series?, edit notices: List<Notice>, line: [u8]) {
 
 fn explain(refusal: Refusal) -> Text {
   match refusal {
-    :all_canceled => "the whole series has been canceled"
+    :all_canceled | :no_days_left => "the whole series has been canceled"
     :no_meeting(day) =>
       "the pattern has no meeting on {date(day)} (a moved meeting goes by its usual date)"
     :is_canceled(day) => "the meeting of {date(day)} is canceled, so restore it before you move it"

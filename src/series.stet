@@ -57,7 +57,8 @@ pub type Scope = all | from(Day)
 
 // Why an edit can't be made. A day with no label is a meeting's usual one.
 pub type Refusal =
-  | all_canceled
+  | all_canceled  // `cancel all` has left nothing to extend.
+  | no_days_left  // An early end has left nothing to change, though an extension may add some.
   | no_meeting(Day)
   | is_canceled(Day)
   | no_exception(Day)
@@ -88,6 +89,7 @@ pub fn Series.is_cut_short(self) -> Bool {
 pub fn Series.apply(edit self, request: Edit) {
   // ---- Any edit ----
   claim if fails { identical(self, old self) }
+  claim if fails Refusal.all_canceled { @is_all_canceled() }
 
   // Only an early end or an extension moves the series' ends, and only a change or an early end
   // decides what extensions will add.

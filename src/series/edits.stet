@@ -57,7 +57,7 @@ fn Series.change(edit self, scope: Scope, pattern: Pattern) {
   claim every each: Exception { @times_kept(each) == (old self).times_kept(each) }
   claim stays_canceled(old @meetings, @meetings)
 
-  if @span.end == @span.start { fail Refusal.all_canceled }
+  if @span.end == @span.start { fail Refusal.no_days_left }
   part = Part { pattern, first: @start_of(scope, pattern.rule.unit()), last: @span.end - 1 }
   var after = @meetings_before(part.first)
   add_meetings(edit after, part, @grids)

@@ -116,6 +116,7 @@ fn end_of_periods(meetings: [Meeting], at_least: Int) -> Int {
 // Lets the last part run on until `last`, or else resumes the one that an early end cut off.
 fn Series.extend(edit self, last: Day) {
   claim if fails or last == old @span.end - 1 { identical(self, old self) }
+  claim if fails Refusal.all_canceled { @is_all_canceled() }
   claim (fails Refusal) == ((old self).is_all_canceled() or last < old @span.end - 1)
   claim if succeeds and last >= old @span.end { @is_extension_of(old self, last) }
   claim @furthest_end() == max((old self).furthest_end(), @span.end)
