@@ -1,12 +1,12 @@
-// Decides what becomes of exceptions when a pattern changes.
-part counterpart
+// Decides what becomes of exceptions, and of the meetings that are back on, when a series is
+// edited. A change carries exceptions over to its new part, and an early end strands those that it
+// cuts off. Both a change and an extension give what's stranded another try.
+part carry/counterpart, carry/rules, carry/lemmas
 
 import ./canceled_days { CanceledDays }
 import ./days { Day, Unit, is_ascending }
 import ./meeting { Exception, Meeting }
 import ./pattern { Part }
-
-const longest_month = 31
 
 pub type Meetings = Map<Day, Meeting>
 
@@ -19,46 +19,6 @@ pub type Reason =
 
 // An exception that's no longer in effect, with the day and unit of the last meeting that had it.
 pub data Stranded { exception: Exception, day: Day, unit: Unit, reason: Reason }
-
-// Whether the meeting that it names had this exception.
-pub spec fn Stranded.came_from(self, meetings: Meetings) -> Bool {
-  meetings.get(@day) == Meeting { day: @day, unit: @unit, exception: @exception }
-}
-
-pub spec fn are_ascending(meetings: [Meeting]) -> Bool {
-  every j in 0..meetings.size {
-    every i in 0..j { meetings[i].day < meetings[j].day }
-  }
-}
-
-pub spec fn are_by_day(stranded: [Stranded]) -> Bool {
-  every j in 0..stranded.size {
-    every i in 0..j { stranded[i].day <= stranded[j].day }
-  }
-}
-
-pub spec fn times_in(meetings: [Meeting], exception: Exception) -> Int {
-  meetings.count(meeting => meeting.exception == exception)
-}
-
-pub spec fn times_attached(meetings: Meetings, exception: Exception) -> Int {
-  meetings.values().count(meeting => meeting.exception == exception)
-}
-
-pub spec fn times_listed(stranded: [Stranded], exception: Exception) -> Int {
-  stranded.count(each => each.exception == exception)
-}
-
-// Whether the meetings are the same, except that some which had no exception may now have one.
-pub spec fn only_gains_exceptions(before: Meetings, after: Meetings) -> Bool {
-  every day: Day {
-    match (before.get(day), after.get(day)) {
-      (none, none) => true
-      (some(was), some(now)) => now == was or was == Meeting { ..now, exception: none }
-      else => false
-    }
-  }
-}
 
 // Moves the exceptions of the replaced meetings to their counterparts in `after`, which ends with
 // the meetings of the new `part`. Returns those that couldn't be moved.
@@ -328,12 +288,6 @@ pub fn record_canceled(edit ever_canceled: CanceledDays, meetings: Meetings, fir
   }
 }
 
-// Two monthly meetings correspond if they're in the same month. If either is weekly, it takes the
-// same week, since one canceled Tuesday says nothing about the rest of its month.
-fn shared_unit(old_unit: Unit, part: Part) -> Unit {
-  if old_unit is :month and part.pattern.rule.unit() is :month { :month } else { :week }
-}
-
 // Attaches the exception to the meeting that the change added in the same week or month as `day`.
 // Returns none if it did, and otherwise why it couldn't.
 fn attach_nearby(
@@ -370,27 +324,6 @@ fn attach_nearby(
   to = find_counterpart(after, part, day, old_unit)
     else return :no_counterpart(shared_unit(old_unit, part))
   if not before.has(to) and attach(edit after, to, exception) { none } else { :taken }
-}
-
-// Returns the day of the new part's meeting in the same week or month as `day`.
-fn find_counterpart(after: Meetings, part: Part, day: Day, old_unit: Unit) -> Day? {
-  proved require ends_with_part(after, part)
-  claim every to: Day {
-    (result == to) == (after.has(to) and is_near(day, old_unit, part, to))
-  }
-
-  proof has_one_counterpart(after, part)
-
-  // Each extension asks about all that's stranded, and most of it is nowhere near the days it adds.
-  if day <= part.first - longest_month or day >= part.last + longest_month { return none }
-
-  period = shared_unit(old_unit, part).around(day)
-  for number in period.start..period.end {
-    nearby = Day.of(number) else continue  // The calendar's first and last weeks aren't whole.
-    if nearby >= part.first and after.has(nearby) { return nearby }
-  }
-
-  none
 }
 
 // Returns false if there's no meeting on that day, or it already has an exception.

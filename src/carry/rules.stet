@@ -1,5 +1,6 @@
-// Says, for the claims, where a change of pattern has to put each exception. None of this runs.
-// `before` and `after` are the series' meetings, and `part` is the new part, which runs to its end.
+// Says, for the claims, where a change or an extension has to put each exception, and which
+// meetings are back on. None of this runs. `before` and `after` are the series' meetings, and
+// `part` is the new part, which runs to its end. For an extension, that's the days that it adds.
 part of carry
 
 // The whole rule. `ever_canceled` and `listed` are the days on record and what had been stranded
@@ -318,170 +319,47 @@ pub spec fn is_retried(
     }
 }
 
-pub proof fn retry_completes_carry(
-  before: Meetings,
-  carried: Meetings,
-  after: Meetings,
-  part: Part,
-  ever_canceled: CanceledDays,
-  back_on: Set<Day>,
-  listed: [Stranded],
-  left: [Stranded],
-  newly: [Stranded],
-  stranded: [Stranded],
-) {
-  require is_carried_over(before, carried, part, CanceledDays.new(), [], newly)
-  require every day: Day {
-    back_on.has(day) == is_back_on(before, carried, part, ever_canceled, day)
-  }
-
-  require is_retried(before, carried, after, part, back_on, listed, left)
-  require only_gains_exceptions(carried, after)
-  require every each: Stranded { stranded.has(each) == (left.has(each) or newly.has(each)) }
-  claim is_carried_over(before, after, part, ever_canceled, listed, stranded)
-
-  gains_undo_nothing(before, carried, after, part)
-  prove every each: Stranded {
-    each.is_kept_off(before, after, part, back_on)
-      == each.must_wait(before, after, part, ever_canceled)
-  }
-}
-
-pub proof fn retry_spares_back_on(
-  before: Meetings,
-  carried: Meetings,
-  after: Meetings,
-  part: Part,
-  ever_canceled: CanceledDays,
-  newly: [Stranded],
-) {
-  require is_carried_over(before, carried, part, CanceledDays.new(), [], newly)
-  require only_gains_exceptions(carried, after)
-  require every day: Day {
-    if before.has(day) or is_back_on(before, carried, part, ever_canceled, day) {
-      after.get(day) == carried.get(day)
-    }
-  }
-
-  claim spares_back_on(before, after, part, ever_canceled)
-
-  gains_undo_nothing(before, carried, after, part)
-}
-
-// `part` starts at the first meeting that an extension adds, and `start` is its first day.
-pub proof fn retry_completes_extension(
-  before: Meetings,
-  empty: Meetings,
-  added: Meetings,
-  after: Meetings,
-  part: Part,
-  start: Day,
-  listed: [Stranded],
-  left: [Stranded],
-) {
-  require start <= part.first and every day: Day { not empty.has(day) }
-  require every day, was in before { day < start and after.get(day) == was }
-  require every day, now in added {
-    before.has(day) or (day >= part.first and now.exception is none)
-  }
-
-  require is_retried(empty, added, after, part, Set(), listed, left)
-  require only_gains_exceptions(added, after) and ends_with_part(after, part)
-  claim is_extended(before, after, Part { ..part, first: start }, listed, left)
-
-  spec extension = Part { ..part, first: start }
-  prove every day: Day, unit: Unit, to: Day {
-    if after.has(to) {
-      is_near(day, unit, part, to) == is_near(day, unit, extension, to)
-    }
-  }
-
-  prove every each: Stranded {
-    each.restated(empty, after, part) == each.restated(before, after, extension)
-  }
-
-  prove is_carried_over(before, after, extension, CanceledDays.new(), listed, left)
-  prove is_carried_over(before, after, part, CanceledDays.new(), listed, left)
-  carry_prevents_returns(before, after, part, CanceledDays.new(), listed, left)
-  carry_updates_reasons(before, after, extension, CanceledDays.new(), listed, left)
-}
-
-// Attaching more exceptions leaves the reasons for the earlier decisions as they were.
-proof fn gains_undo_nothing(before: Meetings, so_far: Meetings, after: Meetings, part: Part) {
-  require only_gains_exceptions(so_far, after)
-  claim every from: Day, to: Day {
-    if is_handed(before, so_far, part, from, to) { is_handed(before, after, part, from, to) }
-  }
-
-  claim every from: Day, to: Day {
-    is_rescheduled(before, so_far, part, from, to) == is_rescheduled(before, after, part, from, to)
-  }
-
-  claim every each: Stranded, to: Day {
-    if each.is_revived(before, so_far, part, to) { each.is_revived(before, after, part, to) }
-  }
-
-  claim every each: Stranded {
-    each.restated(before, so_far, part) == each.restated(before, after, part)
-  }
-
-  claim every each: Stranded {
-    if each.is_justified(before, so_far, part) { each.is_justified(before, after, part) }
-  }
-}
-
-pub proof fn carry_prevents_returns(
-  before: Meetings,
-  after: Meetings,
-  part: Part,
-  ever_canceled: CanceledDays,
-  listed: [Stranded],
-  stranded: [Stranded],
-) {
-  require is_carried_over(before, after, part, ever_canceled, listed, stranded)
-  require ends_with_part(after, part)
-  claim none_returns_unannounced(before, after, part, listed, stranded)
-
-  has_one_counterpart(after, part)
-}
-
-pub proof fn carry_updates_reasons(
-  before: Meetings,
-  after: Meetings,
-  part: Part,
-  ever_canceled: CanceledDays,
-  listed: [Stranded],
-  stranded: [Stranded],
-) {
-  require is_carried_over(before, after, part, ever_canceled, listed, stranded)
-  claim none_is_called_missing(before, after, part, stranded)
-}
-
 // Whether the part names every meeting from its first day on.
 pub spec fn ends_with_part(after: Meetings, part: Part) -> Bool {
   every day, _ in after { day < part.first or part.names(day) }
 }
 
-proof fn has_one_counterpart(after: Meetings, part: Part) {
-  require ends_with_part(after, part)
-  claim every day: Day, unit: Unit, one: Day, other: Day {
-    if after.has(one)
-        and after.has(other)
-        and is_near(day, unit, part, one)
-        and is_near(day, unit, part, other) {
-      one == other
-    }
-  } by {
-    meets_once(day, unit, part, one, other)
+// Whether the meeting that it names had this exception.
+pub spec fn Stranded.came_from(self, meetings: Meetings) -> Bool {
+  meetings.get(@day) == Meeting { day: @day, unit: @unit, exception: @exception }
+}
+
+pub spec fn are_ascending(meetings: [Meeting]) -> Bool {
+  every j in 0..meetings.size {
+    every i in 0..j { meetings[i].day < meetings[j].day }
   }
 }
 
-// No pattern meets twice in the period where a counterpart is looked for.
-proof fn meets_once(day: Day, unit: Unit, part: Part, one: Day, other: Day) {
-  require part.names(one) and is_near(day, unit, part, one)
-  require part.names(other) and is_near(day, unit, part, other)
-  claim one == other
+pub spec fn are_by_day(stranded: [Stranded]) -> Bool {
+  every j in 0..stranded.size {
+    every i in 0..j { stranded[i].day <= stranded[j].day }
+  }
+}
 
-  days.place_in_month(days.date(one).year_month(), other)
-  days.place_in_month(days.date(other).year_month(), one)
+pub spec fn times_in(meetings: [Meeting], exception: Exception) -> Int {
+  meetings.count(meeting => meeting.exception == exception)
+}
+
+pub spec fn times_attached(meetings: Meetings, exception: Exception) -> Int {
+  meetings.values().count(meeting => meeting.exception == exception)
+}
+
+pub spec fn times_listed(stranded: [Stranded], exception: Exception) -> Int {
+  stranded.count(each => each.exception == exception)
+}
+
+// Whether the meetings are the same, except that some which had no exception may now have one.
+pub spec fn only_gains_exceptions(before: Meetings, after: Meetings) -> Bool {
+  every day: Day {
+    match (before.get(day), after.get(day)) {
+      (none, none) => true
+      (some(was), some(now)) => now == was or was == Meeting { ..now, exception: none }
+      else => false
+    }
+  }
 }

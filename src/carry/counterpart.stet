@@ -1,0 +1,31 @@
+// Finds a meeting's counterpart in the new part that a change or an extension gives a series.
+part of carry
+
+const longest_month = 31
+
+// Returns the day of the new part's meeting in the same week or month as `day`.
+fn find_counterpart(after: Meetings, part: Part, day: Day, old_unit: Unit) -> Day? {
+  proved require ends_with_part(after, part)
+  claim every to: Day {
+    (result == to) == (after.has(to) and is_near(day, old_unit, part, to))
+  }
+
+  proof has_one_counterpart(after, part)
+
+  // Each extension asks about all that's stranded, and most of it is nowhere near the days it adds.
+  if day <= part.first - longest_month or day >= part.last + longest_month { return none }
+
+  period = shared_unit(old_unit, part).around(day)
+  for number in period.start..period.end {
+    nearby = Day.of(number) else continue  // The calendar's first and last weeks aren't whole.
+    if nearby >= part.first and after.has(nearby) { return nearby }
+  }
+
+  none
+}
+
+// Two monthly meetings correspond if they're in the same month. If either is weekly, it takes the
+// same week, since one canceled Tuesday says nothing about the rest of its month.
+fn shared_unit(old_unit: Unit, part: Part) -> Unit {
+  if old_unit is :month and part.pattern.rule.unit() is :month { :month } else { :week }
+}
