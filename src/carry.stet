@@ -150,17 +150,64 @@ pub fn merge(listed: [Stranded], newly: [Stranded]) -> List<Stranded> {
   (listed + newly).sorted_by(each => each.day)
 }
 
-// Gives the cancellations that earlier edits stranded another try, so that a month or a week that
-// was canceled stays so when it has a meeting again. None of them may take the dates in `back_on`.
-// Returns all that's still stranded, with the reasons brought up to date.
-pub fn retry_stranded(
-  stranded: [Stranded],
-  before: Meetings,
+// Brings what earlier edits left up to date with a new part. Stranded cancellations get another
+// try, and the days that are now canceled or back on go on record. Returns all that's still
+// stranded.
+pub fn settle(
+  cause: Cause,
   edit after: Meetings,
   part: Part,
-  back_on: Set<Day>,
+  listed: [Stranded],
+  edit ever_canceled: CanceledDays,
 ) -> List<Stranded> {
-  proved require are_by_day(stranded) and ends_with_part(after, part)
+  proved require cause.fits(after, part) and is_ascending(after.keys()) and are_by_day(listed)
+
+  back_on = find_back_on(cause, after, part, ever_canceled)
+  left = retry_stranded(cause, edit after, part, listed, back_on, proof_only(ever_canceled))
+  for day in back_on { ever_canceled.add(day) }
+  record_canceled(edit ever_canceled, after, part.first)
+  left
+}
+
+// Returns the new dates that the edit gives to the meetings that are back on.
+fn find_back_on(
+  cause: Cause,
+  after: Meetings,
+  part: Part,
+  ever_canceled: CanceledDays,
+) -> Set<Day> {
+  proved require cause.fits(after, part)
+  claim every day: Day {
+    result.has(day) == is_back_on(cause.before(), after, part, ever_canceled, day)
+  }
+
+  var found = Set<Day>()
+  :change(before) = cause else return found  // An extension gives no meeting a new date.
+  for from, was in before {
+    if was.is_canceled() or not ever_canceled.has(from) or after.has(from) { continue }
+    if find_counterpart(cause, after, part, from, was.unit) is :added(to) { found.add(to) }
+  }
+
+  found
+}
+
+// Gives the cancellations that earlier edits stranded another try, so that a month or a week that
+// was canceled stays so when it has a meeting again. Returns all that's still stranded, with the
+// reasons brought up to date.
+fn retry_stranded(
+  cause: Cause,
+  edit after: Meetings,
+  part: Part,
+  stranded: [Stranded],
+  back_on: Set<Day>,
+  ever_canceled: ProofOnly<CanceledDays>,
+) -> List<Stranded> {
+  spec before = cause.before()
+  proved require are_by_day(stranded) and cause.fits(after, part)
+  proved require every day: Day {
+    back_on.has(day) == is_back_on(before, after, part, ever_canceled, day)
+  }
+
   claim only_gains_exceptions(old after, after) and after.keys() == (old after).keys()
   claim every day, _ in before { after.get(day) == (old after).get(day) }
   claim every each: Exception {
@@ -172,7 +219,7 @@ pub fn retry_stranded(
     each.change is :canceled or times_attached(after, each) == times_attached(old after, each)
   }
 
-  claim is_retried(before, old after, after, part, back_on, stranded, result)
+  claim is_retried(before, old after, after, part, ever_canceled, stranded, result)
   claim are_by_day(result) and result.size <= stranded.size
 
   var left = List<Stranded>()
@@ -181,7 +228,7 @@ pub fn retry_stranded(
     invariant every other in left {
       any was in stranded {
         other == was.restated(before, old after, part)
-          and was.is_kept_off(before, after, part, back_on)
+          and was.must_wait(before, after, part, ever_canceled)
       }
     }
 
@@ -190,7 +237,7 @@ pub fn retry_stranded(
         or any to: Day { stranded[i].is_revived(before, after, part, to) }
     }
 
-    invariant every i in 0..at { stranded[i].is_kept_off(before, after, part, back_on) }
+    invariant every i in 0..at { stranded[i].must_wait(before, after, part, ever_canceled) }
     invariant every to: Day {
       after.get(to) == (old after).get(to) or any i in 0..at {
         stranded[i].is_revived(before, after, part, to)
@@ -198,81 +245,40 @@ pub fn retry_stranded(
       }
     }
 
-    if retry(each, before, edit after, part, back_on) is some(still) { left.push(still) }
+    counterpart = find_counterpart(cause, after, part, each.day, each.unit)
+    if not revive(edit after, each.exception, counterpart, back_on) {
+      left.push(Stranded { ..each, reason: each.reason_given(counterpart) })
+    }
   }
 
   proof gains_undo_nothing(before, old after, after, part)
   left
 }
 
-// Returns how the exception is listed now, or none if it's in effect again.
-fn retry(
-  stranded: Stranded,
-  before: Meetings,
+// Puts a stranded exception back in effect, and returns true, if it's a cancellation and its
+// counterpart is new and free. A move stays stranded, for a person to decide.
+fn revive(
   edit after: Meetings,
-  part: Part,
+  exception: Exception,
+  counterpart: Counterpart,
   back_on: Set<Day>,
-) -> Stranded? {
-  proved require ends_with_part(after, part)
-  claim only_gains_exceptions(old after, after) and after.keys() == (old after).keys()
-  claim stranded.is_kept_off(before, after, part, back_on)
-  claim every each: Exception {
-    times_attached(after, each)
-      == times_attached(old after, each) + Int(result is none and each == stranded.exception)
-  }
-
-  claim if result is some(still) {
-    identical(after, old after) and still == stranded.restated(before, after, part)
-  } else {
-    any to: Day {
-      stranded.is_revived(before, after, part, to)
-        and not back_on.has(to)
-        and (old after).get(to)?.exception is none
-        and every other: Day { other == to or after.get(other) == (old after).get(other) }
-    }
-  }
-
-  Stranded { exception, day, unit, .. } = stranded
-  to = find_counterpart(after, part, day, unit) else return stranded
-
-  // A move stays stranded, for a person to decide, who has to know that there's a meeting to move.
-  if exception.change is :moved_to(_) {
-    has_come_back = stranded.reason is :no_counterpart(_) | :series_ended and not before.has(to)
-    return if has_come_back { Stranded { ..stranded, reason: :came_back } } else { stranded }
-  }
-
-  if not before.has(to) and not back_on.has(to) and attach(edit after, to, exception) {
-    return none
-  }
-
-  // The list is the only notice that its week or month meets again, so it has to say so.
-  Stranded { ..stranded, reason: :taken }
+) -> Bool {
+  :added(to) = counterpart else return false
+  exception.change is :canceled and not back_on.has(to) and attach(edit after, to, exception)
 }
 
-// Returns the new dates that a change gives to the meetings that are back on.
-pub fn find_back_on(
-  ever_canceled: CanceledDays,
-  before: Meetings,
-  after: Meetings,
-  part: Part,
-) -> Set<Day> {
-  proved require ends_with_part(after, part)
-  claim every day: Day {
-    result.has(day) == is_back_on(before, after, part, ever_canceled, day)
+// Returns the reason for one that stays stranded. The list is the only notice that a cancellation's
+// week or month meets again, or that there's a meeting to move, so it has to say so.
+fn Stranded.reason_given(self, counterpart: Counterpart) -> Reason {
+  match (@exception.change, counterpart) {
+    (:canceled, :kept | :added(_)) => :taken
+    (:moved_to(_), :added(_)) if @reason is :no_counterpart(_) | :series_ended => :came_back
+    else => @reason
   }
-
-  var found = Set<Day>()
-  for from, was in before {
-    if was.is_canceled() or not ever_canceled.has(from) or after.has(from) { continue }
-    to = find_counterpart(after, part, from, was.unit) else continue
-    if not before.has(to) { found.add(to) }
-  }
-
-  found
 }
 
 // Records the days of the canceled meetings from `first` on, without going through earlier ones.
-pub fn record_canceled(edit ever_canceled: CanceledDays, meetings: Meetings, first: Day) {
+fn record_canceled(edit ever_canceled: CanceledDays, meetings: Meetings, first: Day) {
   proved require is_ascending(meetings.keys())
   claim every day: Day {
     ever_canceled.reaches(day) == (old ever_canceled).reaches(day)
@@ -321,9 +327,11 @@ fn attach_nearby(
     }
   }
 
-  to = find_counterpart(after, part, day, old_unit)
-    else return :no_counterpart(shared_unit(old_unit, part))
-  if not before.has(to) and attach(edit after, to, exception) { none } else { :taken }
+  match find_counterpart(:change(before), after, part, day, old_unit) {
+    :missing => :no_counterpart(shared_unit(old_unit, part))
+    :added(to) if attach(edit after, to, exception) => none
+    :added(_) | :kept => :taken
+  }
 }
 
 // Returns false if there's no meeting on that day, or it already has an exception.

@@ -3,8 +3,36 @@ part of carry
 
 const longest_month = 31
 
+// The edit that has brought the new part, with the meetings that the series had before it. An
+// extension adds to those in place, so only its proofs see them as they were.
+pub type Cause = change(before: read Meetings) | extension(before: ProofOnly<Meetings>)
+
+type Counterpart =
+  | missing
+  | kept  // It was already a meeting, so it takes nothing from another.
+  | added(Day)
+
+// Looks for the counterpart of a meeting that was on `day`.
+fn find_counterpart(
+  cause: Cause,
+  after: Meetings,
+  part: Part,
+  day: Day,
+  old_unit: Unit,
+) -> Counterpart {
+  proved require cause.fits(after, part)
+  claim (result is :missing) == every to, _ in after { not is_near(day, old_unit, part, to) }
+  claim every to: Day {
+    (result == :added(to))
+      == (after.has(to) and is_near(day, old_unit, part, to) and not cause.before().has(to))
+  }
+
+  to = find_nearby(after, part, day, old_unit) else return :missing
+  if cause is :change(before) and before.has(to) { :kept } else { :added(to) }
+}
+
 // Returns the day of the new part's meeting in the same week or month as `day`.
-fn find_counterpart(after: Meetings, part: Part, day: Day, old_unit: Unit) -> Day? {
+fn find_nearby(after: Meetings, part: Part, day: Day, old_unit: Unit) -> Day? {
   proved require ends_with_part(after, part)
   claim every to: Day {
     (result == to) == (after.has(to) and is_near(day, old_unit, part, to))

@@ -7,27 +7,18 @@ pub proof fn retry_completes_carry(
   after: Meetings,
   part: Part,
   ever_canceled: CanceledDays,
-  back_on: Set<Day>,
   listed: [Stranded],
   left: [Stranded],
   newly: [Stranded],
   stranded: [Stranded],
 ) {
   require is_carried_over(before, carried, part, CanceledDays.new(), [], newly)
-  require every day: Day {
-    back_on.has(day) == is_back_on(before, carried, part, ever_canceled, day)
-  }
-
-  require is_retried(before, carried, after, part, back_on, listed, left)
+  require is_retried(before, carried, after, part, ever_canceled, listed, left)
   require only_gains_exceptions(carried, after)
   require every each: Stranded { stranded.has(each) == (left.has(each) or newly.has(each)) }
   claim is_carried_over(before, after, part, ever_canceled, listed, stranded)
 
   gains_undo_nothing(before, carried, after, part)
-  prove every each: Stranded {
-    each.is_kept_off(before, after, part, back_on)
-      == each.must_wait(before, after, part, ever_canceled)
-  }
 }
 
 pub proof fn retry_spares_back_on(
@@ -54,21 +45,21 @@ pub proof fn retry_spares_back_on(
 // `part` starts at the first meeting that an extension adds, and `start` is its first day.
 pub proof fn retry_completes_extension(
   before: Meetings,
-  empty: Meetings,
   added: Meetings,
   after: Meetings,
   part: Part,
   start: Day,
+  ever_canceled: CanceledDays,
   listed: [Stranded],
   left: [Stranded],
 ) {
-  require start <= part.first and every day: Day { not empty.has(day) }
+  require start <= part.first
   require every day, was in before { day < start and after.get(day) == was }
   require every day, now in added {
     before.has(day) or (day >= part.first and now.exception is none)
   }
 
-  require is_retried(empty, added, after, part, Set(), listed, left)
+  require is_retried(before, added, after, part, ever_canceled, listed, left)
   require only_gains_exceptions(added, after) and ends_with_part(after, part)
   claim is_extended(before, after, Part { ..part, first: start }, listed, left)
 
@@ -80,7 +71,7 @@ pub proof fn retry_completes_extension(
   }
 
   prove every each: Stranded {
-    each.restated(empty, after, part) == each.restated(before, after, extension)
+    each.restated(before, after, part) == each.restated(before, after, extension)
   }
 
   prove is_carried_over(before, after, extension, CanceledDays.new(), listed, left)

@@ -254,21 +254,6 @@ spec fn Stranded.must_wait(
   }
 }
 
-// The same, given the dates of the meetings that are back on.
-spec fn Stranded.is_kept_off(
-  self,
-  before: Meetings,
-  after: Meetings,
-  part: Part,
-  back_on: Set<Day>,
-) -> Bool {
-  @exception.change is not :canceled or every to, now in after {
-    if is_near(@day, @unit, part, to) and not before.has(to) {
-      now.exception is not none or back_on.has(to)
-    }
-  }
-}
-
 // Whether no earlier meeting's cancellation is waiting for the meeting on `to`.
 spec fn Stranded.is_first_for(self, listed: [Stranded], part: Part, to: Day) -> Bool {
   every other in listed {
@@ -298,16 +283,19 @@ pub spec fn is_retried(
   carried: Meetings,
   after: Meetings,
   part: Part,
-  back_on: Set<Day>,
+  ever_canceled: CanceledDays,
   listed: [Stranded],
   left: [Stranded],
 ) -> Bool {
   (every each in left {
     any was in listed {
-      each == was.restated(before, after, part) and was.is_kept_off(before, after, part, back_on)
+      each == was.restated(before, after, part)
+        and was.must_wait(before, after, part, ever_canceled)
     }
   })
-    and (every to in back_on { after.get(to) == carried.get(to) })
+    and (every to: Day {
+      if is_back_on(before, carried, part, ever_canceled, to) { after.get(to) == carried.get(to) }
+    })
     and (every each in listed {
       left.has(each.restated(before, after, part))
         or any to: Day { each.is_revived(before, after, part, to) }
@@ -317,6 +305,20 @@ pub spec fn is_retried(
         each.is_revived(before, after, part, to) and each.is_first_for(listed, part, to)
       }
     }
+}
+
+spec fn Cause.before(self) -> Meetings {
+  match self {
+    :change(before) => before
+    :extension(before) => before
+  }
+}
+
+// Whether the edit could have left these meetings. An extension keeps all the old ones, ahead of
+// its part.
+pub spec fn Cause.fits(self, after: Meetings, part: Part) -> Bool {
+  ends_with_part(after, part)
+    and (self is :change(_) or every day, _ in @before() { day < part.first and after.has(day) })
 }
 
 // Whether the part names every meeting from its first day on.

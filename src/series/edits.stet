@@ -64,19 +64,16 @@ fn Series.change(edit self, scope: Scope, pattern: Pattern) {
   newly_stranded = carry.carry_over(@meetings_from(part.first), @meetings, edit after, part)
   @protect_earlier(scope, newly_stranded)
   spec carried = after
-  back_on = carry.find_back_on(@ever_canceled, @meetings, after, part)
-  left = carry.retry_stranded(@stranded, @meetings, edit after, part, back_on)
+  spec on_record = @ever_canceled
+  left = carry.settle(:change(@meetings), edit after, part, @stranded, edit @ever_canceled)
   stranded = carry.merge(left, newly_stranded)
   proof carry.retry_completes_carry(
-    @meetings, carried, after, part, @ever_canceled, back_on, @stranded, left, newly_stranded,
-    stranded,
+    @meetings, carried, after, part, on_record, @stranded, left, newly_stranded, stranded,
   )
-  proof carry.retry_spares_back_on(@meetings, carried, after, part, @ever_canceled, newly_stranded)
-  proof carry.carry_prevents_returns(@meetings, after, part, @ever_canceled, @stranded, stranded)
-  proof carry.carry_updates_reasons(@meetings, after, part, @ever_canceled, @stranded, stranded)
+  proof carry.retry_spares_back_on(@meetings, carried, after, part, on_record, newly_stranded)
+  proof carry.carry_prevents_returns(@meetings, after, part, on_record, @stranded, stranded)
+  proof carry.carry_updates_reasons(@meetings, after, part, on_record, @stranded, stranded)
   @stranded = stranded
-  for day in back_on { @ever_canceled.add(day) }
-  carry.record_canceled(edit @ever_canceled, after, part.first)
 
   proof names_survive_change(@meetings, @parts, after, part)
   proof order_survives_change(@parts, @span, part)

@@ -142,8 +142,7 @@ fn Series.extend(edit self, last: Day) {
   start: Day = @span.end
   grids = load_grids(start, last)
   final = lengthen(edit @parts, @cutoff?.resumes_with, start, last)
-  @stranded = run_on(edit @meetings, @stranded, final, start, grids)
-  carry.record_canceled(edit @ever_canceled, @meetings, start)
+  @stranded = run_on(edit @meetings, edit @ever_canceled, @stranded, final, start, grids)
   grid.replace_from(edit @grids, days.date(start).year_month(), grids)
   @span.end = last + 1
   @cutoff = @cutoff?.left_by_extension(last)
@@ -175,6 +174,7 @@ fn Cutoff.left_by_extension(self, last: Day) -> Cutoff? {
 // weeks or months. Returns all that's still stranded.
 fn run_on(
   edit meetings: Meetings,
+  edit ever_canceled: CanceledDays,
   stranded: [Stranded],
   part: Part,
   start: Day,
@@ -182,7 +182,7 @@ fn run_on(
 ) -> List<Stranded> {
   proved require part.first <= start and every day, _ in meetings { day < start }
   proved require are_in_order(grids) and has_months_of(grids, Part { ..part, first: start })
-  proved require carry.are_by_day(stranded)
+  proved require is_ascending(meetings.keys()) and carry.are_by_day(stranded)
   claim every day: Day {
     if day < start {
       meetings.get(day) == (old meetings).get(day)
@@ -193,8 +193,14 @@ fn run_on(
     }
   }
 
-  claim if is_ascending((old meetings).keys()) { is_ascending(meetings.keys()) }
-  claim carry.are_by_day(result)
+  claim every day: Day {
+    ever_canceled.reaches(day) == (old ever_canceled).reaches(day)
+      and ever_canceled.includes(day)
+        == ((old ever_canceled).includes(day)
+          or (day >= start and meetings.get(day) is some(now) and now.is_canceled()))
+  }
+
+  claim is_ascending(meetings.keys()) and carry.are_by_day(result)
   claim carry.is_extended(old meetings, meetings, Part { ..part, first: start }, stranded, result)
   claim every each: Exception {
     times_attached(meetings, each) + times_listed(result, each)
@@ -209,17 +215,20 @@ fn run_on(
   rest = part.rest_from(first)
   add_meetings(edit meetings, rest, grids)
   spec added = meetings
-
-  // All of the rest's meetings are new, so there are no old ones to keep cancellations off.
-  old_ones: Meetings = Map()
-  left = carry.retry_stranded(stranded, old_ones, edit meetings, rest, back_on: Set())
+  left = carry.settle(
+    :extension(proof_only(old meetings)),
+    edit meetings,
+    rest,
+    stranded,
+    edit ever_canceled,
+  )
   proof carry.retry_completes_extension(
     old meetings,
-    old_ones,
     added,
     meetings,
     rest,
     start,
+    old ever_canceled,
     stranded,
     left,
   )
