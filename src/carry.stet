@@ -150,6 +150,49 @@ pub fn merge(listed: [Stranded], newly: [Stranded]) -> List<Stranded> {
   (listed + newly).sorted_by(each => each.day)
 }
 
+// Finishes a change once `carry_over` has stranded `newly`. Returns the whole stranded list.
+pub fn complete_change(
+  before: Meetings,
+  edit after: Meetings,
+  part: Part,
+  listed: [Stranded],
+  newly: [Stranded],
+  edit ever_canceled: CanceledDays,
+) -> List<Stranded> {
+  proved require ends_with_part(after, part) and is_ascending(after.keys()) and are_by_day(listed)
+  proved require is_carried_over(before, after, part, CanceledDays.new(), [], newly)
+  proved require every day, now in after {
+    if day < part.first and now.is_canceled() { ever_canceled.includes(day) }
+  }
+
+  claim is_carried_over(before, after, part, old ever_canceled, listed, result)
+  claim none_returns_unannounced(before, after, part, listed, result)
+  claim none_is_called_missing(before, after, part, result)
+  claim spares_back_on(before, after, part, old ever_canceled)
+  claim is_recorded(before, after, part, old ever_canceled, ever_canceled)
+  claim only_gains_exceptions(old after, after) and after.keys() == (old after).keys()
+  claim every day, _ in before { after.get(day) == (old after).get(day) }
+  claim are_by_day(result)
+  claim every each: Exception {
+    times_attached(after, each) + times_listed(result, each)
+      == times_attached(old after, each) + times_listed(listed, each) + times_listed(newly, each)
+  }
+
+  claim every each: Exception {
+    each.change is :canceled or times_attached(after, each) == times_attached(old after, each)
+  }
+
+  left = settle(:change(before), edit after, part, listed, edit ever_canceled)
+  stranded = merge(left, newly)
+  proof {
+    gains_undo_nothing(before, old after, after, part)
+    prove is_carried_over(before, after, part, old ever_canceled, listed, stranded)
+    carry_prevents_harm(before, after, part, old ever_canceled, listed, stranded)
+  }
+
+  stranded
+}
+
 // Brings what earlier edits left up to date with a new part. Stranded cancellations get another
 // try, and the days that are now canceled or back on go on record. Returns all that's still
 // stranded.

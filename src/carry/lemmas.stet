@@ -1,47 +1,6 @@
 // Steps for the proofs about exceptions. None of this runs, and no claim's meaning depends on it.
 part of carry
 
-pub proof fn retry_completes_carry(
-  before: Meetings,
-  carried: Meetings,
-  after: Meetings,
-  part: Part,
-  ever_canceled: CanceledDays,
-  listed: [Stranded],
-  left: [Stranded],
-  newly: [Stranded],
-  stranded: [Stranded],
-) {
-  require is_carried_over(before, carried, part, CanceledDays.new(), [], newly)
-  require is_retried(before, carried, after, part, ever_canceled, listed, left)
-  require only_gains_exceptions(carried, after)
-  require every each: Stranded { stranded.has(each) == (left.has(each) or newly.has(each)) }
-  claim is_carried_over(before, after, part, ever_canceled, listed, stranded)
-
-  gains_undo_nothing(before, carried, after, part)
-}
-
-pub proof fn retry_spares_back_on(
-  before: Meetings,
-  carried: Meetings,
-  after: Meetings,
-  part: Part,
-  ever_canceled: CanceledDays,
-  newly: [Stranded],
-) {
-  require is_carried_over(before, carried, part, CanceledDays.new(), [], newly)
-  require only_gains_exceptions(carried, after)
-  require every day: Day {
-    if before.has(day) or is_back_on(before, carried, part, ever_canceled, day) {
-      after.get(day) == carried.get(day)
-    }
-  }
-
-  claim spares_back_on(before, after, part, ever_canceled)
-
-  gains_undo_nothing(before, carried, after, part)
-}
-
 // `part` starts at the first meeting that an extension adds, and `start` is its first day.
 pub proof fn retry_completes_extension(
   before: Meetings,
@@ -76,8 +35,7 @@ pub proof fn retry_completes_extension(
 
   prove is_carried_over(before, after, extension, CanceledDays.new(), listed, left)
   prove is_carried_over(before, after, part, CanceledDays.new(), listed, left)
-  carry_prevents_returns(before, after, part, CanceledDays.new(), listed, left)
-  carry_updates_reasons(before, after, extension, CanceledDays.new(), listed, left)
+  carry_prevents_harm(before, after, part, CanceledDays.new(), listed, left)
 }
 
 // Attaching more exceptions leaves the reasons for the earlier decisions as they were.
@@ -104,7 +62,7 @@ proof fn gains_undo_nothing(before: Meetings, so_far: Meetings, after: Meetings,
   }
 }
 
-pub proof fn carry_prevents_returns(
+proof fn carry_prevents_harm(
   before: Meetings,
   after: Meetings,
   part: Part,
@@ -115,20 +73,9 @@ pub proof fn carry_prevents_returns(
   require is_carried_over(before, after, part, ever_canceled, listed, stranded)
   require ends_with_part(after, part)
   claim none_returns_unannounced(before, after, part, listed, stranded)
+  claim none_is_called_missing(before, after, part, stranded)
 
   has_one_counterpart(after, part)
-}
-
-pub proof fn carry_updates_reasons(
-  before: Meetings,
-  after: Meetings,
-  part: Part,
-  ever_canceled: CanceledDays,
-  listed: [Stranded],
-  stranded: [Stranded],
-) {
-  require is_carried_over(before, after, part, ever_canceled, listed, stranded)
-  claim none_is_called_missing(before, after, part, stranded)
 }
 
 proof fn has_one_counterpart(after: Meetings, part: Part) {

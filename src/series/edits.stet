@@ -63,20 +63,16 @@ fn Series.change(edit self, scope: Scope, pattern: Pattern) {
   add_meetings(edit after, part, @grids)
   newly_stranded = carry.carry_over(@meetings_from(part.first), @meetings, edit after, part)
   @protect_earlier(scope, newly_stranded)
-  spec carried = after
-  spec on_record = @ever_canceled
-  left = carry.settle(:change(@meetings), edit after, part, @stranded, edit @ever_canceled)
-  stranded = carry.merge(left, newly_stranded)
-  proof carry.retry_completes_carry(
-    @meetings, carried, after, part, on_record, @stranded, left, newly_stranded, stranded,
+  @stranded = carry.complete_change(
+    @meetings,
+    edit after,
+    part,
+    @stranded,
+    newly_stranded,
+    edit @ever_canceled,
   )
-  proof carry.retry_spares_back_on(@meetings, carried, after, part, on_record, newly_stranded)
-  proof carry.carry_prevents_returns(@meetings, after, part, on_record, @stranded, stranded)
-  proof carry.carry_updates_reasons(@meetings, after, part, on_record, @stranded, stranded)
-  @stranded = stranded
 
-  proof names_survive_change(@meetings, @parts, after, part)
-  proof order_survives_change(@parts, @span, part)
+  proof parts_survive_change(@meetings, @parts, @span, after, part)
   @meetings = after
   @parts = parts_before(@parts, part.first) + [part]
   if edit @cutoff is some(cutoff) { cutoff.resumes_with = none }

@@ -28,8 +28,15 @@ proof fn names_survive_end(before: Meetings, parts: [Part], after: Meetings, end
   claim if parts_before(parts, end) returns kept { are_named_by(after, kept) }
 }
 
-proof fn names_survive_change(before: Meetings, parts: [Part], after: Meetings, part: Part) {
-  require are_named_by(before, parts)
+proof fn parts_survive_change(
+  before: Meetings,
+  parts: [Part],
+  span: Span,
+  after: Meetings,
+  part: Part,
+) {
+  require are_named_by(before, parts) and lie_within(parts, span) and fill(parts, span)
+  require span.start <= part.first <= part.last and part.last == span.end - 1
   require every day: Day {
     after.get(day)?.unit
       == if part.names(day) {
@@ -42,6 +49,8 @@ proof fn names_survive_change(before: Meetings, parts: [Part], after: Meetings, 
   }
 
   claim if parts_before(parts, part.first) returns kept { are_named_by(after, kept + [part]) }
+  claim if parts_before(parts, part.first) returns kept { fill(kept + [part], span) }
+  claim if parts_before(parts, part.first) returns kept { lie_within(kept + [part], span) }
 }
 
 proof fn order_survives_end(parts: [Part], span: Span, end: Day) {
@@ -57,11 +66,4 @@ proof fn last_part_survives_end(parts: [Part], span: Span, end: Day) {
       if part.first < end <= part.last { kept.last() == Part { ..part, last: end - 1 } }
     }
   }
-}
-
-proof fn order_survives_change(parts: [Part], span: Span, part: Part) {
-  require lie_within(parts, span) and span.start <= part.first <= part.last < span.end
-  require fill(parts, span) and part.last == span.end - 1
-  claim if parts_before(parts, part.first) returns kept { fill(kept + [part], span) }
-  claim if parts_before(parts, part.first) returns kept { lie_within(kept + [part], span) }
 }
