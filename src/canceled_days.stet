@@ -36,6 +36,20 @@ pub fn CanceledDays.has(self, day: Day) -> Bool {
   (started > 0 and day < @stretches[started - 1].end) or @singles.has(day)
 }
 
+// Returns the days on record from `first` to `last`, in no order, and perhaps more than once.
+pub fn CanceledDays.between(self, first: Day, last: Day) -> List<Day> {
+  claim every day: Day { result.has(day) == (first <= day <= last and @includes(day)) }
+
+  var found = @singles.keys().filter(day => first <= day <= last)
+  var next: Int = first  // Stretches may overlap, so each goes on from where the last one stopped.
+  for stretch in @stretches {
+    for day in max(next, stretch.start)..min(stretch.end, last + 1) { found.push(day) }
+    next = max(next, stretch.end)
+  }
+
+  found
+}
+
 pub fn CanceledDays.add(edit self, day: Day) {
   claim every other: Day {
     @includes(other) == ((old self).includes(other) or other == day)

@@ -34,4 +34,5 @@ test "a day is found just if it's on record" (single: u8, stretches: List<(u8, u
 
   all = days_of(record)
   for day in -1..=512 { expect record.has(day) == all.has(day) }
+  expect Set.of(record.between(3, 200)) == Set.of(all.keys().filter(day => 3 <= day <= 200))
 }

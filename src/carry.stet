@@ -159,7 +159,8 @@ pub fn complete_change(
   newly: [Stranded],
   edit ever_canceled: CanceledDays,
 ) -> List<Stranded> {
-  proved require ends_with_part(after, part) and is_ascending(after.keys()) and are_by_day(listed)
+  proved require Cause.change(before).fits(after, part)
+  proved require is_ascending(after.keys()) and are_by_day(listed)
   proved require is_carried_over(before, after, part, CanceledDays.new(), [], newly)
   proved require every day, now in after {
     if day < part.first and now.is_canceled() { ever_canceled.includes(day) }
@@ -226,8 +227,9 @@ fn find_back_on(
 
   var found = Set<Day>()
   :change(before) = cause else return found  // An extension gives no meeting a new date.
-  for from, was in before {
-    if was.is_canceled() or not ever_canceled.has(from) or after.has(from) { continue }
+  for from in ever_canceled.between(part.first, part.last) {
+    was = before.get(from) else continue
+    if was.is_canceled() or after.has(from) { continue }
     if find_counterpart(cause, after, part, from, was.unit) is :added(to) { found.add(to) }
   }
 

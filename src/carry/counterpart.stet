@@ -20,7 +20,8 @@ fn find_counterpart(
   day: Day,
   old_unit: Unit,
 ) -> Counterpart {
-  proved require cause.fits(after, part)
+  proved require ends_with_part(after, part)
+  proved require cause is :change(_) or every old_day, _ in cause.before() { old_day < part.first }
   claim (result is :missing) == every to, _ in after { not is_near(day, old_unit, part, to) }
   claim every to: Day {
     (result == :added(to))

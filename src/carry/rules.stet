@@ -314,11 +314,12 @@ spec fn Cause.before(self) -> Meetings {
   }
 }
 
-// Whether the edit could have left these meetings. An extension keeps all the old ones, ahead of
-// its part.
+// Whether the edit could have left these meetings. Only a change takes any away, and only from the
+// days of its part. An extension adds its part after them all.
 pub spec fn Cause.fits(self, after: Meetings, part: Part) -> Bool {
-  ends_with_part(after, part)
-    and (self is :change(_) or every day, _ in @before() { day < part.first and after.has(day) })
+  ends_with_part(after, part) and every day, _ in @before() {
+    if day < part.first { after.has(day) } else { self is :change(_) and day <= part.last }
+  }
 }
 
 // Whether the part names every meeting from its first day on.
