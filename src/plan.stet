@@ -36,8 +36,7 @@ fn run_line(edit so_far: Series?, edit notices: List<Notice>, line: [u8]) {
     return started.apply(syntax.read_edit(words))
   }
 
-  part = syntax.read_series(words)
-  so_far = Series.new(part, grid.load(date(part.first).year_month(), date(part.last).year_month()))
+  so_far = Series.new(syntax.read_series(words))
 }
 
 fn explain(refusal: Refusal) -> Text {

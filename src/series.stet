@@ -65,16 +65,16 @@ pub type Refusal =
   | strands_earlier(Day, moved_to: Day)
   | runs_longer(until: Day)
 
-// The grids have to be those of the part's months. An extension loads any more that it needs.
-pub fn Series.new(part: Part, take grids: List<Grid>) -> Series {
+// Loads the grids of the part's months, and only fails if they're wrong. An extension loads any
+// more that it needs.
+pub fn Series.new(part: Part) -> Series {
   require part.first <= part.last
-  proved require are_in_order(grids) and has_months_of(grids, part)
-  claim result.is_unedited(part)
+  claim if succeeds { result.is_unedited(part) }
 
+  grids = load_grids(part.first, part.last)
   var meetings: Meetings = Map()
   add_meetings(edit meetings, part, grids)
-  span = Span { start: part.first, end: part.last + 1 }
-  Series { grids, span, parts: [part], meetings }
+  Series { grids, span: Span { start: part.first, end: part.last + 1 }, parts: [part], meetings }
 }
 
 // Whether an edit canceled all that came after the span.

@@ -9,6 +9,9 @@ import ./report
 import ./schedule { Schedule }
 import ./syntax
 
+// This is Monday 1 March 2027. That month has no fifth Friday, and April has one.
+const march = 20_878
+
 // A step picks its meeting by position, so that most steps name one that exists.
 type Step =
   | cancel(u8)
@@ -51,8 +54,7 @@ fn pick(series: Series, n: u8) -> Day {
 // Returns five months that start around the end of 2027, so they take in a new year and a leap day.
 fn new_series(rhythm: Rhythm, offset: u8) -> Series {
   first = 21_100 + Int(offset) % 64
-  part = Part { pattern: rhythm.pattern(), first, last: first + 150 }
-  Series.new(part, grid.load(days.date(part.first).year_month(), days.date(part.last).year_month()))
+  Series.new(Part { pattern: rhythm.pattern(), first, last: first + 150 })
 }
 
 fn as_model(series: Series) -> Model {
@@ -127,10 +129,8 @@ test "exceptions in a month with two patterns agree with the plain model" {
   ]
 
   rhythms = rules.map(rule => Rhythm { rule, interval: 1 })
-  march = 20_878  // This is Monday 1 March 2027. That month has no fifth Friday, and April has one.
-  part = Part { pattern: Pattern { rule: :weekly(:monday) }, first: march, last: march + 60 }
-  months = grid.load(days.date(part.first).year_month(), days.date(part.last).year_month())
-  series = Series.new(part, months)
+  series =
+    Series.new(Part { pattern: Pattern { rule: :weekly(:monday) }, first: march, last: march + 60 })
   exceptions: List<[Step; 2]> = [
     [:cancel(0), :cancel(1)],
     [:cancel(0), :move(1, 2)],
@@ -168,10 +168,7 @@ test "a month with a restored meeting and an older exception agrees with the pla
     Rhythm { rule: :last_weekday(:thursday), interval: 1 },
   ]
 
-  march = 20_878  // This is Monday 1 March 2027.
-  part = Part { pattern: rhythms[1].pattern(), first: march, last: march + 30 }
-  month = days.date(march).year_month()
-  series = Series.new(part, grid.load(month, month))
+  series = Series.new(Part { pattern: rhythms[1].pattern(), first: march, last: march + 30 })
   older: Step = each(:cancel(0), :move(0, 2))
   for first in rhythms {
     for second in rhythms {
@@ -249,10 +246,9 @@ test "a series that's only extended prints what it would with the final date in 
     series.apply(:extend(part.last))
   }
 
-  months = grid.load(days.date(part.first).year_month(), days.date(part.last).year_month())
   notices = notices_for(choice, closings)
   expect report.write(Schedule.new(series, notices))
-    == report.write(Schedule.new(Series.new(part, months), notices))
+    == report.write(Schedule.new(Series.new(part), notices))
 }
 
 test "a meeting that an early end canceled is announced if it returns, on any date" (
@@ -387,10 +383,8 @@ test "reports with closed days agree with the plain model" (
 
 test "each pair of open days around a meeting agrees with the plain model" {
   rules: List<Rule> = [:weekly(:monday), :weekly(:thursday), :weekly(:sunday), :day_of_month(4)]
-  march = 20_878  // This is Monday 1 March 2027.
-  part = Part { pattern: Pattern { rule: each(rules) }, first: march, last: march + 6 }
-  month = days.date(march).year_month()
-  series = Series.new(part, grid.load(month, month))
+  series =
+    Series.new(Part { pattern: Pattern { rule: each(rules) }, first: march, last: march + 6 })
   usual = pick(series, 0)
   for choice in IfClosed.all {
     for before in 0..=8 {
