@@ -15,11 +15,15 @@ pub type CanceledDays {
   }
 
 pub spec fn CanceledDays.includes(self, day: Day) -> Bool {
+  opaque
+
   @singles.has(day) or any stretch in @stretches { stretch.start <= day < stretch.end }
 }
 
 // Whether a stretch runs as far as this day.
 pub spec fn CanceledDays.reaches(self, day: Day) -> Bool {
+  opaque
+
   any stretch in @stretches { day < stretch.end }
 }
 
@@ -42,8 +46,24 @@ pub fn CanceledDays.between(self, first: Day, last: Day) -> List<Day> {
 
   var found = @singles.keys().filter(day => first <= day <= last)
   var next: Int = first  // Stretches may overlap, so each goes on from where the last one stopped.
-  for stretch in @stretches {
-    for day in max(next, stretch.start)..min(stretch.end, last + 1) { found.push(day) }
+  for at, stretch in @stretches {
+    invariant next == if at == 0 { first } else { max(first, @stretches[at - 1].end) }
+    invariant every day: Day {
+      found.has(day)
+        == (first <= day <= last
+          and (@singles.has(day) or any i in 0..at { @stretches[i].has(day) }))
+    }
+
+    (start, end) = (max(next, stretch.start), min(stretch.end, last + 1))
+    spec so_far = found
+    for day in start..end {
+      invariant every other: Day {
+        found.has(other) == (so_far.has(other) or (start <= other < day and other < end))
+      }
+
+      found.push(day)
+    }
+
     next = max(next, stretch.end)
   }
 
@@ -57,6 +77,15 @@ pub fn CanceledDays.add(edit self, day: Day) {
   }
 
   @singles.add(day)
+}
+
+pub fn CanceledDays.add_all(edit self, more: Set<Day>) {
+  claim every day: Day {
+    @includes(day) == ((old self).includes(day) or more.has(day))
+      and @reaches(day) == (old self).reaches(day)
+  }
+
+  @singles.add_all(more)
 }
 
 // Adds the span's days, and those after it as far as any earlier stretch ran.

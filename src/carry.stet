@@ -186,6 +186,7 @@ pub fn complete_change(
   left = settle(:change(before), edit after, part, listed, edit ever_canceled)
   stranded = merge(left, newly)
   proof {
+    retry_spares_back_on(before, old after, after, part, old ever_canceled, newly)
     gains_undo_nothing(before, old after, after, part)
     prove is_carried_over(before, after, part, old ever_canceled, listed, stranded)
     carry_prevents_harm(before, after, part, old ever_canceled, listed, stranded)
@@ -208,7 +209,7 @@ pub fn settle(
 
   back_on = find_back_on(cause, after, part, ever_canceled)
   left = retry_stranded(cause, edit after, part, listed, back_on, proof_only(ever_canceled))
-  for day in back_on { ever_canceled.add(day) }
+  ever_canceled.add_all(back_on)
   record_canceled(edit ever_canceled, after, part.first)
   left
 }
@@ -227,7 +228,12 @@ fn find_back_on(
 
   var found = Set<Day>()
   :change(before) = cause else return found  // An extension gives no meeting a new date.
-  for from in ever_canceled.between(part.first, part.last) {
+  on_record = ever_canceled.between(part.first, part.last)
+  for at, from in on_record {
+    invariant every to: Day {
+      found.has(to) == any i in 0..at { is_rescheduled(before, after, part, on_record[i], to) }
+    }
+
     was = before.get(from) else continue
     if was.is_canceled() or after.has(from) { continue }
     if find_counterpart(cause, after, part, from, was.unit) is :added(to) { found.add(to) }
@@ -270,6 +276,12 @@ fn retry_stranded(
   var left = List<Stranded>()
   for at, each in stranded {
     invariant only_gains_exceptions(old after, after) and after.keys() == (old after).keys()
+    invariant every day: Day {
+      back_on.has(day) == is_back_on(before, after, part, ever_canceled, day)
+    }
+
+    invariant are_by_day(left)
+      and every other in left { at > 0 and other.day <= stranded[at - 1].day }
     invariant every other in left {
       any was in stranded {
         other == was.restated(before, old after, part)
@@ -290,14 +302,53 @@ fn retry_stranded(
       }
     }
 
-    counterpart = find_counterpart(cause, after, part, each.day, each.unit)
-    if not revive(edit after, each.exception, counterpart, back_on) {
-      left.push(Stranded { ..each, reason: each.reason_given(counterpart) })
-    }
+    spec so_far = after
+    outcome = retry(cause, edit after, part, each, back_on, ever_canceled)
+    proof gains_undo_nothing(before, old after, so_far, part)
+    proof gains_undo_nothing(before, so_far, after, part)
+    if outcome is some(still) { left.push(still) }
   }
 
   proof gains_undo_nothing(before, old after, after, part)
   left
+}
+
+// Returns how the exception is listed now, or none if it's in effect again.
+fn retry(
+  cause: Cause,
+  edit after: Meetings,
+  part: Part,
+  stranded: Stranded,
+  back_on: Set<Day>,
+  ever_canceled: ProofOnly<CanceledDays>,
+) -> Stranded? {
+  spec before = cause.before()
+  proved require cause.fits(after, part)
+  proved require every day: Day {
+    back_on.has(day) == is_back_on(before, after, part, ever_canceled, day)
+  }
+
+  claim only_gains_exceptions(old after, after) and after.keys() == (old after).keys()
+  claim stranded.must_wait(before, after, part, ever_canceled)
+  claim every each: Exception {
+    times_attached(after, each)
+      == times_attached(old after, each) + Int(result is none and each == stranded.exception)
+  }
+
+  claim if result is some(still) {
+    identical(after, old after) and still == stranded.restated(before, after, part)
+  } else {
+    any to: Day {
+      stranded.is_revived(before, after, part, to)
+        and not back_on.has(to)
+        and (old after).get(to)?.exception is none
+        and every other: Day { other == to or after.get(other) == (old after).get(other) }
+    }
+  }
+
+  counterpart = find_counterpart(cause, after, part, stranded.day, stranded.unit)
+  if revive(edit after, stranded.exception, counterpart, back_on) { return none }
+  Stranded { ..stranded, reason: stranded.reason_given(counterpart) }
 }
 
 // Puts a stranded exception back in effect, and returns true, if it's a cancellation and its

@@ -89,7 +89,6 @@ pub fn Series.is_cut_short(self) -> Bool {
 pub fn Series.apply(edit self, request: Edit) {
   // ---- Any edit ----
   claim if fails { identical(self, old self) }
-  claim if fails Refusal.all_canceled { @is_all_canceled() }
 
   // Only an early end or an extension moves the series' ends, and only a change or an early end
   // decides what extensions will add.

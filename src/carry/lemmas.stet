@@ -1,6 +1,27 @@
 // Steps for the proofs about exceptions. None of this runs, and no claim's meaning depends on it.
 part of carry
 
+proof fn retry_spares_back_on(
+  before: Meetings,
+  carried: Meetings,
+  after: Meetings,
+  part: Part,
+  ever_canceled: CanceledDays,
+  newly: [Stranded],
+) {
+  require is_carried_over(before, carried, part, CanceledDays.new(), [], newly)
+  require only_gains_exceptions(carried, after)
+  require every day: Day {
+    if before.has(day) or is_back_on(before, carried, part, ever_canceled, day) {
+      after.get(day) == carried.get(day)
+    }
+  }
+
+  claim spares_back_on(before, after, part, ever_canceled)
+
+  gains_undo_nothing(before, carried, after, part)
+}
+
 // `part` starts at the first meeting that an extension adds, and `start` is its first day.
 pub proof fn retry_completes_extension(
   before: Meetings,
@@ -47,6 +68,14 @@ proof fn gains_undo_nothing(before: Meetings, so_far: Meetings, after: Meetings,
 
   claim every from: Day, to: Day {
     is_rescheduled(before, so_far, part, from, to) == is_rescheduled(before, after, part, from, to)
+  }
+
+  claim every record: CanceledDays, to: Day {
+    is_back_on(before, so_far, part, record, to) == is_back_on(before, after, part, record, to)
+  }
+
+  claim every each: Stranded, record: CanceledDays {
+    if each.must_wait(before, so_far, part, record) { each.must_wait(before, after, part, record) }
   }
 
   claim every each: Stranded, to: Day {

@@ -183,6 +183,8 @@ pub spec fn is_back_on(
   ever_canceled: CanceledDays,
   to: Day,
 ) -> Bool {
+  opaque
+
   any from: Day {
     ever_canceled.includes(from) and is_rescheduled(before, after, part, from, to)
   }

@@ -54,7 +54,7 @@ fn Series.end(edit self, scope: Scope) {
   cut_off = @meetings_from(start)
   newly_stranded = carry.strand_all(cut_off)
   @protect_earlier(scope, newly_stranded)
-  @cutoff = Cutoff {
+  cutoff = Cutoff {
     furthest_end: @cutoff?.furthest_end else @span.end,
     resumes_with: @pattern_cut_off(scope, start),
   }
@@ -70,6 +70,7 @@ fn Series.end(edit self, scope: Scope) {
   @meetings = @meetings_before(start)
   @parts = parts_before(@parts, start)
   @span.end = start
+  @cutoff = cutoff
   @ever_canceled.add_stretch(Span { start, end: end_of_periods(cut_off, at_least: start) })
 }
 
