@@ -51,8 +51,8 @@ fn Series.end(edit self, scope: Scope) {
     :from(day) => @start_of(scope, @meeting_on(day).unit)
   }
 
-  cut_off = @meetings_from(start)
-  newly_stranded = carry.strand_all(cut_off)
+  dropped = @meetings_from(start)
+  newly_stranded = carry.strand_all(dropped)
   @protect_earlier(scope, newly_stranded)
   cutoff = Cutoff {
     furthest_end: @cutoff?.furthest_end else @span.end,
@@ -62,7 +62,7 @@ fn Series.end(edit self, scope: Scope) {
   @stranded = carry.merge(@stranded, newly_stranded)
 
   // These keep the proofs quick.
-  proof end_lists_the_rest(@meetings, cut_off, start, old @stranded, newly_stranded, @stranded)
+  proof end_lists_the_rest(@meetings, dropped, start, old @stranded, newly_stranded, @stranded)
   proof names_survive_end(@meetings, @parts, @meetings_before(start), start)
   proof order_survives_end(@parts, @span, start)
   proof last_part_survives_end(@parts, @span, start)
@@ -71,7 +71,7 @@ fn Series.end(edit self, scope: Scope) {
   @parts = parts_before(@parts, start)
   @span.end = start
   @cutoff = cutoff
-  @ever_canceled.add_stretch(Span { start, end: end_of_periods(cut_off, at_least: start) })
+  @ever_canceled.add_stretch(Span { start, end: end_of_periods(dropped, at_least: start) })
 }
 
 // Returns the pattern of the scope's first meeting, if ending at `end` leaves none of its part.
