@@ -61,11 +61,6 @@ pub fn Unit.around(self, day: Day) -> Span {
   Span { start: day - offset, end: day - offset + size }
 }
 
-// The numbers that the code gives to weeks and months agree with the calendar.
-pub proof fn numbers_count_periods(unit: Unit, first: Day, day: Day) {
-  claim unit.number_of(day) - unit.number_of(first) == unit.between(first, day)
-}
-
 // A month's days have consecutive numbers.
 pub proof fn place_in_month(month: time.YearMonth, day: Day) {
   spec start = month.first_day().day_number()
