@@ -1,25 +1,8 @@
+import ./plans/common {
+  end_in_april, refusal, report_of, section, spring, to_fifth_tuesday, to_last_thursday, to_may,
+  winter,
+}
 import ./report
-
-// Its meetings are on 9 March, 13 April and 11 May.
-const spring = "from 2027-03-01 until 2027-05-31 every month on the second Tuesday"
-
-// Runs the lines, and returns the lines of one section of the report.
-fn section(title: Str, lines: [Str]) -> List<Text> {
-  text = report.write(run(lines.join("\n")))
-  found =
-    text.split_text("\n\n").first_where(each => each.starts_with(title)) else panic("no section")
-  found.lines()[1..].map(line => copy line.trim())
-}
-
-// Returns the message with which the last line is refused.
-fn refusal(lines: [Str]) -> Text {
-  _ = run(lines.join("\n")) catch Mistake(mistake) {
-    expect mistake.line_number == lines.size
-    return mistake.message
-  }
-
-  "it wasn't refused"
-}
 
 test "a weekday's name gives dates on that weekday" {
   names = ["Monday", "Tuesday", "Wednesday", "Thursday", "Friday", "Saturday", "Sunday"]
@@ -63,9 +46,6 @@ test "an edit that makes no sense is refused" {
     == "the meeting of 2027-03-09 is neither moved nor canceled"
   expect refusal([spring, spring]).starts_with("expected an edit")
 }
-
-const to_last_thursday = "change all to every month on the last Thursday"
-const to_fifth_tuesday = "change all to every month on the fifth Tuesday"
 
 test "exceptions follow their months from the second Tuesday to the last Thursday" {
   lines = [spring, "cancel 2027-03-09", "move 2027-04-13 to 2027-04-15", to_last_thursday]
@@ -246,18 +226,18 @@ test "a split keeps the rhythm of an interval, and the exceptions on both sides"
 }
 
 test "canceling later meetings ends the series, and strands their exceptions" {
-  lines = [spring, "move 2027-05-11 to 2027-05-12", "cancel 2027-04-13 and later"]
+  lines = [spring, "move 2027-05-11 to 2027-05-12", end_in_april]
   expect section("Meetings", lines) == ["2027-03-09 Tue"]
   expect section("Canceled", lines) == ["all meetings with usual dates from 2027-04-01 on"]
   expect section("Stranded", lines)
     == ["move 2027-05-11 to 2027-05-12: the series was ended before it"]
 
-  expect refusal([spring, "move 2027-05-11 to 2027-03-20", "cancel 2027-04-13 and later"])
+  expect refusal([spring, "move 2027-05-11 to 2027-03-20", end_in_april])
     .starts_with("this would strand the meeting of 2027-05-11")
 }
 
 test "a meeting that was canceled with the later ones doesn't return sooner in its month" {
-  lines = [spring, "cancel 2027-04-13 and later", "change all to every month on the first Monday"]
+  lines = [spring, end_in_april, "change all to every month on the first Monday"]
   expect section("Meetings", lines) == ["2027-03-01 Mon"]
 }
 
@@ -297,19 +277,20 @@ test "every line is read and counted, however it ends" {
   var plan = ""
   for line in lines { plan.add("{line}{each("", " # a note")}{each(endings)}") }
 
-  expect report.write(run(plan)) == report.write(run(lines.join("\n")))
+  expect report_of([plan]) == report_of(lines)
   expect run("{plan}nonsense") fails Mistake { line_number: 4, .. }
 }
 
 test "a damaged edit is either made or refused" (position: u8, new_byte: u8?) {
-  var edits = copy """
-    move 2027-03-09 to 2027-03-10
-    split at 2027-04-13
-    change 2027-04-13 and later to every 2 weeks on Friday
-    cancel 2027-05-14 and later
-    change all to every month on day 31
-    """.bytes
+  lines = [
+    "move 2027-03-09 to 2027-03-10",
+    "split at 2027-04-13",
+    "change 2027-04-13 and later to every 2 weeks on Friday",
+    "cancel 2027-05-14 and later",
+    "change all to every month on day 31",
+  ]
 
+  var edits = lines.join("\n").into_bytes()
   at = Int(position) % edits.size
   if new_byte is some(byte) { edits[at] = byte } else { edits.truncate(at) }
   series = run(concat([spring, "\n", edits])) catch Mistake(_) { return }
@@ -317,15 +298,15 @@ test "a damaged edit is either made or refused" (position: u8, new_byte: u8?) {
 }
 
 test "meetings on closed days are skipped, and a canceled one stays canceled" {
-  plan = """
-    from 2027-11-15 until 2028-01-09 every week on Thursday
-    close every year on the fourth Thursday of November
-    close 2027-12-23 until 2027-12-30
-    close every year on February 29
-    cancel 2027-12-30
-    """
+  lines = [
+    "from 2027-11-15 until 2028-01-09 every week on Thursday",
+    "close every year on the fourth Thursday of November",
+    "close 2027-12-23 until 2027-12-30",
+    "close every year on February 29",
+    "cancel 2027-12-30",
+  ]
 
-  expect report.write(run(plan)) == """
+  expect report_of(lines) == """
     Series:
       from 2027-11-15 until 2028-01-09 every week on Thursday
 
@@ -349,19 +330,19 @@ test "meetings on closed days are skipped, and a canceled one stays canceled" {
 }
 
 test "closed days stay on their dates when the pattern changes, and strand moves to them" {
-  plan = """
-    from 2027-01-01 until 2027-05-31 every month on the second Tuesday
-    close 2027-02-09
-    move 2027-03-09 to 2027-03-11
-    move 2027-04-13 to 2027-04-15
-    move 2027-05-11 to 2027-05-13
-    close 2027-03-11
-    close 2027-04-29
-    close 2027-05-13 until 2027-05-27
-    change all to every month on the last Thursday
-    """
+  lines = [
+    to_may,
+    "close 2027-02-09",
+    "move 2027-03-09 to 2027-03-11",
+    "move 2027-04-13 to 2027-04-15",
+    "move 2027-05-11 to 2027-05-13",
+    "close 2027-03-11",
+    "close 2027-04-29",
+    "close 2027-05-13 until 2027-05-27",
+    to_last_thursday,
+  ]
 
-  expect report.write(run(plan)) == """
+  expect report_of(lines) == """
     Series:
       from 2027-01-01 until 2027-05-31 every month on the last Thursday
 
@@ -384,16 +365,16 @@ test "closed days stay on their dates when the pattern changes, and strand moves
 }
 
 test "only a meeting's last move counts, and its day may be opened afterward" {
-  plan = """
-    from 2027-01-01 until 2027-03-31 every month on the second Tuesday
-    close every Saturday
-    move 2027-02-09 to 2027-02-13
-    open 2027-02-13
-    move 2027-03-09 to 2027-03-13
-    move 2027-03-09 to 2027-03-12
-    """
+  lines = [
+    winter,
+    "close every Saturday",
+    "move 2027-02-09 to 2027-02-13",
+    "open 2027-02-13",
+    "move 2027-03-09 to 2027-03-13",
+    "move 2027-03-09 to 2027-03-12",
+  ]
 
-  expect report.write(run(plan)) == """
+  expect report_of(lines) == """
     Series:
       from 2027-01-01 until 2027-03-31 every month on the second Tuesday
 
@@ -412,7 +393,6 @@ test "only a meeting's last move counts, and its day may be opened afterward" {
 }
 
 test "a day that no year has, or a range that runs backward, is a mistake on its line" {
-  winter = "from 2027-01-01 until 2027-03-31 every month on the second Tuesday"
   expect refusal([winter, "close every Sunday", "close every year on April 31"])
     == "no year has that day"
   expect refusal([winter, "close 2027-02-10 until 2027-02-09"])
@@ -426,8 +406,7 @@ test "days can be closed anywhere after the series' line, and not before it" {
 
 test "only a close line brings the Skipped section, even if it closes no meeting's day" {
   expect section("Skipped", [spring, "close 1999-01-01", "open 1999-01-01"]) == []
-  expect report.write(run("{spring}\nopen 2027-03-09\nif closed meet later"))
-    == report.write(run(spring))
+  expect report_of([spring, "open 2027-03-09", "if closed meet later"]) == report_of([spring])
 }
 
 test "a skipped meeting has no notes, even if it was back on" {
@@ -456,10 +435,9 @@ test "a move to a closed day is listed after what edits stranded from the same d
 
 test "edits are accepted and refused as if no day were closed" {
   ahead: List<Str> = [spring, "move 2027-05-11 to 2027-03-20"]
-  end = "cancel 2027-04-13 and later"
-  expect refusal(ahead + ["close 2027-03-20", end]).starts_with("this would strand")
+  expect refusal(ahead + ["close 2027-03-20", end_in_april]).starts_with("this would strand")
 
-  lines = ahead + ["move 2027-04-13 to 2027-03-15", "close 2027-03-15", end]
+  lines = ahead + ["move 2027-04-13 to 2027-03-15", "close 2027-03-15", end_in_april]
   expect section("Stranded", lines) == [
     "move 2027-04-13 to 2027-03-15: the series was ended before it",
     "move 2027-05-11 to 2027-03-20: the series was ended before it",
@@ -467,20 +445,20 @@ test "edits are accepted and refused as if no day were closed" {
 }
 
 test "the last choice counts, and a monthly meeting is shifted by up to seven days" {
-  plan = """
-    from 2027-05-01 until 2027-10-31 every month on the last day
-    if closed meet earlier
-    close every Saturday
-    close every Sunday
-    close every year on the last Monday of May
-    close 2027-06-30 until 2027-07-06
-    close 2027-08-31 until 2027-09-07
-    cancel 2027-07-31
-    restore 2027-07-31
-    if closed meet later
-    """
+  lines = [
+    "from 2027-05-01 until 2027-10-31 every month on the last day",
+    "if closed meet earlier",
+    "close every Saturday",
+    "close every Sunday",
+    "close every year on the last Monday of May",
+    "close 2027-06-30 until 2027-07-06",
+    "close 2027-08-31 until 2027-09-07",
+    "cancel 2027-07-31",
+    "restore 2027-07-31",
+    "if closed meet later",
+  ]
 
-  expect report.write(run(plan)) == """
+  expect report_of(lines) == """
     Series:
       from 2027-05-01 until 2027-10-31 every month on the last day
 
@@ -502,18 +480,18 @@ test "the last choice counts, and a monthly meeting is shifted by up to seven da
 }
 
 test "a weekly meeting takes the nearest open day in its week, and the later on a tie" {
-  plan = """
-    from 2027-03-01 until 2027-04-04 every week on Friday
-    open 2027-03-13
-    close every Saturday
-    close every Sunday
-    close 2027-03-05
-    close 2027-03-12
-    close 2027-03-16 until 2027-03-26
-    if closed meet nearest
-    """
+  lines = [
+    "from 2027-03-01 until 2027-04-04 every week on Friday",
+    "open 2027-03-13",
+    "close every Saturday",
+    "close every Sunday",
+    "close 2027-03-05",
+    "close 2027-03-12",
+    "close 2027-03-16 until 2027-03-26",
+    "if closed meet nearest",
+  ]
 
-  expect report.write(run(plan)) == """
+  expect report_of(lines) == """
     Series:
       from 2027-03-01 until 2027-04-04 every week on Friday
 
@@ -534,17 +512,17 @@ test "a weekly meeting takes the nearest open day in its week, and the later on 
 }
 
 test "a shift may leave the series' dates, or land on another meeting's" {
-  plan = """
-    from 2027-01-01 until 2027-06-30 every month on day 1
-    Close Every Year On January 1  # New Year's Day
-    close every Saturday
-    if closed meet earlier
-    move 2027-04-01 to 2027-04-30
-    split at 2027-05-01
-    cancel 2027-06-01 and later
-    """
+  lines = [
+    "from 2027-01-01 until 2027-06-30 every month on day 1",
+    "Close Every Year On January 1  # New Year's Day",
+    "close every Saturday",
+    "if closed meet earlier",
+    "move 2027-04-01 to 2027-04-30",
+    "split at 2027-05-01",
+    "cancel 2027-06-01 and later",
+  ]
 
-  expect report.write(run(plan)) == """
+  expect report_of(lines) == """
     Series:
       from 2027-01-01 until 2027-04-30 every month on day 1
       from 2027-05-01 until 2027-05-31 every month on day 1
@@ -597,15 +575,15 @@ test "no meeting is shifted off either end of the calendar" {
 }
 
 test "an extension keeps the exceptions, and later edits can name its meetings" {
-  plan = """
-    from 2027-01-01 until 2027-03-31 every month on the second Tuesday
-    cancel 2027-02-09
-    move 2027-03-09 to 2027-04-15
-    extend until 2027-06-08
-    move 2027-05-11 to 2027-05-12
-    """
+  lines = [
+    winter,
+    "cancel 2027-02-09",
+    "move 2027-03-09 to 2027-04-15",
+    "extend until 2027-06-08",
+    "move 2027-05-11 to 2027-05-12",
+  ]
 
-  expect report.write(run(plan)) == """
+  expect report_of(lines) == """
     Series:
       from 2027-01-01 until 2027-06-08 every month on the second Tuesday
 
@@ -625,15 +603,15 @@ test "an extension keeps the exceptions, and later edits can name its meetings" 
 }
 
 test "extensions lengthen the last part, and keep its rhythm" {
-  plan = """
-    from 2027-03-01 until 2027-03-23 every 2 weeks on Friday
-    split at 2027-03-19
-    Extend Until 2027-04-01  # adds no meeting
-    extend until 2027-04-29
-    extend until 2027-04-29
-    """
+  lines = [
+    "from 2027-03-01 until 2027-03-23 every 2 weeks on Friday",
+    "split at 2027-03-19",
+    "Extend Until 2027-04-01  # adds no meeting",
+    "extend until 2027-04-29",
+    "extend until 2027-04-29",
+  ]
 
-  expect report.write(run(plan)) == """
+  expect report_of(lines) == """
     Series:
       from 2027-03-01 until 2027-03-18 every 2 weeks on Friday
       from 2027-03-19 until 2027-04-29 every 2 weeks on Friday
@@ -652,13 +630,13 @@ test "extensions lengthen the last part, and keep its rhythm" {
 }
 
 test "an extension follows the last part's pattern, even in the rest of the old last month" {
-  plan = """
-    from 2027-09-01 until 2027-12-14 every month on the second Tuesday
-    change 2027-10-12 and later to every month on day 31
-    extend until 2028-04-30
-    """
+  lines = [
+    "from 2027-09-01 until 2027-12-14 every month on the second Tuesday",
+    "change 2027-10-12 and later to every month on day 31",
+    "extend until 2028-04-30",
+  ]
 
-  expect report.write(run(plan)) == """
+  expect report_of(lines) == """
     Series:
       from 2027-09-01 until 2027-09-30 every month on the second Tuesday
       from 2027-10-01 until 2028-04-30 every month on day 31
@@ -678,15 +656,15 @@ test "an extension follows the last part's pattern, even in the rest of the old 
 }
 
 test "closed days apply to the meetings that an extension adds" {
-  plan = """
-    from 2027-11-08 until 2027-11-21 every week on Thursday
-    close every year on the fourth Thursday of November
-    if closed meet earlier
-    extend until 2027-12-12
-    close 2027-12-06 until 2027-12-10
-    """
+  lines = [
+    "from 2027-11-08 until 2027-11-21 every week on Thursday",
+    "close every year on the fourth Thursday of November",
+    "if closed meet earlier",
+    "extend until 2027-12-12",
+    "close 2027-12-06 until 2027-12-10",
+  ]
 
-  expect report.write(run(plan)) == """
+  expect report_of(lines) == """
     Series:
       from 2027-11-08 until 2027-12-12 every week on Thursday
 
@@ -707,14 +685,14 @@ test "closed days apply to the meetings that an extension adds" {
 }
 
 test "a change below an extension reaches to the new last day" {
-  plan = """
-    from 2027-01-01 until 2027-02-28 every month on the second Tuesday
-    extend until 2027-04-30
-    cancel 2027-03-09
-    change 2027-02-09 and later to every month on the last Thursday
-    """
+  lines = [
+    "from 2027-01-01 until 2027-02-28 every month on the second Tuesday",
+    "extend until 2027-04-30",
+    "cancel 2027-03-09",
+    "change 2027-02-09 and later to every month on the last Thursday",
+  ]
 
-  expect report.write(run(plan)) == """
+  expect report_of(lines) == """
     Series:
       from 2027-01-01 until 2027-01-31 every month on the second Tuesday
       from 2027-02-01 until 2027-04-30 every month on the last Thursday
@@ -733,7 +711,6 @@ test "a change below an extension reaches to the new last day" {
 }
 
 test "an extension can't shorten the series, and edits above it can't name its meetings" {
-  winter = "from 2027-01-01 until 2027-03-31 every month on the second Tuesday"
   expect refusal([winter, "extend until 2027-06-30", "extend until 2027-06-29"])
     == "the series already runs until 2027-06-30"
 
@@ -743,10 +720,10 @@ test "an extension can't shorten the series, and edits above it can't name its m
     "move 2027-05-11 to 2027-05-12",
     "extend until 2027-05-31",
   ]
-  expect run(lines.join("\n")) fails Mistake { line_number: 3, .. }
+  expect report_of(lines) fails Mistake { line_number: 3, .. }
 }
 
-test "an extension needs a date, and a part to run on" {
+test "an extension needs a date, and is refused after cancel all" {
   expect refusal([spring, each("extend until", "extend 2027-06-30")])
     .starts_with("expected an edit")
   expect refusal([spring, "extend until 2027-06-31"]).starts_with("expected a date")
@@ -785,8 +762,6 @@ test "an extension puts a stranded cancellation back in effect, but not a strand
     == ["move 2027-05-11 to 2027-05-12: its meeting came back without it"]
 }
 
-const end_in_april = "cancel 2027-04-13 and later"
-
 test "an extension announces the meetings that an early end canceled, and no others" {
   lines = [spring, end_in_april, "extend until 2027-06-30"]
   expect section("Canceled", lines) == []
@@ -801,8 +776,8 @@ test "an extension announces the meetings that an early end canceled, and no oth
 test "an extension counts from an early end, and what it doesn't reach stays canceled" {
   expect refusal([spring, end_in_april, "extend until 2027-03-30"])
     == "the series already runs until 2027-03-31"
-  expect report.write(run("{spring}\n{end_in_april}\nextend until 2027-03-31"))
-    == report.write(run("{spring}\n{end_in_april}"))
+  expect report_of([spring, end_in_april, "extend until 2027-03-31"])
+    == report_of([spring, end_in_april])
   expect section("Canceled", [spring, end_in_april, "extend until 2027-04-30"])
     == ["all meetings with usual dates from 2027-05-01 on"]
 }
@@ -835,13 +810,11 @@ test "a returning meeting is announced even on a date that the series never reac
     == ["2027-04-29 Thu", "2027-05-27 Thu  BACK ON after being canceled", "2027-06-24 Thu"]
 }
 
-// Its meetings are on 12 January, 9 February, 9 March, 13 April and 11 May.
-const to_may = "from 2027-01-01 until 2027-05-31 every month on the second Tuesday"
 const thursdays_from_april = "change 2027-04-13 and later to every month on the last Thursday"
 
 test "an extension goes on with the pattern of the meeting that an early end named" {
   lines = [to_may, thursdays_from_april, "cancel 2027-04-29 and later", "extend until 2027-06-30"]
-  expect report.write(run(lines.join("\n"))) == """
+  expect report_of(lines) == """
     Series:
       from 2027-01-01 until 2027-03-31 every month on the second Tuesday
       from 2027-04-01 until 2027-06-30 every month on the last Thursday
@@ -862,18 +835,18 @@ test "an extension goes on with the pattern of the meeting that an early end nam
 }
 
 test "a part that was cut off whole returns with its rhythm, and later parts stay dropped" {
-  plan = """
-    from 2027-03-01 until 2027-04-30 every week on Monday
-    change 2027-03-15 and later to every 2 weeks on Friday
-    cancel 2027-04-02
-    change 2027-04-16 and later to every week on Tuesday
-    cancel 2027-03-19 and later
-    extend until 2027-03-14
-    extend until 2027-03-16
-    extend until 2027-05-16
-    """
+  lines = [
+    "from 2027-03-01 until 2027-04-30 every week on Monday",
+    "change 2027-03-15 and later to every 2 weeks on Friday",
+    "cancel 2027-04-02",
+    "change 2027-04-16 and later to every week on Tuesday",
+    "cancel 2027-03-19 and later",
+    "extend until 2027-03-14",
+    "extend until 2027-03-16",
+    "extend until 2027-05-16",
+  ]
 
-  expect report.write(run(plan)) == """
+  expect report_of(lines) == """
     Series:
       from 2027-03-01 until 2027-03-14 every week on Monday
       from 2027-03-15 until 2027-05-16 every 2 weeks on Friday
@@ -898,7 +871,7 @@ test "the latest change or early end decides the pattern of an extension" {
   ended: List<Str> = [to_may, thursdays_from_april, "cancel 2027-04-29 and later"]
   extend = "extend until 2027-04-30"
   changed = ended + ["change 2027-03-09 and later to every month on the first Monday", extend]
-  expect report.write(run(changed.join("\n"))) == """
+  expect report_of(changed) == """
     Series:
       from 2027-01-01 until 2027-02-28 every month on the second Tuesday
       from 2027-03-01 until 2027-04-30 every month on the first Monday
@@ -927,7 +900,7 @@ test "the latest change or early end decides the pattern of an extension" {
 
 test "a series that's canceled from its first meeting can be extended, until it's all canceled" {
   ended: List<Str> = [to_may, "cancel 2027-01-12 and later"]
-  expect report.write(run((ended + ["extend until 2027-02-28"]).join("\n"))) == """
+  expect report_of(ended + ["extend until 2027-02-28"]) == """
     Series:
       from 2027-01-01 until 2027-02-28 every month on the second Tuesday
 
@@ -970,7 +943,7 @@ const restored_in_march: List<Str> = [
 ]
 
 test "an old cancellation doesn't overrule a later restore" {
-  expect report.write(run((restored_in_march + [to_last_thursday]).join("\n"))) == """
+  expect report_of(restored_in_march + [to_last_thursday]) == """
     Series:
       from 2027-03-01 until 2027-03-31 every month on the last Thursday
 
@@ -1007,14 +980,14 @@ test "a cancellation that's in effect still carries over to a meeting that's bac
 }
 
 test "a stranded move doesn't say that its meeting is missing once an extension adds it" {
-  plan = """
-    from 2027-04-01 until 2027-05-15 every month on the second Tuesday
-    move 2027-05-11 to 2027-05-13
-    change all to every month on the last Thursday
-    extend until 2027-05-31
-    """
+  lines = [
+    "from 2027-04-01 until 2027-05-15 every month on the second Tuesday",
+    "move 2027-05-11 to 2027-05-13",
+    to_last_thursday,
+    "extend until 2027-05-31",
+  ]
 
-  expect report.write(run(plan)) == """
+  expect report_of(lines) == """
     Series:
       from 2027-04-01 until 2027-05-31 every month on the last Thursday
 
@@ -1031,18 +1004,18 @@ test "a stranded move doesn't say that its meeting is missing once an extension 
 }
 
 test "only the moves whose meetings have come back say so" {
-  plan = """
-    from 2027-01-01 until 2027-05-31 every month on the second Tuesday
-    move 2027-02-09 to 2027-02-11
-    change all to every 2 months on the second Tuesday
-    change all to every month on the second Tuesday
-    move 2027-04-13 to 2027-04-15
-    move 2027-05-11 to 2027-05-13
-    cancel 2027-04-13 and later
-    extend until 2027-05-10
-    """
+  lines = [
+    to_may,
+    "move 2027-02-09 to 2027-02-11",
+    "change all to every 2 months on the second Tuesday",
+    "change all to every month on the second Tuesday",
+    "move 2027-04-13 to 2027-04-15",
+    "move 2027-05-11 to 2027-05-13",
+    end_in_april,
+    "extend until 2027-05-10",
+  ]
 
-  expect report.write(run(plan)) == """
+  expect report_of(lines) == """
     Series:
       from 2027-01-01 until 2027-05-10 every month on the second Tuesday
 
@@ -1099,7 +1072,7 @@ test "a meeting that was already there hasn't come back" {
     to_last_thursday,
   ]
 
-  expect report.write(run(lines.join("\n"))) == """
+  expect report_of(lines) == """
     Series:
       from 2027-03-01 until 2027-05-31 every month on the last Thursday
 
@@ -1117,15 +1090,15 @@ test "a meeting that was already there hasn't come back" {
 }
 
 test "an interval counts from the week that the series starts in" {
-  plan = """
-    # The team's meetings
-    from 2027-01-01 until 2027-02-10 every 2 weeks on Tuesday
+  lines = [
+    "# The team's meetings",
+    "from 2027-01-01 until 2027-02-10 every 2 weeks on Tuesday",
+    "",
+    "move 2027-01-26 to 2027-01-27",
+    "restore 2027-01-26",
+  ]
 
-    move 2027-01-26 to 2027-01-27
-    restore 2027-01-26
-    """
-
-  expect report.write(run(plan)) == """
+  expect report_of(lines) == """
     Series:
       from 2027-01-01 until 2027-02-10 every 2 weeks on Tuesday
 
@@ -1142,16 +1115,16 @@ test "an interval counts from the week that the series starts in" {
 }
 
 test "a month that lacks the day strands its exceptions, and only the cancellation returns" {
-  plan = """
-    from 2028-01-01 until 2028-04-30 every month on the first Monday
-    cancel 2028-02-07
-    move 2028-03-06 to 2028-03-08
-    move 2028-04-03 to 2028-04-04
-    change all to every month on day 31
-    change all to every month on the last day
-    """
+  lines = [
+    "from 2028-01-01 until 2028-04-30 every month on the first Monday",
+    "cancel 2028-02-07",
+    "move 2028-03-06 to 2028-03-08",
+    "move 2028-04-03 to 2028-04-04",
+    "change all to every month on day 31",
+    "change all to every month on the last day",
+  ]
 
-  expect report.write(run(plan)) == """
+  expect report_of(lines) == """
     Series:
       from 2028-01-01 until 2028-04-30 every month on the last day
 
@@ -1170,14 +1143,14 @@ test "a month that lacks the day strands its exceptions, and only the cancellati
 }
 
 test "a weekly meeting's exception finds a monthly counterpart only in its own week" {
-  plan = """
-    from 2028-02-21 until 2028-03-12 every week on Tuesday
-    cancel 2028-02-29
-    move 2028-03-07 to 2028-03-08
-    change all to every month on the first Friday
-    """
+  lines = [
+    "from 2028-02-21 until 2028-03-12 every week on Tuesday",
+    "cancel 2028-02-29",
+    "move 2028-03-07 to 2028-03-08",
+    "change all to every month on the first Friday",
+  ]
 
-  expect report.write(run(plan)) == """
+  expect report_of(lines) == """
     Series:
       from 2028-02-21 until 2028-03-12 every month on the first Friday
 
@@ -1193,15 +1166,15 @@ test "a weekly meeting's exception finds a monthly counterpart only in its own w
 }
 
 test "a weekly meeting's move gets the counterpart before a later monthly one's cancellation" {
-  plan = """
-    from 2028-05-01 until 2028-05-31 every week on Monday
-    change 2028-05-08 and later to every month on the last Thursday
-    cancel 2028-05-25
-    move 2028-05-01 to 2028-05-02
-    change all to every month on the first Friday
-    """
+  lines = [
+    "from 2028-05-01 until 2028-05-31 every week on Monday",
+    "change 2028-05-08 and later to every month on the last Thursday",
+    "cancel 2028-05-25",
+    "move 2028-05-01 to 2028-05-02",
+    "change all to every month on the first Friday",
+  ]
 
-  expect report.write(run(plan)) == """
+  expect report_of(lines) == """
     Series:
       from 2028-05-01 until 2028-05-31 every month on the first Friday
 
@@ -1228,15 +1201,15 @@ test "an early end can't strand a meeting that was moved ahead of it" {
 }
 
 test "canceling all strands the exceptions of every part" {
-  plan = """
-    from 2028-04-01 until 2028-06-30 every month on the second Tuesday
-    cancel 2028-04-11
-    move 2028-05-09 to 2028-05-10
-    change 2028-05-09 and later to every month on the last Thursday
-    cancel all
-    """
+  lines = [
+    "from 2028-04-01 until 2028-06-30 every month on the second Tuesday",
+    "cancel 2028-04-11",
+    "move 2028-05-09 to 2028-05-10",
+    "change 2028-05-09 and later to every month on the last Thursday",
+    "cancel all",
+  ]
 
-  expect report.write(run(plan)) == """
+  expect report_of(lines) == """
     Series: none
 
     Meetings: none
@@ -1252,15 +1225,15 @@ test "canceling all strands the exceptions of every part" {
 }
 
 test "an extension after an early end also revives what an earlier change stranded" {
-  plan = """
-    from 2028-04-01 until 2028-06-15 every month on the second Tuesday
-    cancel 2028-06-13
-    change all to every month on the last Thursday
-    cancel 2028-05-25 and later
-    extend until 2028-07-31
-    """
+  lines = [
+    "from 2028-04-01 until 2028-06-15 every month on the second Tuesday",
+    "cancel 2028-06-13",
+    to_last_thursday,
+    "cancel 2028-05-25 and later",
+    "extend until 2028-07-31",
+  ]
 
-  expect report.write(run(plan)) == """
+  expect report_of(lines) == """
     Series:
       from 2028-04-01 until 2028-07-31 every month on the last Thursday
 

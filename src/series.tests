@@ -308,9 +308,7 @@ fn held_days(series: Series) -> List<Day> {
 
 // Returns the lines of each section of the report.
 fn sections_of(series: Series, notices: [Notice]) -> List<List<Text>> {
-  report.write(Schedule.new(series, notices))
-    .split_text("\n\n")
-    .map(each => each.lines()[1..].map(line => copy line.trim()))
+  report.sections_of(Schedule.new(series, notices)).map(each => copy each.lines)
 }
 
 test "the report has a line for each meeting and exception, and announces each return" (
