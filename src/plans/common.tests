@@ -1,4 +1,4 @@
-// What the tests in this folder share. Each runs a plan, given as a list of its lines.
+// What the tests of whole plans share. Each runs a plan, given as a list of its lines.
 import ../plan { Mistake }
 import ../report
 
