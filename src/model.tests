@@ -84,8 +84,8 @@ pub fn Model.after(self, request: Edit) -> Model {
       if begins != day { next.patterns.push((day, pattern)) }
       next.patterns.sort_by(each => each.0)
     }
-    :change(scope, pattern) => next = @replaced(scope, pattern)
-    :end(scope) => next = @replaced(scope, none)
+    :change(scope, pattern) => next = @changed(scope, pattern)
+    :end(scope) => next = @ended(scope)
     :extend(last) => next = @extended(last)
   }
 
@@ -120,67 +120,108 @@ fn Model.extended(self, last: Day) -> Model {
   next
 }
 
-// Replaces the meetings in scope with those of the pattern, or with nothing.
-fn Model.replaced(self, scope: Scope, pattern: Pattern?) -> Model {
-  if @last < @first and pattern is not none { fail Refused {} }
-  var start = @first, protected_before = Int.min_value()
-  if scope is :from(day) {
-    named = @entries[@find(day)]
-    by_month = pattern.map(each => is_monthly(each)) else named.is_monthly
-    while not together(start, day, by_month) or @entries.any(entry => start <= entry.day < day) {
-      start += 1
-    }
-
-    protected_before = min(day, named.moved_to() else day)
-  }
-
-  var next = Model { ..self, entries: @entries.filter(entry => entry.day < start), stranded: [] }
-  next.patterns.retain(((begins, _)) => begins < start)
-  next.cut_off_pattern = none
-  if pattern is some(new) {
-    next.patterns.push((start, new))
-    next.entries.append(entries_of(new, start, @last))
-  } else {
-    next.last = start - 1
-    if scope is :from(day) and not next.patterns.has(@pattern_on(day)) {
-      next.cut_off_pattern = @pattern_on(day).1
-    }
-
-    for entry in @entries.filter(each => each.day >= start) {
-      for day in entry.day..entry.day + 31 {
-        if together(entry.day, day, entry.is_monthly) or together(entry.day, day, false) {
-          next.last_canceled = max(next.last_canceled else day, day)
-        }
-      }
-    }
-
-    if next.last_canceled is some(until) {
-      for day in start..=until { next.ever_canceled.add(day) }
-    }
-  }
-
-  for entry in @entries.filter(each => each.day >= start and each.exception is not none) {
+// Replaces the meetings in scope with those of the pattern.
+fn Model.changed(self, scope: Scope, pattern: Pattern) -> Model {
+  if @last < @first { fail Refused {} }
+  start = @start_of(scope, is_monthly(pattern))
+  var next = @up_to(start), loose = List<Loose>()
+  next.patterns.push((start, pattern))
+  next.entries.append(entries_of(pattern, start, @last))
+  for entry in @exceptions_from(start) {
     if next.entries.find_where(each => each.day == entry.day) is some(at) {
       next.entries[at].exception = entry.exception
     } else if not next.place(entry, @days()) {
-      if entry.moved_to() is some(to) and to < protected_before { fail Refused {} }
-      next.stranded.push(Loose { entry, reason: next.why_stranded(entry, start, pattern) })
+      loose.push(Loose { entry, reason: next.why_stranded(entry, start, pattern) })
     }
   }
 
-  back_on = @entries.filter(each => @ever_canceled.has(each.day) and not each.is_canceled())
-  var spoken_for = @days()
-  for entry in back_on.filter(each => not next.has(each.day)) {
-    for added in next.entries.filter(each => not @has(each.day)) {
+  @protect_earlier(scope, loose)
+  marked = next.marks_passed_from(self)
+  next.ever_canceled.extend(marked)
+  still = next.retry(self, @days() + marked, start, pattern)
+  Model { ..next, stranded: (still + loose).sorted_by(each => each.entry.day) }
+}
+
+// Ends the series before the meetings in scope.
+fn Model.ended(self, scope: Scope) -> Model {
+  start = @start_of(scope, scope is :from(day) and @entries[@find(day)].is_monthly)
+  loose = @exceptions_from(start).map(entry => Loose { entry, reason: :series_ended })
+  @protect_earlier(scope, loose)
+
+  var next = @up_to(start)
+  next.last = start - 1
+  next.stranded = (@stranded + loose).sorted_by(each => each.entry.day)
+  if scope is :from(day) and not next.patterns.has(@pattern_on(day)) {
+    next.cut_off_pattern = @pattern_on(day).1
+  }
+
+  next.cancel_from(start, @entries.filter(each => each.day >= start))
+  next
+}
+
+// Returns the first day that an edit replaces.
+fn Model.start_of(self, scope: Scope, by_month: Bool) -> Day {
+  :from(day) = scope else return @first
+  _ = @find(day)
+  var start = @first
+  while not together(start, day, by_month) or @entries.any(entry => start <= entry.day < day) {
+    start += 1
+  }
+
+  start
+}
+
+// Returns the model without its meetings and patterns from `start` on.
+fn Model.up_to(self, start: Day) -> Model {
+  Model {
+    ..self,
+    patterns: @patterns.filter(((begins, _)) => begins < start),
+    entries: @entries.filter(entry => entry.day < start),
+    cut_off_pattern: none,
+  }
+}
+
+fn Model.exceptions_from(self, start: Day) -> List<Entry> {
+  @entries.filter(entry => entry.day >= start and entry.exception is not none)
+}
+
+// Refuses an edit that strands a meeting which was moved ahead of the named one.
+fn Model.protect_earlier(self, scope: Scope, loose: [Loose]) {
+  :from(day) = scope else return
+  protected_before = min(day, @entries[@find(day)].moved_to() else day)
+  if loose.any(each => each.entry.moved_to() is some(to) and to < protected_before) {
+    fail Refused {}
+  }
+}
+
+// Returns the new dates that a change gave to the meetings that were back on.
+fn Model.marks_passed_from(self, before: Model) -> List<Day> {
+  back_on =
+    before.entries.filter(each => before.ever_canceled.has(each.day) and not each.is_canceled())
+  var marked = List<Day>()
+  for entry in back_on.filter(each => not @has(each.day)) {
+    for added in @entries.filter(each => not before.has(each.day)) {
       if together(added.day, entry.day, added.is_monthly and entry.is_monthly) {
-        next.ever_canceled.add(added.day)
-        spoken_for.push(added.day)
+        marked.push(added.day)
       }
     }
   }
 
-  still = next.retry(self, spoken_for, start, pattern)
-  Model { ..next, stranded: (still + next.stranded).sorted_by(each => each.entry.day) }
+  marked
+}
+
+// Cancels each day from `start` to the end of the latest week or month that was ever cut off.
+fn Model.cancel_from(edit self, start: Day, cut_off: [Entry]) {
+  for entry in cut_off {
+    for day in entry.day..entry.day + 31 {
+      if together(entry.day, day, entry.is_monthly) or together(entry.day, day, false) {
+        @last_canceled = max(@last_canceled else day, day)
+      }
+    }
+  }
+
+  until = @last_canceled else return
+  for day in start..=until { @ever_canceled.add(day) }
 }
 
 // Tries what was stranded before an edit on the meetings that it added, and returns what's left.
@@ -189,7 +230,7 @@ fn Model.retry(
   before: Model,
   spoken_for: [Day],
   start: Day,
-  pattern: Pattern?,
+  pattern: Pattern,
 ) -> List<Loose> {
   var still = before.stranded.filter(
     each => not (each.entry.is_canceled() and @place(each.entry, spoken_for))
@@ -224,8 +265,8 @@ fn Model.place(edit self, loose: Entry, spoken_for: [Day]) -> Bool {
   false
 }
 
-fn Model.why_stranded(self, loose: Entry, start: Day, pattern: Pattern?) -> Reason {
-  by_month = is_monthly(pattern else return :series_ended) and loose.is_monthly
+fn Model.why_stranded(self, loose: Entry, start: Day, pattern: Pattern) -> Reason {
+  by_month = is_monthly(pattern) and loose.is_monthly
   if @entries.any(entry => entry.day >= start and together(entry.day, loose.day, by_month)) {
     return :taken
   }
