@@ -116,7 +116,6 @@ fn Model.extended(self, last: Day) -> Model {
   (begins, pattern) = next.pattern_on(last)
   next.entries.append(entries_of(pattern, begins, last).filter(entry => entry.day > @last))
   next.stranded = next.retry(self, @days(), @last + 1, pattern)
-
   next
 }
 

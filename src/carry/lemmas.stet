@@ -54,9 +54,16 @@ pub proof fn retry_completes_extension(
     each.restated(before, after, part) == each.restated(before, after, extension)
   }
 
+  // No meeting has a new date, so the record doesn't matter.
+  prove every each: Stranded {
+    if each.must_wait(before, after, part, ever_canceled) {
+      each.must_wait(before, after, extension, CanceledDays.new())
+    }
+  }
+
   prove is_carried_over(before, after, extension, CanceledDays.new(), listed, left)
-  prove is_carried_over(before, after, part, CanceledDays.new(), listed, left)
-  carry_prevents_harm(before, after, part, CanceledDays.new(), listed, left)
+  prove is_carried_over(before, after, part, ever_canceled, listed, left)
+  carry_prevents_harm(before, after, part, ever_canceled, listed, left)
 }
 
 // Attaching more exceptions leaves the reasons for the earlier decisions as they were.

@@ -81,6 +81,7 @@ fn retry_stranded(
 
   var left = List<Stranded>()
   for at, each in stranded {
+    // The meetings stay the same, so which are back on doesn't change either.
     invariant only_gains_exceptions(old after, after) and after.keys() == (old after).keys()
     invariant every day: Day {
       back_on.has(day) == is_back_on(before, after, part, ever_canceled, day)
