@@ -1,12 +1,15 @@
 # Recurring Meeting Editor
-Applies edits to one meeting, all later meetings or a whole series. When the pattern changes, it carries moves and cancellations over to the new dates, and lists any that are left stranded. It keeps meetings off the days that a plan closes. Its month grids come from Python's `calendar`.
+This command works out the dates of a recurring meeting after it has been edited. You give it a *plan*, which describes a series and lists edits to one meeting, to all later meetings or to the whole series. It prints the meetings that result.
 
-Building takes Stet, Python 3.11 or later and a C compiler. The program needs the folder main.foreign beside it.
+Its main job is to decide what becomes of the *exceptions*, which are the moves and cancellations of single meetings, when the pattern changes. It carries each one over to the new dates, or lists it as *stranded*. It also keeps meetings off the days that a plan closes. Its month grids come from Python's `calendar`.
+
+## Running it
+To build it, you need Stet, Python 3.11 or later and a C compiler. Run these from the top of the project:
 
     stet build
     tmp/main examples/board.txt
 
-It reads a plan from the named file, or from standard input. That one is:
+The program reads its plan from the named file, or from standard input. If you move it, keep the folder main.foreign beside it. The plan in examples/board.txt is:
 
     # The board's meetings in 2027
     from 2027-01-01 until 2027-08-31 every month on the second Tuesday
@@ -19,7 +22,7 @@ It reads a plan from the named file, or from standard input. That one is:
     change 2027-04-13 and later to every month on the last Thursday
     change 2027-07-29 and later to every month on the fifth Thursday
 
-August has no fifth Thursday, so it prints:
+August has no fifth Thursday, so the last move is stranded. The program prints:
 
     Series:
       from 2027-01-01 until 2027-03-31 every month on the second Tuesday
@@ -40,7 +43,17 @@ August has no fifth Thursday, so it prints:
     Stranded:
       move 2027-08-10 to 2027-08-12 (carried over to 2027-08-26): the new pattern had no meeting that month
 
-## Plans
+Each line under Series is a *part*, which is a stretch of the series with one pattern.
+
+| It exits with | When |
+|-|-|
+| 0 | It has printed the report, even if something is stranded. |
+| 1 | The plan has a mistake. The first one stops the run, and no dates are printed. |
+| 2 | An option is wrong, or the file can't be read. |
+| 3 | Python's grids are wrong, or output was lost. |
+| 101 | Python's process was lost. No dates are printed. |
+
+## Writing a plan
 The first line is the series, `from DATE until DATE PATTERN`, which includes both dates. Each later line is an edit, or is about [closed days](#closed-days). Edits are made in order. Capitals don't matter, and `#` starts a comment.
 
 | To edit | Write |
@@ -50,19 +63,38 @@ The first line is the series, `from DATE until DATE PATTERN`, which includes bot
 | the whole series | `change all to PATTERN`, `cancel all` |
 | the series' last day | `extend until DATE` |
 
-An edit names a meeting by its *usual date*, the one that its pattern gives it at that point, even if it has been moved.
+An edit names a meeting by its *usual date*, the one that its pattern gives it at that point, even if it has been moved. NOTES.md has the finer points of the rules below.
 
-Patterns look like `every week on Tuesday`, `every 2 weeks on Friday`, `every month on the second Tuesday` (first to fifth, or last), `every 3 months on day 31` and `every month on the last day`. A month that lacks the day is skipped.
+### Patterns
+Patterns look like `every week on Tuesday`, `every 2 weeks on Friday`, `every month on the second Tuesday` (first to fifth, or last), `every 3 months on day 31` and `every month on the last day`. A month that lacks the day is skipped. A week runs from Monday to Sunday.
 
-When a pattern changes, each exception goes to its meeting's *counterpart*. That's the meeting on the same date, if there still is one. Otherwise it's the new meeting in the same month, or in the same week (Monday to Sunday) if either pattern is weekly. A moved meeting keeps the date that it was moved to. An exception with no counterpart is stranded, and has no effect. If a later change or extension adds a stranded move's counterpart, the move stays stranded, and a reason that said that the meeting was missing becomes `its meeting came back without it`. If a date that was once canceled has its meeting again, it's marked `BACK ON`, and the mark follows that meeting when a change gives it a new date. No stranded cancellation takes effect on that date. NOTES.md has the finer points.
+An interval counts from the week or month that its part starts in. So `every 2 weeks on Tuesday` from Friday 2027-01-01 first meets on 12 January.
 
-`extend until DATE` lets the series' last part run on to that day, with its own pattern and the rhythm of its interval. Meetings are added from the day after the old last day, and only edits below the line can name them. The present last day changes nothing, and an earlier date is a mistake. If an added meeting is a stranded cancellation's counterpart, it's canceled. Otherwise, if `cancel DATE and later` had cut it off, it's marked `BACK ON`.
+### Editing one meeting
+Moving or canceling a meeting replaces any move that it had, and `restore` removes its exception. Canceling it twice does nothing. It's a mistake to name a date that has no meeting, to move a canceled meeting, or to restore one that has no exception.
 
-After `cancel DATE and later`, an extension goes on with the pattern and rhythm that DATE's meeting had, even if that was the series' first meeting. If its part was cut off whole, the first extension that adds a day starts a new part with that pattern. Parts after that meeting's own stay dropped, so any change that began later has to be made again. If a change or another early end comes in between, the latest decides the pattern. After `cancel all`, a series can't be extended.
+### Changing the pattern
+A change replaces every part from where it begins to the end of the series. `change all` begins on the first day. `change DATE and later` begins with the start of DATE's week or month, whichever the new pattern repeats by, but always after the previous meeting. So changing 29 April and later to the second Tuesday gives 13 April. A split just starts a new part at the named meeting.
 
-It exits with 0 even if something is stranded, 1 for a mistake in the plan, 2 for a wrong option or an unreadable file, and 3 if Python's grids are wrong or output is lost.
+A change hands each exception to its meeting's *counterpart*:
+- The counterpart is the meeting on the same date, if there still is one.
+- Otherwise it's the new meeting in the same month, or in the same week if either pattern is weekly.
+- A moved meeting keeps the date that it was moved to.
+- An exception whose counterpart is missing, or belongs to another meeting, is stranded. It has no effect, and is listed with the reason.
 
-## Closed days
+### Ending early and extending
+`cancel DATE and later` and `cancel all` are *early ends*. The first ends the series before DATE's week or month, but not before the previous meeting. Both strand the exceptions that they cut off.
+
+`extend until DATE` lets the last part run on to that day, with its own pattern and the rhythm of its interval. Meetings are added from the day after the last day, and only edits below the line can name them. Extending to the present last day changes nothing. It's a mistake to give an earlier date, or to extend after `cancel all`.
+
+After `cancel DATE and later`, an extension goes on with the pattern and rhythm that DATE's meeting had, even if that was the series' first meeting. If its part was cut off whole, the first extension that adds a day starts a new part with that pattern. Later parts stay dropped, so their changes have to be made again. If a change or another early end comes in between, the latest decides the pattern.
+
+### Meetings that come back
+A later change or extension may add a stranded exception's counterpart. A stranded cancellation then takes effect again. A stranded move stays stranded, for a person to decide, and the list says that its meeting came back.
+
+If a date that was once canceled has a meeting again, that meeting is marked `BACK ON`. This goes for a restored meeting, and for those that an extension brings back after an early end. The mark follows the meeting when a change gives it a new date, and no stranded cancellation takes effect on that date.
+
+### Closed days
 | To | Write |
 |-|-|
 | close a day, or a range with both its ends | `close DATE`, `close DATE until DATE` |
@@ -81,53 +113,48 @@ These lines can stand anywhere after the series' line, and the last `if closed` 
 A shifted meeting reads `2027-05-17 Mon  shifted from 2027-05-15`. If the plan has a `close` line, the report has a section `Skipped`, with each skipped meeting's usual date.
 
 ## What's proved
-The proofs start from a series, its edits and the lines about closed days, as they've been read, and hold after any number of edits. They take the calendar from Stet's `time` module. The rules under Dates and Exceptions are about what the edits leave, before any day is closed.
+`stet prove` checks these for any series and any number of edits. The proofs start from a plan as it has been read, and take the calendar from Stet's `time` module. Those about edits look at what the edits leave, before any day is closed.
 
-A *part* is a stretch of the series with one pattern, and has a line under Series in the report. An *early end* is `cancel DATE and later` or `cancel all`.
-
-**Dates**
-- The meetings' usual dates are all the dates that the series' parts name, and no others. That's by the calendar, intervals included, so none comes from a grid's padding or a month that lacks the day. The parts are in order, with no gaps or overlaps.
-- An edit to later meetings begins with the named meeting's week or month, but after the previous meeting's usual date. A change puts the new pattern in force from there, or from the first day for `change all`, to the end of the series. An early end cuts the series off there, and only an extension lengthens it.
-- An extension makes its date the last day of the series. It lengthens the last part, or adds a new one if the latest early end cut off the named meeting's whole part and no change or extension has come since. It changes no other part. It's refused just if its date is before the last day, or after `cancel all`. Extending to the last day changes nothing.
-- After `cancel DATE and later`, extensions add just the dates that the part of DATE's meeting would have had if it ran on, so one that reaches DATE has a meeting there. After a change, they add those of the new part. No other edit alters which dates they'll add.
-- An extension leaves every meeting that the series had as it was, with its exception and its mark, and adds none among them.
-- A series that's only extended has the one part that a first line with the final date gives it, and so the same meetings, with nothing moved, canceled, marked or stranded. That the two reports are the same text is only tested.
+**The program keeps these promises.**
 - An edit to later meetings leaves each meeting with an earlier usual date as it was, and adds none among them. Nor does it undo a move to a date that's ahead of both the named meeting's usual date and any that it was moved to.
-- A split at any meeting is accepted, starts a part there, and changes no meeting or exception that the series has at that point.
-- Canceling, moving or restoring a meeting does just that, and changes no other. It's refused only if there's no such meeting, or it's a move of a canceled one, or there's nothing to restore. A refused edit changes nothing.
+- A canceled meeting never comes back unannounced. While its date has a meeting, it stays canceled until it's restored. If a change takes its date away, its counterpart is canceled or the cancellation is listed. A meeting whose usual date was ever canceled, by itself or by an early end, is never held without `BACK ON`.
+- After a change, a split, an early end or an extension, each exception is on a meeting or in the stranded list. None is lost, copied or made up, and closing days keeps that so.
+- A split at any meeting is accepted, and changes no meeting or exception. An edit to one meeting changes no other, and a refused edit changes nothing.
+- An extension leaves every meeting that the series had as it was. A series that's only extended has the meetings that a first line with the final date gives it.
+- No meeting is held on a closed day. Closing days changes no meeting that would be held on an open day, and neither cancels one nor brings one back.
 
-**Exceptions**
-- After a change of pattern, a split, an early end or an extension, each exception is either on a meeting or in the stranded list. None is lost, copied or made up.
-- A meeting that keeps its date keeps its exception. Any other exception goes to its meeting's counterpart, of which there's at most one, or is stranded.
-- A change strands an exception only if its counterpart is missing, was already a meeting, or went to an earlier meeting's exception, and it records the right reason. An early end strands just the exceptions that it cuts off.
-- A stranded cancellation takes effect again when a change or an extension adds its counterpart, unless an exception that was in effect goes there, or it's the new date of a meeting marked `BACK ON`. If several could, the earliest meeting's does. If the counterpart belongs to another meeting, the cancellation's reason says so. Nothing else leaves the stranded list.
-- When a change or an extension adds a stranded exception's counterpart, its reason no longer says that there was no meeting or that the series was ended. A move stays stranded, and then says that its meeting came back. No other reason of a move is ever replaced.
-- A change never lets a stranded cancellation cancel a meeting that's marked `BACK ON`. Only one that was in effect on another meeting can be carried over to it.
-- A canceled date that still has a meeting after an edit is still canceled, unless the edit is a restore. If it loses its date, then its counterpart is canceled or the cancellation is in the stranded list. That's for meetings canceled one at a time.
-- After an early end, no meeting has a usual date from the end on, until an extension. If one is then held, it's marked `BACK ON` whenever its usual date is in the week of a meeting that was cut off, or in the month of a monthly one.
+**It follows the rules above,** in these respects.
+- The usual dates are just those that the parts' patterns name, intervals included, and the parts leave no gaps or overlaps.
+- An edit to one meeting and an extension do as described, and are refused just for the mistakes that are given. A change and an early end begin on the right day.
+- Each exception goes to the right counterpart, or is stranded with the right reason. A stranded one takes effect again, or gets a new reason, just when this page and NOTES.md say so.
+- `BACK ON` is on just the meetings that this page and NOTES.md give it to.
+- Just the right days are closed, and each meeting on one is shifted or skipped as described.
 
-**Closed days**
-- A day is closed just if a `close` line covers it and no `open` line names it, or it's off the calendar.
-- No meeting is held on a closed day.
-- Each meeting is exactly one of held, canceled or skipped.
-- Closing days changes no meeting that would be held on an open day. It neither brings back a canceled meeting nor cancels one.
-- Each exception is still in effect or in the stranded list, and none is copied or made up. Closing days strands just the moves to closed days.
-- A meeting that has no exception, or whose move was to a closed day, is held on the closest open day that its pattern and the last `if closed` allow, and the later on a tie. It's skipped only if there's none.
-
-**The report**
-- Each part, meeting and stranded exception has one line, in the right section. A meeting's line starts with the date that it's held, or its usual one if it's canceled or skipped. A stranded line starts with the cancel or the move as it was made, with its dates.
-- There's a Skipped section just if the plan has a `close` line, and its lines have no notes.
-- A meeting's date is followed by `BACK ON` just if it's held, and its usual date is on record as canceled. A date goes on record, for good, just when its meeting is canceled, when a change makes it the new date of a meeting that has the mark, or when an extension takes it in after an early end canceled it.
+**The report leaves nothing out.**
+- Each part, meeting and stranded exception has one line, in the right section. A meeting's line starts with its date, and a stranded line with the edit as it was made.
+- There's a Skipped section just if the plan has a `close` line.
 - If the program runs a plan and exits with 0, it has printed that report and nothing else.
 
 ## What's checked as it runs
 Nothing is proved of the Python. Each of its grids is checked on every run, and a wrong one stops the program before it prints any dates.
 
 ## What's only tested
-- Reading the plan, passing each of its lines on in order, the messages and the exit codes.
-- The rest of the report's text: the words that describe a part, the weekdays, the "moved from", "shifted from" and "carried over" notes, the words for each reason, and the order of the lines.
-- That a split, a change or an early end leaves the patterns of the parts that it keeps as they were. The proofs cover their meetings, and the dates that the next extensions add.
-- Just when a change or an early end is refused for a meeting that was moved ahead. It's proved that one which would strand that meeting is refused, and that any refusal needs such a move, a date with no meeting, or a series with no part left.
-- That the program always finishes, without a panic. The proofs are about runs that end normally.
+- The tests alone check how a plan is read, that its lines are passed on in order, and the messages and exit codes. Exit code 101 was only tried by hand.
+- They check the rest of the report's text: the words for a part and for each reason, the weekdays, the "moved from", "shifted from" and "carried over" notes, and the order of the lines. That includes that a series which is only extended prints the same text as one that had the final date from the start.
+- They check that a split, a change or an early end leaves the patterns of the parts that it keeps as they were. The proofs cover their meetings, and the dates that the next extensions add.
+- They check just when a change or an early end is refused for a meeting that was moved ahead. It's proved that one which would strand that meeting is refused, and that any refusal needs such a move, a date with no meeting, or a series with no days left.
+- They check that the program finishes, without a panic. The proofs are about runs that end normally.
 
-After each of many generated edits, the series and its report are compared with a plain model that walks the calendar day by day. So is each case of a small month with two patterns, where exceptions compete for one counterpart, and of one with a restored meeting and an older exception. The model is also given generated closed days, and each closed range of up to eight days either side of a meeting. Scripts run a weekly series of 10,000 years with 520,000 exceptions, with 100,000 `close` lines, with every day closed, as 104,000 extensions, and brought back after an early end that stranded 520,000 moves. Each takes a few seconds.
+`stet test --scripts` runs the tests. They compare the series and its report with a plain model that walks the calendar day by day, after generated edits and closed days, and in each case of a few small months. Scripts run the built program on a weekly series of 10,000 years, with up to 520,000 exceptions, 100,000 `close` lines or 104,000 extensions. Each run takes a few seconds.
+
+## Where the code is
+| In src/ | What it does |
+|-|-|
+| main.stet, plan.stet, syntax.stet | They read a plan and run its lines. |
+| series.stet, series/ | They hold the series and make each edit. |
+| carry.stet, carry/, canceled_days.stet | They decide what becomes of exceptions, and which meetings are back on. |
+| pattern.stet, grid.stet, month_grids.py | They turn a pattern into dates. |
+| closures.stet, schedule.stet, report.stet | They apply the closed days and write the report. |
+| plans/, model.tests, generated.tests | They hold the tests of whole plans, the plain model and the generated inputs. |
+
+Nothing in a rules.stet or a lemmas.stet runs. They're for the proofs.
