@@ -13,7 +13,7 @@ type Counterpart =
   | added(Day)
 
 // Looks for the counterpart of a meeting that was on `day`.
-fn find_counterpart(
+inline fn find_counterpart(
   cause: Cause,
   after: Meetings,
   part: Part,
@@ -28,6 +28,10 @@ fn find_counterpart(
       == (after.has(to) and is_near(day, old_unit, part, to) and not cause.before().has(to))
   }
 
+  // Each extension asks about all that's stranded, and most of it is nowhere near the days it adds.
+  // This function is inline so that those cost no call.
+  if day <= part.first - longest_month or day >= part.last + longest_month { return :missing }
+
   to = find_nearby(after, part, day, old_unit) else return :missing
   if cause is :change(before) and before.has(to) { :kept } else { :added(to) }
 }
@@ -40,9 +44,6 @@ fn find_nearby(after: Meetings, part: Part, day: Day, old_unit: Unit) -> Day? {
   }
 
   proof has_one_counterpart(after, part)
-
-  // Each extension asks about all that's stranded, and most of it is nowhere near the days it adds.
-  if day <= part.first - longest_month or day >= part.last + longest_month { return none }
 
   period = shared_unit(old_unit, part).around(day)
   for number in period.start..period.end {
