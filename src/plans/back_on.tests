@@ -105,3 +105,145 @@ test "a cancellation that's in effect still carries over to a meeting that's bac
 
   expect section("Canceled", lines) == ["2027-03-05 Fri  carried over from 2027-03-25"]
 }
+
+test "meetings that an extension brought back stay marked through two changes of weekday" {
+  lines = [
+    "from 2027-01-01 until 2027-01-31 every week on Tuesday",
+    "cancel 2027-01-12 and later",
+    "extend until 2027-02-09",
+    "change all to every week on Friday",
+    "change all to every week on Tuesday",
+  ]
+
+  expect report_of(lines) == """
+    Series:
+      from 2027-01-01 until 2027-02-09 every week on Tuesday
+
+    Meetings:
+      2027-01-05 Tue
+      2027-01-12 Tue  BACK ON after being canceled
+      2027-01-19 Tue  BACK ON after being canceled
+      2027-01-26 Tue  BACK ON after being canceled
+      2027-02-02 Tue
+      2027-02-09 Tue
+
+    Canceled: none
+
+    Stranded: none
+
+    """
+}
+
+test "a monthly meeting that an extension brought back stays marked on its new date" {
+  lines = [
+    "from 2027-01-01 until 2027-04-30 every month on the second Tuesday",
+    "cancel 2027-03-09 and later",
+    "extend until 2027-06-30",
+    "change all to every month on the last Thursday",
+  ]
+
+  expect report_of(lines) == """
+    Series:
+      from 2027-01-01 until 2027-06-30 every month on the last Thursday
+
+    Meetings:
+      2027-01-28 Thu
+      2027-02-25 Thu
+      2027-03-25 Thu  BACK ON after being canceled
+      2027-04-29 Thu  BACK ON after being canceled
+      2027-05-27 Thu
+      2027-06-24 Thu
+
+    Canceled: none
+
+    Stranded: none
+
+    """
+}
+
+test "a mark follows its meeting to a date ahead of the days that an early end canceled" {
+  lines = [
+    "from 2027-03-01 until 2027-04-11 every month on day 1",
+    "cancel 2027-04-01 and later",
+    "extend until 2027-04-11",
+    "change all to every week on Monday",
+    "change all to every week on Tuesday",
+  ]
+
+  expect report_of(lines) == """
+    Series:
+      from 2027-03-01 until 2027-04-11 every week on Tuesday
+
+    Meetings:
+      2027-03-02 Tue
+      2027-03-09 Tue
+      2027-03-16 Tue
+      2027-03-23 Tue
+      2027-03-30 Tue  BACK ON after being canceled
+      2027-04-06 Tue  BACK ON after being canceled
+
+    Canceled: none
+
+    Stranded: none
+
+    """
+}
+
+test "a change passes on the marks of restored and extended meetings, and carries a cancellation" {
+  lines = [
+    "from 2027-01-01 until 2027-01-31 every week on Tuesday",
+    "cancel 2027-01-05",
+    "restore 2027-01-05",
+    "cancel 2027-01-19 and later",
+    "extend until 2027-01-31",
+    "cancel 2027-01-26",
+    "change all to every week on Friday",
+  ]
+
+  expect report_of(lines) == """
+    Series:
+      from 2027-01-01 until 2027-01-31 every week on Friday
+
+    Meetings:
+      2027-01-01 Fri
+      2027-01-08 Fri  BACK ON after being canceled
+      2027-01-15 Fri
+      2027-01-22 Fri  BACK ON after being canceled
+
+    Canceled:
+      2027-01-29 Fri  carried over from 2027-01-26
+
+    Stranded: none
+
+    """
+}
+
+test "a change to later meetings passes on the marks of two early ends, and none between them" {
+  lines = [
+    "from 2027-01-01 until 2027-01-17 every week on Tuesday",
+    "cancel 2027-01-12 and later",
+    "extend until 2027-02-07",
+    "cancel 2027-02-02 and later",
+    "extend until 2027-02-14",
+    "change 2027-01-12 and later to every week on Thursday",
+  ]
+
+  expect report_of(lines) == """
+    Series:
+      from 2027-01-01 until 2027-01-10 every week on Tuesday
+      from 2027-01-11 until 2027-02-14 every week on Thursday
+
+    Meetings:
+      2027-01-05 Tue
+      2027-01-14 Thu  BACK ON after being canceled
+      2027-01-21 Thu
+      2027-01-28 Thu
+      2027-02-04 Thu  BACK ON after being canceled
+      2027-02-11 Thu
+
+    Canceled: none
+
+    Stranded: none
+
+    """
+}
