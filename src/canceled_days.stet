@@ -27,6 +27,9 @@ pub spec fn CanceledDays.reaches(self, day: Day) -> Bool {
   any stretch in @stretches { day < stretch.end }
 }
 
+// A stretch counts as one entry, however many days it has.
+pub spec fn CanceledDays.entry_count(self) -> Int { @singles.size + @stretches.size }
+
 pub fn CanceledDays.new() -> CanceledDays {
   claim every day: Day { not result.includes(day) and not result.reaches(day) }
 
