@@ -1,6 +1,8 @@
 // The record of the days that were ever canceled. If one of them has a meeting again, by whatever
 // chain of edits, the report announces it. A day may be on record and have no meeting.
-import ./days { Day, Span }
+import cost
+import ./days { Day, Span, is_ascending }
+import ./meeting { Meeting }
 
 pub type CanceledDays {
   singles: Set<Day> = Set(),
@@ -39,35 +41,72 @@ pub fn CanceledDays.new() -> CanceledDays {
 pub fn CanceledDays.has(self, day: Day) -> Bool {
   claim result == @includes(day)
 
-  started = @stretches.partition_point(stretch => stretch.start <= day)
-  (started > 0 and day < @stretches[started - 1].end) or @singles.has(day)
+  @has_in_stretch(day) or @singles.has(day)
 }
 
-// Returns the days on record from `first` to `last`, in no order, and perhaps more than once.
-pub fn CanceledDays.between(self, first: Day, last: Day) -> List<Day> {
-  claim every day: Day { result.has(day) == (first <= day <= last and @includes(day)) }
+fn CanceledDays.has_in_stretch(self, day: Day) -> Bool {
+  claim result == any stretch in @stretches { stretch.has(day) }
+  claim cost.steps() <= 70
 
-  var found = @singles.keys().filter(day => first <= day <= last)
-  var next: Int = first  // Stretches may overlap, so each goes on from where the last one stopped.
-  for at, stretch in @stretches {
-    invariant next == if at == 0 { first } else { max(first, @stretches[at - 1].end) }
-    invariant every day: Day {
-      found.has(day)
-        == (first <= day <= last
-          and (@singles.has(day) or any i in 0..at { @stretches[i].has(day) }))
+  started = @stretches.partition_point(stretch => stretch.start <= day)
+  started > 0 and day < @stretches[started - 1].end
+}
+
+// Returns the positions of the meetings from `first` on whose days are on record, in no order.
+pub fn CanceledDays.find_in(self, meetings: Map<Day, Meeting>, first: Day) -> List<Int> {
+  spec dates = meetings.keys()
+  proved require is_ascending(dates)
+  claim every at: Int {
+    result.has(at) == (0 <= at < dates.size and dates[at] >= first and @includes(dates[at]))
+  }
+
+  claim result.size <= meetings.size + @entry_count()
+  claim cost.steps() <= 100 * (meetings.size + @entry_count() + 1)
+
+  var found = @find_in_stretches(meetings, first)
+  for day in @singles {
+    invariant every at: Int {
+      found.has(at)
+        == (0 <= at < dates.size
+          and dates[at] >= first
+          and (@has_in_stretch(dates[at])
+            or (@singles.has(dates[at]) and not _rest.has(dates[at]))))
     }
 
-    (start, end) = (max(next, stretch.start), min(stretch.end, last + 1))
-    spec so_far = found
-    for day in start..end {
-      invariant every other: Day {
-        found.has(other) == (so_far.has(other) or (start <= other < day and other < end))
+    if day < first or @has_in_stretch(day) { continue }
+    if meetings.position(day) is some(at) { found.push(at) }
+  }
+
+  found
+}
+
+// Most days of a stretch have no meeting, so this goes through the meetings, each at most once.
+fn CanceledDays.find_in_stretches(self, meetings: Map<Day, Meeting>, first: Day) -> List<Int> {
+  spec dates = meetings.keys()
+  proved require is_ascending(dates)
+  claim every at: Int {
+    result.has(at) == (0 <= at < dates.size and dates[at] >= first and @has_in_stretch(dates[at]))
+  }
+
+  claim result.size <= meetings.size
+  claim cost.steps() <= 10 * (meetings.size + @stretches.size) + 100
+
+  var found = List<Int>()
+  earliest = @stretches.first() else return found
+  var next = meetings.size.partition_point(at => meetings.key_at(at) < max(first, earliest.start))
+  for stretch in @stretches {
+    invariant every at: Int {
+      found.has(at) == (0 <= at < next and dates[at] >= first and @has_in_stretch(dates[at]))
+    }
+
+    while next < meetings.size and meetings.key_at(next) < stretch.end {
+      invariant every at: Int {
+        found.has(at) == (0 <= at < next and dates[at] >= first and @has_in_stretch(dates[at]))
       }
 
-      found.push(day)
+      if meetings.key_at(next) >= stretch.start { found.push(next) }
+      next += 1
     }
-
-    next = max(next, stretch.end)
   }
 
   found
@@ -88,7 +127,10 @@ pub fn CanceledDays.add_all(edit self, more: Set<Day>) {
       and @reaches(day) == (old self).reaches(day)
   }
 
-  @singles.add_all(more)
+  // Each change adds every marked meeting's new date, and most of those are in a stretch already.
+  for day in more {
+    if not @has_in_stretch(day) { @singles.add(day) }
+  }
 }
 
 // Adds the span's days, and those after it as far as any earlier stretch ran.

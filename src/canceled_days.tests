@@ -34,5 +34,11 @@ test "a day is found just if it's on record" (single: u8, stretches: List<(u8, u
 
   all = days_of(record)
   for day in -1..=512 { expect record.has(day) == all.has(day) }
-  expect Set.of(record.between(3, 200)) == Set.of(all.keys().filter(day => 3 <= day <= 200))
+
+  // With a meeting on every day, this finds each day on record. With fewer, it passes over some.
+  apart = each(1, 7, 60)
+  var meetings = Map<Day, Meeting>()
+  for day in 0..=200 by apart { meetings[day] = Meeting { day, unit: :week } }
+  expect record.find_in(meetings, 3).map(at => meetings.key_at(at)).sorted()
+    == meetings.keys().filter(day => day >= 3 and all.has(day))
 }

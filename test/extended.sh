@@ -28,6 +28,17 @@ END
 test "$(grep -c 'BACK ON' out)" = 521774
 grep -q '^Canceled: none' out
 
+# Each of those marks follows its meeting to another weekday, and on to a third.
+"$PROGRAM" > out <<END
+$longest
+cancel 0000-01-11 and later
+extend until 9999-12-31
+change all to every week on Friday
+change all to every week on Monday
+END
+
+test "$(grep -c 'Mon  BACK ON' out)" = 521774
+
 # The whole series is cut off with a move on almost every meeting, and then resumed in steps.
 python3 - > plan <<'END'
 from datetime import date, timedelta

@@ -319,7 +319,7 @@ spec fn Cause.before(self) -> Meetings {
 // Whether the edit could have left these meetings. Only a change takes any away, and only from the
 // days of its part. An extension adds its part after them all.
 pub spec fn Cause.fits(self, after: Meetings, part: Part) -> Bool {
-  ends_with_part(after, part) and every day, _ in @before() {
+  ends_with_part(after, part) and is_ascending(@before().keys()) and every day, _ in @before() {
     if day < part.first { after.has(day) } else { self is :change(_) and day <= part.last }
   }
 }

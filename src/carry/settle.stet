@@ -37,13 +37,15 @@ fn find_back_on(
 
   var found = Set<Day>()
   :change(before) = cause else return found  // An extension gives no meeting a new date.
-  on_record = ever_canceled.between(part.first, part.last)
-  for at, from in on_record {
+  on_record = ever_canceled.find_in(before, part.first)
+  for done, at in on_record {
     invariant every to: Day {
-      found.has(to) == any i in 0..at { is_rescheduled(before, after, part, on_record[i], to) }
+      found.has(to) == any i in 0..done {
+        is_rescheduled(before, after, part, before.key_at(on_record[i]), to)
+      }
     }
 
-    was = before.get(from) else continue
+    (from, was) = (before.key_at(at), before.value_at(at))
     if was.is_canceled() or after.has(from) { continue }
     if find_counterpart(cause, after, part, from, was.unit) is :added(to) { found.add(to) }
   }
