@@ -140,6 +140,8 @@ pub fn CanceledDays.add_stretch(edit self, span: Span) {
       and @includes(day) == ((old self).includes(day) or (day >= span.start and @reaches(day)))
   }
 
+  claim @entry_count() <= (old self).entry_count() + 1
+
   end = max(span.end, @stretches.last()?.end else span.end)
   @stretches.truncate(@stretches.partition_point(stretch => stretch.start < span.start))
   @stretches.push(Span { ..span, end })
