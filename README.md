@@ -135,8 +135,6 @@ A shifted meeting reads `2027-05-17 Mon  shifted from 2027-05-15`. If the plan h
 - There's a Skipped section just if the plan has a `close` line.
 - If the program runs a plan and exits with 0, it has printed that report and nothing else.
 
-**Passing on `BACK ON` takes no work for each day that an early end canceled.** A change finds the marks' new dates in at most a fixed number of steps for each meeting and each entry in the record of canceled days, and an early end adds at most one entry. That's by Stet's model of steps. No limit is proved for the rest of a change.
-
 ## What's checked as it runs
 Nothing is proved of the Python. Each of its grids is checked on every run, and a wrong one stops the program before it prints any dates.
 
@@ -145,7 +143,7 @@ Nothing is proved of the Python. Each of its grids is checked on every run, and 
 - They check the rest of the report's text: the words for a part and for each reason, the weekdays, the "moved from", "shifted from" and "carried over" notes, and the order of the lines. That includes that a series which is only extended prints the same text as one that had the final date from the start.
 - They check that a split, a change or an early end leaves the patterns of the parts that it keeps as they were. The proofs cover their meetings, and the dates that the next extensions add.
 - They check just when a change or an early end is refused for a meeting that was moved ahead. It's proved that one which would strand that meeting is refused, and that any refusal needs such a move, a date with no meeting, or a series with no days left.
-- They check, for one five-year series, that a change asks for no more memory when an extension brought the meetings back than when each was restored.
+- They check that the memory which early ends add to a later change goes by the meetings, and not by the days that were canceled. No test measures time.
 - They check that the program finishes, without a panic. The proofs are about runs that end normally.
 
 `stet test --scripts` runs the tests. They compare the series and its report with a plain model that walks the calendar day by day, after generated edits and closed days, and in each case of a few small months. Scripts run the built program on a weekly series of 10,000 years, with up to 520,000 exceptions, 100,000 `close` lines or 104,000 extensions. Each run takes a few seconds.

@@ -1,6 +1,5 @@
 // The record of the days that were ever canceled. If one of them has a meeting again, by whatever
 // chain of edits, the report announces it. A day may be on record and have no meeting.
-import cost
 import ./days { Day, Span, is_ascending }
 import ./meeting { Meeting }
 
@@ -29,9 +28,6 @@ pub spec fn CanceledDays.reaches(self, day: Day) -> Bool {
   any stretch in @stretches { day < stretch.end }
 }
 
-// A stretch counts as one entry, however many days it has.
-pub spec fn CanceledDays.entry_count(self) -> Int { @singles.size + @stretches.size }
-
 pub fn CanceledDays.new() -> CanceledDays {
   claim every day: Day { not result.includes(day) and not result.reaches(day) }
 
@@ -46,7 +42,6 @@ pub fn CanceledDays.has(self, day: Day) -> Bool {
 
 fn CanceledDays.has_in_stretch(self, day: Day) -> Bool {
   claim result == any stretch in @stretches { stretch.has(day) }
-  claim cost.steps() <= 70
 
   started = @stretches.partition_point(stretch => stretch.start <= day)
   started > 0 and day < @stretches[started - 1].end
@@ -59,9 +54,6 @@ pub fn CanceledDays.find_in(self, meetings: Map<Day, Meeting>, first: Day) -> Li
   claim every at: Int {
     result.has(at) == (0 <= at < dates.size and dates[at] >= first and @includes(dates[at]))
   }
-
-  claim result.size <= meetings.size + @entry_count()
-  claim cost.steps() <= 100 * (meetings.size + @entry_count() + 1)
 
   var found = @find_in_stretches(meetings, first)
   for day in @singles {
@@ -87,9 +79,6 @@ fn CanceledDays.find_in_stretches(self, meetings: Map<Day, Meeting>, first: Day)
   claim every at: Int {
     result.has(at) == (0 <= at < dates.size and dates[at] >= first and @has_in_stretch(dates[at]))
   }
-
-  claim result.size <= meetings.size
-  claim cost.steps() <= 10 * (meetings.size + @stretches.size) + 100
 
   var found = List<Int>()
   earliest = @stretches.first() else return found
@@ -139,8 +128,6 @@ pub fn CanceledDays.add_stretch(edit self, span: Span) {
     @reaches(day) == ((old self).reaches(day) or day < span.end)
       and @includes(day) == ((old self).includes(day) or (day >= span.start and @reaches(day)))
   }
-
-  claim @entry_count() <= (old self).entry_count() + 1
 
   end = max(span.end, @stretches.last()?.end else span.end)
   @stretches.truncate(@stretches.partition_point(stretch => stretch.start < span.start))

@@ -3,7 +3,6 @@
 // cuts off. Both a change and an extension give what's stranded another try.
 part carry/counterpart, carry/settle, carry/rules, carry/lemmas
 
-import cost
 import ./canceled_days { CanceledDays }
 import ./days { Day, Unit, is_ascending }
 import ./meeting { Exception, Meeting }

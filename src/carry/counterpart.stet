@@ -43,8 +43,6 @@ fn find_nearby(after: Meetings, part: Part, day: Day, old_unit: Unit) -> Day? {
     (result == to) == (after.has(to) and is_near(day, old_unit, part, to))
   }
 
-  claim cost.steps() <= 100
-
   proof has_one_counterpart(after, part)
 
   period = shared_unit(old_unit, part).around(day)

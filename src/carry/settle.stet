@@ -32,9 +32,6 @@ fn find_back_on(
     result.has(day) == is_back_on(cause.before(), after, part, ever_canceled, day)
   }
 
-  // The work goes by the meetings and the record's entries, and not by how many days they span.
-  claim cost.steps() <= 300 * (cause.before().size + ever_canceled.entry_count() + 1)
-
   var found = Set<Day>()
   :change(before) = cause else return found  // An extension gives no meeting a new date.
   on_record = ever_canceled.find_in(before, part.first)

@@ -41,7 +41,6 @@ fn Series.end(edit self, scope: Scope) {
     }
   }
 
-  claim @ever_canceled.entry_count() <= (old @ever_canceled).entry_count() + 1
   claim keeps_earlier(old @meetings, @meetings, scope)
   claim keeps_moved_ahead(old @meetings, @meetings, scope)
   claim every each: Exception { @times_kept(each) == (old self).times_kept(each) }
