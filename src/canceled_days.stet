@@ -93,6 +93,8 @@ fn CanceledDays.find_in_stretches(self, meetings: Map<Day, Meeting>, first: Day)
         found.has(at) == (0 <= at < next and dates[at] >= first and @has_in_stretch(dates[at]))
       }
 
+      // Earlier stretches have ended by this meeting's day, and later ones start after this one.
+      prove @has_in_stretch(dates[next]) == (dates[next] >= stretch.start)
       if meetings.key_at(next) >= stretch.start { found.push(next) }
       next += 1
     }
